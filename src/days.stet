@@ -1,0 +1,55 @@
+// Runs of days, and the gaps that they leave.
+import time
+
+pub type Day = time.DayNumber
+
+// A run of days, including both of its ends.
+pub data Span { first: Day, last: Day } where first <= last
+
+pub fn Span.has(self, day: Int) -> Bool { @first <= day <= @last }
+
+pub spec fn covers(spans: [Span], day: Int) -> Bool {
+  any span in spans { span.first <= day <= span.last }
+}
+
+// Returns the days of `spans` that aren't in `hole`, in the same order.
+fn without(spans: [Span], hole: Span) -> List<Span> {
+  claim every day: Int {
+    covers(result, day) == (covers(spans, day) and not hole.has(day))
+  }
+
+  var left = List<Span>()
+  for at, span in spans {
+    invariant every day: Int {
+      covers(left, day) == (covers(spans[..at], day) and not hole.has(day))
+    }
+
+    if span.first < hole.first {
+      left.push(Span { first: span.first, last: min(span.last, hole.first - 1) })
+    }
+
+    if span.last > hole.last {
+      left.push(Span { first: max(span.first, hole.last + 1), last: span.last })
+    }
+  }
+
+  left
+}
+
+// Returns the days of `needed` that aren't in `covered`, which may overlap and be in any order.
+pub fn gaps(needed: [Span], covered: [Span]) -> List<Span> {
+  claim every day: Int {
+    covers(result, day) == (covers(needed, day) and not covers(covered, day))
+  }
+
+  var left = copy needed
+  for at, span in covered {
+    invariant every day: Int {
+      covers(left, day) == (covers(needed, day) and not covers(covered[..at], day))
+    }
+
+    left = without(left, span)
+  }
+
+  left
+}
