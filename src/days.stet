@@ -13,7 +13,7 @@ pub spec fn covers(spans: [Span], day: Int) -> Bool {
 }
 
 // Returns the days of `spans` that aren't in `hole`, in the same order.
-fn without(spans: [Span], hole: Span) -> List<Span> {
+pub fn without(spans: [Span], hole: Span) -> List<Span> {
   claim every day: Int {
     covers(result, day) == (covers(spans, day) and not hole.has(day))
   }

@@ -1,0 +1,78 @@
+// An account is whatever a set of papers is about, such as a job, a bank account or a rental.
+import ./days { Day, Span, covers }
+import ./names { Name }
+import ./rules { EventType, Kind }
+
+pub data Arrival { kind: Kind, issuer: Name, period: Span }
+pub data Event { what: EventType, day: Day }
+
+// A waiver with no issuer applies to them all.
+pub data Waiver { kind: Kind, issuer: Name?, period: Span, reason: Text }
+
+// These lists are in the order of the log, which needn't be the order of their dates.
+pub data Account {
+  name: Text,
+  arrivals: List<Arrival> = [],
+  events: List<Event> = [],
+  waivers: List<Waiver> = [],
+}
+
+// A closing is in force from the next day, until an opening that's dated after it.
+spec fn Account.is_closed_by(self, closing: Event, day: Int) -> Bool {
+  closing.what.effect is :closes and closing.day < day and every opening in @events {
+    not (opening.what.effect is :opens and closing.day < opening.day <= day)
+  }
+}
+
+pub spec fn Account.is_closed_on(self, day: Int) -> Bool {
+  any event in @events { @is_closed_by(event, day) }
+}
+
+// Returns the days of `year` on which the account isn't closed.
+pub fn Account.unclosed_days(self, year: Span) -> List<Span> {
+  claim every day: Int {
+    covers(result, day) == (year.has(day) and not @is_closed_on(day))
+  }
+
+  var left: List<Span> = [year]
+  for at, event in @events {
+    invariant every day: Int {
+      covers(left, day)
+        == (year.has(day) and not any seen in @events[..at] { @is_closed_by(seen, day) })
+    }
+
+    if event.what.effect is not :closes { continue }
+    last = @day_before_reopening(event.day, year.last)
+    if event.day < last {
+      left = days.without(left, Span { first: event.day + 1, last })
+    }
+  }
+
+  left
+}
+
+// Returns `limit` if the account hasn't reopened by then.
+fn Account.day_before_reopening(self, closed: Day, limit: Day) -> Day {
+  claim result <= limit
+  claim every event in @events {
+    not (event.what.effect is :opens and closed < event.day <= result)
+  }
+
+  claim result == limit or any event in @events {
+    event.what.effect is :opens and closed < event.day and event.day == result + 1
+  }
+
+  var last = limit
+  for event in @events {
+    if event.what.effect is :opens and closed < event.day <= last { last = event.day - 1 }
+  }
+
+  last
+}
+
+// Returns the day of the first opening, unless a closing shows that the account is older.
+pub fn Account.opening_day(self) -> Day? {
+  first = try @events.filter(event => event.what.effect is :opens).map(event => event.day).min()
+  is_older = @events.any(event => event.what.effect is :closes and event.day < first)
+  if is_older { none } else { first }
+}

@@ -1,0 +1,18 @@
+// Builds accounts for tests, from the words that staff would type.
+import ./accounts { Account, Arrival, Event, Waiver }
+import ./days { Span }
+import ./names { Name }
+import ./periods
+import ./rules { Kind, Rules }
+
+pub fn sample_rules() -> Rules {
+  rules.parse(rules.starter) catch _ { panic("the starter parses") }
+}
+
+pub fn period(text: Str) -> Span { periods.parse_open_ended(text) else panic("not a period") }
+pub fn name(text: Str) -> Name { Name.of(text) else panic("not a name") }
+pub fn kind(text: Str) -> Kind { sample_rules().kind(text) else panic("not a kind") }
+
+pub fn event(what: Str, day: Str) -> Event {
+  Event { what: sample_rules().event(what) else panic("not an event"), day: period(day).first }
+}
