@@ -16,3 +16,7 @@ pub fn kind(text: Str) -> Kind { sample_rules().kind(text) else panic("not a kin
 pub fn event(what: Str, day: Str) -> Event {
   Event { what: sample_rules().event(what) else panic("not an event"), day: period(day).first }
 }
+
+pub fn arrival(what: Str, issuer: Str, covered: Str) -> Arrival {
+  Arrival { kind: kind(what), issuer: name(issuer), period: period(covered) }
+}
