@@ -53,3 +53,12 @@ pub fn gaps(needed: [Span], covered: [Span]) -> List<Span> {
 
   left
 }
+
+// Returns the days of `spans` from `start` on.
+pub fn starting(spans: [Span], start: Day) -> List<Span> {
+  claim every day: Int { covers(result, day) == (covers(spans, day) and day >= start) }
+
+  spans
+    .filter(span => span.last >= start)
+    .map(span => Span { first: max(span.first, start), last: span.last })
+}
