@@ -20,3 +20,7 @@ pub fn event(what: Str, day: Str) -> Event {
 pub fn arrival(what: Str, issuer: Str, covered: Str) -> Arrival {
   Arrival { kind: kind(what), issuer: name(issuer), period: period(covered) }
 }
+
+pub fn waiver(what: Str, issuer: Str?, covered: Str) -> Waiver {
+  Waiver { kind: kind(what), issuer: issuer.map(name), period: period(covered), reason: "agreed" }
+}

@@ -1,0 +1,138 @@
+// Sets what's expected against what has been received or waived.
+import ./accounts { Account, Arrival, Waiver }
+import ./days { Span, covers }
+import ./expectations { Expected, counts_for }
+import ./rules { Implication }
+
+// A day-for-day paper that isn't complete has `gaps`, and any other is `missing`.
+pub type Status = received | waived | missing | gaps(List<Span>)
+
+pub data Item { account: Text, paper: Expected, status: Status }
+
+pub fn Item.is_owed(self) -> Bool { @status is :missing | :gaps(_) }
+
+pub fn is_arrival_of(arrival: Arrival, paper: Expected) -> Bool {
+  claim result
+    == (arrival.kind == paper.kind
+      and (paper.issuer is none or paper.issuer?.key == arrival.issuer.key))
+
+  if arrival.kind != paper.kind { return false }
+  issuer = paper.issuer else return true
+  issuer.key == arrival.issuer.key
+}
+
+pub fn is_waiver_of(waiver: Waiver, paper: Expected) -> Bool {
+  claim result
+    == (waiver.kind == paper.kind
+      and (waiver.issuer is none or waiver.issuer?.key == paper.issuer?.key))
+
+  if waiver.kind != paper.kind { return false }
+  issuer = waiver.issuer else return true
+  paper.issuer is some(wanted) and wanted.key == issuer.key
+}
+
+// Whether this day of a day-for-day paper has been received or waived.
+pub spec fn has_day(account: Account, paper: Expected, day: Int) -> Bool {
+  (any arrival in account.arrivals { is_arrival_of(arrival, paper) and arrival.period.has(day) })
+    or any waiver in account.waivers { is_waiver_of(waiver, paper) and waiver.period.has(day) }
+}
+
+// Whether the paper has been received or waived, and day for day if its kind requires that.
+pub spec fn is_settled(account: Account, paper: Expected, year: Span) -> Bool {
+  if paper.kind.cadence is :day_for_day {
+    return every day: Int {
+      if covers(paper.needed, day) { has_day(account, paper, day) }
+    }
+  }
+
+  (any arrival in account.arrivals {
+    is_arrival_of(arrival, paper) and counts_for(arrival.period, year)
+  })
+    or any waiver in account.waivers {
+      is_waiver_of(waiver, paper) and counts_for(waiver.period, year)
+    }
+}
+
+fn status_of(account: Account, paper: Expected, year: Span) -> Status {
+  claim (result is :received | :waived) == is_settled(account, paper, year)
+  claim if result is :missing { paper.kind.cadence is not :day_for_day }
+  claim if result is :gaps(_) { paper.kind.cadence is :day_for_day }
+  claim if result is :gaps(asked) {
+    every day: Int {
+      covers(asked, day) == (covers(paper.needed, day) and not has_day(account, paper, day))
+    }
+  }
+
+  received = account.arrivals.filter(one => is_arrival_of(one, paper)).map(one => one.period)
+  waived = account.waivers.filter(one => is_waiver_of(one, paper)).map(one => one.period)
+
+  if paper.kind.cadence is not :day_for_day {
+    if received.any(period => counts_for(period, year)) { return :received }
+    return if waived.any(period => counts_for(period, year)) { :waived } else { :missing }
+  }
+
+  unreceived = days.gaps(paper.needed, received)
+  if unreceived.is_empty() { return :received }
+  left = days.gaps(unreceived, waived)
+  prove if not left.is_empty() { covers(left, left[0].first) }
+  if left.is_empty() { :waived } else { :gaps(left) }
+}
+
+pub fn items_of(account: Account, implications: [Implication], year: Span) -> List<Item> {
+  // Each expected paper is listed, and is owed unless it's settled.
+  claim result.map(item => item.paper) == expectations.expected(account, implications, year)
+  claim every item in result { item.is_owed() == not is_settled(account, item.paper, year) }
+
+  // The days that are asked for are exactly those that we need and don't have.
+  claim every item in result {
+    if item.status is :gaps(asked) {
+      every day: Int {
+        covers(asked, day)
+          == (covers(item.paper.needed, day) and not has_day(account, item.paper, day))
+      }
+    }
+  }
+
+  expectations.expected(account, implications, year)
+    .map(paper => Item { account: account.name, paper, status: status_of(account, paper, year) })
+}
+
+pub fn checklist(all: [Account], implications: [Implication], year: Span) -> List<Item> {
+  claim every account in all {
+    every item in items_of(account, implications, year) { result.has(item) }
+  }
+
+  claim every item in result {
+    any account in all { items_of(account, implications, year).has(item) }
+  }
+
+  var items = List<Item>()
+  for account in all { items.append(items_of(account, implications, year)) }
+  items
+}
+
+pub type Standing = ready | waiting | nothing_expected
+
+pub fn standing(items: [Item]) -> Standing {
+  claim (result is :ready) == (items.size > 0 and every item in items { not item.is_owed() })
+  claim (result is :waiting) == any item in items { item.is_owed() }
+
+  if items.is_empty() { return :nothing_expected }
+  if items.any(item => item.is_owed()) { :waiting } else { :ready }
+}
+
+// Nobody starts on a return and then finds that an expected paper or day is missing.
+pub proof fn a_ready_file_lacks_nothing(
+  all: [Account],
+  implications: [Implication],
+  year: Span,
+  account: Account,
+) {
+  require all.has(account)
+  claim if items_of(account, implications, year) returns _
+      and standing(checklist(all, implications, year)) is :ready {
+    every paper in expectations.expected(account, implications, year) {
+      is_settled(account, paper, year)
+    }
+  }
+}
