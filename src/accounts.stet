@@ -11,7 +11,7 @@ pub data Waiver { kind: Kind, issuer: Name?, period: Span, reason: Text }
 
 // These lists are in the order of the log, which needn't be the order of their dates.
 pub data Account {
-  name: Text,
+  name: Name,
   arrivals: List<Arrival> = [],
   events: List<Event> = [],
   waivers: List<Waiver> = [],

@@ -1,6 +1,6 @@
-import ./helpers { event, period }
+import ./helpers { event, name, period }
 
-fn with_events(take events: List<Event>) -> Account { Account { name: "Acme", events } }
+fn with_events(take events: List<Event>) -> Account { Account { name: name("Acme"), events } }
 
 test "an account is open on its closing day, and not after" {
   account = with_events([event("left-job", "2025-12-31")])

@@ -93,8 +93,11 @@ pub fn items_of(account: Account, implications: [Implication], year: Span) -> Li
     }
   }
 
-  expectations.expected(account, implications, year)
-    .map(paper => Item { account: account.name, paper, status: status_of(account, paper, year) })
+  expectations.expected(account, implications, year).map(paper => Item {
+    account: account.name.text,
+    paper,
+    status: status_of(account, paper, year),
+  })
 }
 
 pub fn checklist(all: [Account], implications: [Implication], year: Span) -> List<Item> {

@@ -1,10 +1,12 @@
-import ./helpers { arrival, event, period, waiver }
+import ./helpers { arrival, event, name, period, waiver }
 
 fn statuses(account: Account, year: Str) -> List<Status> {
   items_of(account, [], period(year)).map(item => copy item.status)
 }
 
-fn account_with(take arrivals: List<Arrival>) -> Account { Account { name: "Main", arrivals } }
+fn account_with(take arrivals: List<Arrival>) -> Account {
+  Account { name: name("Main"), arrivals }
+}
 
 test "a paper settles only its own year, kind and issuer" {
   var account = account_with([arrival("K-1", "Oak", "2025"), arrival("K-1", "Ash", "2025")])
@@ -45,7 +47,7 @@ test "a waiver carries over only if its period does, and may name one issuer" {
 test "a file is ready once all of its accounts are settled, but not when nothing is expected" {
   var all: List<Account> = [
     account_with([arrival("1099-INT", "Chase", "2026")]),
-    Account { name: "Acme", events: [event("new-job", "2026-03-01")] },
+    Account { name: name("Acme"), events: [event("new-job", "2026-03-01")] },
   ]
 
   expect standing(checklist(all, [], period("2025"))) == :nothing_expected

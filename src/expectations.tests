@@ -1,8 +1,8 @@
 import ./accounts { Event }
-import ./helpers { arrival, event, kind, period, sample_rules }
+import ./helpers { arrival, event, kind, name, period, sample_rules }
 
 fn account(take arrivals: List<Arrival>, take events: List<Event> = []) -> Account {
-  Account { name: "Elm St", arrivals, events }
+  Account { name: name("Elm St"), arrivals, events }
 }
 
 fn papers(history: Account, year: Str) -> List<Text> {

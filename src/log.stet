@@ -1,0 +1,108 @@
+// Turns the log's rows into clients and their accounts, and refuses any row that makes no sense.
+import ./accounts { Arrival, Event, Waiver }
+import ./clients { Client }
+import ./days { Span }
+import ./names { Name }
+import ./periods
+import ./rows { BadRow, Numbered, Row }
+import ./rules { Kind, Rules }
+
+// The words that can be in the column `entry`.
+pub type Entry = client | arrival | event | waiver
+
+pub data Refusal { message: Text }
+
+pub fn refusal(take message: Text) -> Refusal { Refusal { message } }
+
+pub type Log { pub readonly rules: Rules, pub readonly clients: Map<Text, Client> = Map() }
+
+// Clients are added first, so that the rows can be in any order.
+pub fn Log.new(take firm: Rules, all: [Numbered]) -> Log {
+  var log = Log { rules: firm }
+  for is_client in [true, false] {
+    for one in all {
+      if (entry_of(one.row) == Entry.client) != is_client { continue }
+      log.add(one.row) catch e { fail BadRow { number: one.number, message: e.message } }
+    }
+  }
+
+  log
+}
+
+fn entry_of(row: Row) -> Entry? { Entry.from_name(row.entry.lower_ascii()) }
+
+pub fn Log.add(edit self, row: Row) {
+  entry = entry_of(row) else fail refusal(
+    "the entry \"{row.entry}\" isn't one of {Entry.all.map(one => one.name).join(", ")}"
+  )
+
+  match entry {
+    :client => @add_client(row)
+    :arrival => @add_arrival(row)
+    :event => @add_event(row)
+    :waiver => @add_waiver(row)
+  }
+}
+
+fn Log.add_client(edit self, row: Row) {
+  id = clients.parse_id(row.client)
+    else fail refusal("a client's id is up to 100 letters, digits and hyphens, such as lee-ann")
+
+  if @clients.get(id) is some(other) { fail refusal("the id {id} belongs to {other.name}") }
+  @clients[id] = Client { id, name: name_in("client's name", row.what).text }
+}
+
+// An arrival with no account belongs to one that's named after its issuer.
+fn Log.add_arrival(edit self, row: Row) {
+  issuer = name_in("issuer", row.issuer)
+  arrival = Arrival { kind: @kind(row.what), issuer, period: period_in(row.period) }
+  account = if row.account.is_empty() { issuer } else { name_in("account", row.account) }
+  edit client = @clients[@client(row.client).id]
+  client.account_or_new(account).arrivals.push(arrival)
+}
+
+fn Log.add_event(edit self, row: Row) {
+  what = @rules.event(row.what) else fail refusal(
+    "rules.txt has no event \"{row.what}\". It has {@rules.events.map((_, one) => one.name).join(", ")}"
+  )
+
+  day = periods.parse_day(row.period)
+    else fail refusal("\"{row.period}\" isn't a date such as 2026-03-15")
+  account = name_in("account", row.account)
+  edit client = @clients[@client(row.client).id]
+  client.account_or_new(account).events.push(Event { what, day })
+}
+
+fn Log.add_waiver(edit self, row: Row) {
+  waiver = Waiver {
+    kind: @kind(row.what),
+    issuer: if row.issuer.is_empty() { none } else { name_in("issuer", row.issuer) },
+    period: periods.parse_open_ended(row.period) else fail not_a_period(row.period),
+    reason: name_in("reason", row.note).text,
+  }
+
+  account = name_in("account", row.account)
+  edit client = @clients[@client(row.client).id]
+  client.account_or_new(account).waivers.push(waiver)
+}
+
+pub fn Log.client(self, typed: Str) -> read Client {
+  if clients.parse_id(typed) is some(id) and @clients.get(id) is some(client) { return client }
+  fail refusal("no client has the id \"{typed}\"")
+}
+
+pub fn Log.kind(self, typed: Str) -> Kind {
+  @rules.kind(typed) else fail refusal(
+    "rules.txt has no paper \"{typed}\". It has {@rules.kinds.map((_, one) => one.name).join(", ")}"
+  )
+}
+
+pub fn name_in(column: Str, typed: Str) -> Name {
+  Name.of(typed) else fail refusal("the {column} is blank, or has a control character")
+}
+
+pub fn period_in(typed: Str) -> Span { periods.parse(typed) else fail not_a_period(typed) }
+
+fn not_a_period(typed: Str) -> Refusal {
+  refusal("\"{typed}\" isn't a period such as 2026, 2026-Q1, 2026-03 or 2026-03-15..2026-04-14")
+}

@@ -1,0 +1,54 @@
+import ./helpers { arrival, event, sample_rules, waiver }
+
+const header = "client,entry,what,account,issuer,period,note\n"
+
+fn load(lines: Str) -> Log { Log(sample_rules(), rows.parse("{header}{lines}")) }
+
+test "rows in any order are gathered by client and account" {
+  log = load("""
+    LEE,arrival,w-2,,Acme,2025,
+    lee,event,left-job, ACME ,,2026-03-31,
+    ,,,,,,
+    lee,client,Ann Lee,,,,
+    lee,waiver,W-2,acme,,2026..,agreed
+    lee,arrival,1098,Elm St,Acme,2025,
+    """)
+
+  client = log.client("Lee")
+  expect client.name == "Ann Lee"
+  expect client.accounts.map(account => account.name.text) == ["Acme", "Elm St"]
+  expect client.accounts[0].arrivals == [arrival("W-2", "Acme", "2025")]
+  expect client.accounts[0].events == [event("left-job", "2026-03-31")]
+  expect client.accounts[0].waivers == [waiver("W-2", none, "2026..")]
+}
+
+test "a spreadsheet's file is read, with its columns in any order" {
+  text =
+    "\u{feff}Note,Mine,Period,Issuer,Account,What,Entry,Client\r\n,x,,,,\"Lee, Ann\",Client,lee\r\n"
+  expect Log(sample_rules(), rows.parse(text)).client("lee").name == "Lee, Ann"
+  expect rows.parse("client,entry\n") fails BadRow { number: 1, message: "there's no column what" }
+}
+
+fn is_refused(line: Str, start: Str) -> Bool {
+  _ = load("lee,client,Ann Lee,,,,\n{line}") catch BadRow(e) {
+    return e.number == 3 and e.message.starts_with(start)
+  }
+
+  false
+}
+
+test "a row that makes no sense is refused, and never skipped" {
+  expect is_refused("lee,client,Bo Lee,,,,", "the id lee belongs to Ann Lee")
+  expect is_refused("../x,client,X,,,,", "a client's id is")
+  expect is_refused("bo,client,,,,,", "the client's name is blank")
+  expect is_refused("lee,paper,W-2,,Acme,2026,", "the entry \"paper\" isn't one of client, ")
+  expect is_refused("le,arrival,W-2,,Acme,2026,", "no client has the id \"le\"")
+  expect is_refused("lee,arrival,W2,,Acme,2026,", "rules.txt has no paper \"W2\". It has W-2, ")
+  expect is_refused("lee,arrival,W-2,Acme,,2026,", "the issuer is blank")
+  expect is_refused("lee,arrival,W-2,,Acme,Mar-26,", "\"Mar-26\" isn't a period")
+  expect is_refused("lee,arrival,W-2,,Acme,2026..,", "\"2026..\" isn't a period")
+  expect is_refused("lee,event,quit,Acme,,2026-01-01,", "rules.txt has no event \"quit\"")
+  expect is_refused("lee,event,left-job,Acme,,2026,", "\"2026\" isn't a date")
+  expect is_refused("lee,event,left-job,,Acme,2026-01-01,", "the account is blank")
+  expect is_refused("lee,waiver,W-2,Acme,,2026,", "the reason is blank")
+}

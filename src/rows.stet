@@ -1,0 +1,45 @@
+// The log as a CSV file. Its cells are only text here, and the log module gives them meaning.
+import csv
+
+pub data Row {
+  client: Text,
+  entry: Text,
+  what: Text = "",
+  account: Text = "",
+  issuer: Text = "",
+  period: Text = "",
+  note: Text = "",
+}
+
+Row is csv.Csv
+
+// Rows are numbered as in a spreadsheet, where the header is row 1.
+pub data Numbered { number: Size, row: Row }
+
+pub data BadRow { number: Int, message: Text }
+
+pub fn empty_file() -> Text { "{csv.column_names<Row>().join(",")}\n" }
+
+pub fn parse(text: Str) -> List<Numbered> {
+  var reader = open(text), found = List<Numbered>()
+  while reader.next() {
+    if reader.row.all(cell => cell.is_blank()) { continue }
+    row = reader.decode<Row>(csv.RecordOptions { trim_cells: true, unescape_formulas: true })
+    found.push(Numbered { number: reader.row_number, row })
+  }
+
+  found
+}
+
+// Staff may reorder the columns, or add their own.
+fn open(text: Str) -> csv.Reader {
+  var reader = csv.named_reader(text, ',')
+  reader.rename_columns(name => name.trim().lower_ascii())
+  for name in csv.column_names<Row>() {
+    if not reader.names.has(name) {
+      fail BadRow { number: 1, message: "there's no column {name}" }
+    }
+  }
+
+  reader
+}
