@@ -1,13 +1,35 @@
 // The firm's folder. This is the only module that touches files.
 import io
-import ./rules
+import ./entries { Outcome }
+import ./rows
+import ./rules { Rules }
 
 // Leaves alone any file that's already there, so it's safe to run again.
 pub fn create(folder: Path) {
   io.make_folders(folder)
   save_unless_present("{folder}/rules.txt", rules.starter)
+  save_unless_present(log_path(folder), rows.empty_file())
 }
 
 fn save_unless_present(path: Path, text: Str) {
   io.save_new(path, text) catch io.Error { reason: :exists, .. } {}
+}
+
+fn log_path(folder: Path) -> Path { "{folder}/log.csv" }
+
+fn read_rules(folder: Path) -> Rules { rules.parse(io.read_text("{folder}/rules.txt")) }
+
+// Replaces the log with what `change` makes of it, while other runs wait. Returns its message.
+pub fn change_log<E>(folder: Path, change: pure fn(Rules, Str) -> Outcome fails E) -> Text {
+  firm = read_rules(folder)
+  path = log_path(folder)
+  var message = ""
+  io.update(path, contents => {
+    bytes = contents else fail io.error(path, :missing)
+    outcome = change(firm, bytes.utf8() else fail io.error(path, :not_utf8))
+    message = outcome.message
+    outcome.text.into_bytes()
+  })
+
+  message
 }

@@ -1,19 +1,40 @@
 // papers: works out which papers each client still owes, and asks for just those.
 import cli
+import csv
 import io
 import system
+import ./entries
 import ./folder
+import ./log
+import ./rows { Row }
+import ./rules
 
 // Builds each client's checklist of tax papers, and asks only for what's missing.
+// A PERIOD is 2026, 2026-Q1, 2026-03, 2026-03-15, or two of those with .. between them.
 data Options {
   folder: cli.File?,  // where the firm's files are, if not in the current folder
   command: Command,
 }
 
 type Command =
-  | init  // start a folder, with sample rules
+  | init  // start a folder, with sample rules and an empty log
+  | add_client(id: Text, name: Text)  // add a client, under a short id such as lee-ann
+  | receive(client: Text, kind: Text, issuer: Text, period: Text, Receive)  // log a paper's arrival
+  | event(client: Text, event: Text, account: Text, date: Text)  // log a change, such as a new job
+  | waive(client: Text, kind: Text, account: Text, period: Text, Waive)  // do without a paper
+
+data Receive {
+  account: Text?,  // the job, account or property that the paper is about
+}
+
+data Waive {
+  reason: Text,   // why it isn't needed
+  issuer: Text?,  // waive only this issuer's paper
+}
 
 Options is cli.Cli { folder as "-f --folder FOLDER", command as "COMMAND" }
+Receive is cli.Cli { account as "-a --account NAME" }
+Waive is cli.Cli { reason as "-r --reason TEXT", issuer as "-i --issuer NAME" }
 
 // Returns what to print.
 fn run(place: Path, command: Command) -> Text {
@@ -22,13 +43,60 @@ fn run(place: Path, command: Command) -> Text {
       folder.create(place)
       "Ready. Edit rules.txt to suit the firm.\n"
     }
+    :add_client(client, what) => add(place, Row { client, entry: "client", what })
+    :receive(client, what, issuer, period, options) => add(place, Row {
+      client,
+      entry: "arrival",
+      what,
+      account: options.account else "",
+      issuer,
+      period,
+    })
+    :event(client, what, account, period) =>
+      add(place, Row { client, entry: "event", what, account, period })
+    :waive(client, what, account, period, options) => add(place, Row {
+      client,
+      entry: "waiver",
+      what,
+      account,
+      issuer: options.issuer else "",
+      period,
+      note: options.reason,
+    })
   }
+}
+
+fn add(place: Path, row: Row) -> Text {
+  folder.change_log(place, (firm, text) => entries.add(firm, text, row))
+}
+
+const refused: u8 = 1
+const file_trouble: u8 = 3
+
+fn report(code: u8, message: Str) -> u8 {
+  io.report(code, "papers: {system.unquoted_line(message)}")
 }
 
 fn main() -> u8 {
   options = cli.read<Options>("papers") catch e { return cli.report(e) }
   place: Path = if options.folder is some(named) { named.path() } else { "." }
-  output = run(place, options.command) catch e { return io.report(3, "papers: {e}") }
-  io.with_stdout(add => add(output)) catch e { return io.report(3, "papers: output was lost: {e}") }
+  output = run(place, options.command) catch failure {
+    return match failure {
+      log.Refusal(e) => report(refused, e.message)
+      rules.BadRule(e) => report(refused, "rules.txt, line {e.line}: {e.message}")
+      rows.BadRow(e) => report(refused, "log.csv, row {e.number}: {e.message}")
+      csv.ParseError(e) => report(refused, "log.csv: {e}")
+      csv.RecordError(e) => report(refused, "log.csv: {e}")
+      csv.MissingRow(_) => panic("only rows that were just read are changed")
+      io.Error(e) if e.reason is :missing =>
+        report(file_trouble, "{e}. `papers init` starts a folder")
+      io.Error(e) => report(file_trouble, "{e}")
+    }
+  }
+
+  io.with_stdout(print => print(output)) catch e {
+    return report(file_trouble, "output was lost: {e}")
+  }
+
   0
 }

@@ -1,5 +1,7 @@
 // These tests run the real main on a simulated machine.
-import server/scenarios { CommandResult, read_file, run_command, write_file }
+import server/scenarios {
+  CommandResult, check_all_or_nothing, check_concurrent, read_file, run_command, write_file,
+}
 import ./rules
 
 test "init writes the sample rules, and never replaces the firm's own" with scenarios {
@@ -12,4 +14,95 @@ test "init writes the sample rules, and never replaces the firm's own" with scen
     expect run_command("-f firm init").exit_code == 0
     expect read_file("firm/rules.txt") == "firm Ours"
   })
+}
+
+const header = "client,entry,what,account,issuer,period,note\n"
+
+// Runs the scene in a folder that has the sample rules, the client lee, and then these rows.
+fn with_log(lines: Str, scene: fn()) {
+  text = "{header}lee,client,Ann Lee,,,,\n{lines}"
+  scenarios.run(
+    main,
+    autostart: false,
+    files: [("rules.txt", rules.starter), ("log.csv", text)],
+    scene,
+  )
+}
+
+// Runs a command that has to succeed, and returns what it printed.
+fn papers(arguments: Str) -> Text {
+  result = run_command(arguments)
+  expect (result.exit_code, result.stderr) == (0, "")
+  result.stdout
+}
+
+// Runs a command that has to be refused without changing the log, and returns its message.
+fn refusal(arguments: Str) -> Text {
+  before = read_file("log.csv")
+  result = run_command(arguments)
+  expect (result.exit_code, result.stdout) == (1, "")
+  expect read_file("log.csv") == before
+  result.stderr.trim_prefix("papers: ").trim_end()
+}
+
+test "each entry adds one row, and only once" with scenarios {
+  with_log("", () => {
+    expect papers("add-client Ortiz 'Ortiz, Bo'") == "Logged in row 3.\n"
+    _ = papers("event lee new-job Acme 2026-03-01")
+    _ = papers("receive lee 1098 =Chase 2026 -a 'Elm St'")
+    _ = papers("waive lee W-2 Acme 2026 -r 'never started'")
+    expect papers("event lee new-job ' Acme' 2026-03-01") == "That's already logged, in row 4.\n"
+    expect read_file("log.csv") == header + """
+      lee,client,Ann Lee,,,,
+      ortiz,client,"Ortiz, Bo",,,,
+      lee,event,new-job,Acme,,2026-03-01,
+      "lee","arrival","1098","Elm St","'=Chase","2026",""
+      lee,waiver,W-2,Acme,,2026,never started
+
+      """
+  })
+}
+
+test "a mistake in an entry or a file is refused, and changes nothing" with scenarios {
+  with_log("", () => {
+    expect refusal("receive le W-2 Acme 2026") == "no client has the id \"le\""
+    expect refusal("add-client lee 'Bo Lee'") == "the id lee belongs to Ann Lee"
+
+    write_file("log.csv", "{header}\nbo,arrival,W-2,,Acme,2026,\n")
+    expect refusal("add-client cy Cy") == "log.csv, row 3: no client has the id \"bo\""
+    write_file("log.csv", "{header}bo,client\n")
+    expect refusal("add-client cy Cy")
+      == "log.csv: a row has a different number of cells than the header, on line 2"
+    write_file("rules.txt", "rule a implies b")
+    expect refusal("add-client cy Cy") == "rules.txt, line 1: no line above declares the paper a"
+
+    expect run_command("receive lee").exit_code == 2
+    expect run_command("-f elsewhere add-client cy Cy").exit_code == 3
+  })
+}
+
+test "a row is added to a spreadsheet's file in that file's own layout" with scenarios {
+  with_log("", () => {
+    saved = "\u{feff}Note,Mine,Period,Issuer,Account,What,Entry,Client,,\r\n,x,,,,Ann,client,lee,,"
+    write_file("log.csv", saved)
+    _ = papers("add-client bo Bo")
+    expect read_file("log.csv") == "{saved}\r\n,,,,,Bo,client,bo,,"
+  })
+}
+
+table Writer | arguments: Str {
+  client     | "add-client bo Bo"
+  arrival    | "receive lee W-2 Acme 2026"
+  event      | "event lee left-job Acme 2026-05-01"
+}
+
+const last_year = "lee,arrival,W-2,,Acme,2025,\n"
+
+test "two commands at once act as if one ran after the other" (first: Writer, second: Writer)
+    with scenarios {
+  with_log(last_year, () => check_concurrent(first.arguments, second.arguments))
+}
+
+test "whatever fails, the log is the old one or the new one" with scenarios {
+  with_log(last_year, () => check_all_or_nothing("receive lee W-2 Acme 2026"))
 }

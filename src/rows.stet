@@ -31,6 +31,25 @@ pub fn parse(text: Str) -> List<Numbered> {
   found
 }
 
+// Returns the file with one more row. The rest stays as it was, byte for byte.
+pub fn with_row(text: Str, row: Row) -> Text {
+  cells = open(text).names.map(column => row.cell(column))
+  csv.with_changes(text, csv.Writer.for_people(','), [:append(cells)])
+}
+
+fn Row.cell(self, column: Str) -> Text {
+  match column {
+    "client" => @client
+    "entry" => @entry
+    "what" => @what
+    "account" => @account
+    "issuer" => @issuer
+    "period" => @period
+    "note" => @note
+    else => ""
+  }
+}
+
 // Staff may reorder the columns, or add their own.
 fn open(text: Str) -> csv.Reader {
   var reader = csv.named_reader(text, ',')
