@@ -1,6 +1,7 @@
 // The firm's folder. This is the only module that touches files.
 import io
 import ./entries { Outcome }
+import ./log { Log }
 import ./rows
 import ./rules { Rules }
 
@@ -18,6 +19,10 @@ fn save_unless_present(path: Path, text: Str) {
 fn log_path(folder: Path) -> Path { "{folder}/log.csv" }
 
 fn read_rules(folder: Path) -> Rules { rules.parse(io.read_text("{folder}/rules.txt")) }
+
+pub fn read(folder: Path) -> Log {
+  Log(read_rules(folder), rows.parse(io.read_text(log_path(folder))))
+}
 
 // Replaces the log with what `change` makes of it, while other runs wait. Returns its message.
 pub fn change_log<E>(folder: Path, change: pure fn(Rules, Str) -> Outcome fails E) -> Text {

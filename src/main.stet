@@ -6,6 +6,8 @@ import system
 import ./entries
 import ./folder
 import ./log
+import ./periods
+import ./reports
 import ./rows { Row }
 import ./rules
 
@@ -22,6 +24,10 @@ type Command =
   | receive(client: Text, kind: Text, issuer: Text, period: Text, Receive)  // log a paper's arrival
   | event(client: Text, event: Text, account: Text, date: Text)  // log a change, such as a new job
   | waive(client: Text, kind: Text, account: Text, period: Text, Waive)  // do without a paper
+  | checklist(client: Text, year: Year)  // show all that's expected of one client
+  | status(year: Year)  // list the files that are ready, and those that aren't
+
+type Year = periods.Year where it >= 1000, "needs four digits"
 
 data Receive {
   account: Text?,  // the job, account or property that the paper is about
@@ -63,6 +69,11 @@ fn run(place: Path, command: Command) -> Text {
       period,
       note: options.reason,
     })
+    :checklist(client, year) => {
+      book = folder.read(place)
+      reports.checklist(book.client(client), book.rules, year)
+    }
+    :status(year) => reports.status(folder.read(place), year)
   }
 }
 

@@ -106,3 +106,60 @@ test "two commands at once act as if one ran after the other" (first: Writer, se
 test "whatever fails, the log is the old one or the new one" with scenarios {
   with_log(last_year, () => check_all_or_nothing("receive lee W-2 Acme 2026"))
 }
+
+// Ann changed jobs and sold her rental, Bo has sent everything, and Cy is new.
+const season = """
+  ortiz,client,Bo Ortiz,,,,
+  cy,client,Cy Young,,,,
+  ortiz,arrival,W-2,,Initech,2025,
+  ortiz,arrival,W-2,,Initech,2026,
+  lee,arrival,W-2,,Acme,2025,
+  lee,arrival,1098,12 Elm St,Chase,2025,
+  lee,arrival,rent-statement,12 Elm St,Keystone,2025,
+  lee,event,left-job,Acme,,2025-12-19,
+  lee,event,new-job,Globex,,2026-01-05,
+  lee,event,sold-rental,12 Elm St,,2026-06-30,
+  lee,arrival,rent-statement,12 Elm St,Keystone,2026-02,
+  lee,arrival,sale-statement,12 Elm St,Title Co,2026-06-30,
+  lee,waiver,insurance,12 Elm St,,2026,paid from escrow
+  lee,arrival,W-2,,Acme,2026,
+
+  """
+
+test "a checklist shows each item, and why it's expected" with scenarios {
+  with_log(season, () => {
+    expect papers("checklist lee 2026") == """
+      Ann Lee (lee), 2026: waiting for 5 items
+        STATUS    ACCOUNT    PAPER           ISSUER    NOTE
+        extra     Acme       W-2             Acme      the account is closed
+        MISSING   12 Elm St  1098            Chase     supplied in an earlier year
+        MISSING   12 Elm St  rent-statement  Keystone  January 1 to January 31, 2026; March 1 to June 30, 2026
+        received  12 Elm St  sale-statement  Title Co
+        MISSING   12 Elm St  property-tax    (any)     implied by 1098
+        waived    12 Elm St  insurance       (any)     paid from escrow
+        MISSING   12 Elm St  1099-S          (any)     implied by sale-statement
+        MISSING   Globex     W-2             (any)     new-job on 2026-01-05
+
+      """
+
+    expect papers("checklist lee 2027").starts_with("Ann Lee (lee), 2027: waiting for 1 item\n")
+    expect papers("checklist cy 2026") == "Cy Young (cy), 2026: nothing is expected\n"
+    expect run_command("checklist lee 26").exit_code == 2
+  })
+}
+
+test "status lists the files that are ready to start" with scenarios {
+  with_log(season, () => {
+    expect papers("status 2026") == """
+      Ready to start (1):
+        ortiz  Bo Ortiz
+      Waiting (1):
+        lee  Ann Lee  5 items
+      Nothing expected (1):
+        cy  Cy Young
+
+      """
+
+    expect papers("status 2027").starts_with("No file is ready to start.\nWaiting (2):\n")
+  })
+}
