@@ -114,6 +114,14 @@ pub fn checklist(all: [Account], implications: [Implication], year: Span) -> Lis
   items
 }
 
+// Returns the items to ask the client for.
+pub fn owed(items: [Item]) -> List<Item> {
+  claim every item in items { result.has(item) == item.is_owed() }
+  claim every item in result { items.has(item) }
+
+  items.filter(item => item.is_owed())
+}
+
 pub type Standing = ready | waiting | nothing_expected
 
 pub fn standing(items: [Item]) -> Standing {

@@ -2,6 +2,8 @@
 import io
 import ./entries { Outcome }
 import ./log { Log }
+import ./periods { Year }
+import ./requests
 import ./rows
 import ./rules { Rules }
 
@@ -37,4 +39,30 @@ pub fn change_log<E>(folder: Path, change: pure fn(Rules, Str) -> Outcome fails 
   })
 
   message
+}
+
+const request_suffix = ".request.txt"
+
+// Makes requests/YEAR hold a letter for each client who owes something, and for nobody else.
+// Returns the log that they were written from, and how many there are.
+pub fn write_requests(folder: Path, year: Year) -> (Log, Int) {
+  // The log is read under this lock, so that a slow run can't replace a later run's letters.
+  _lock = io.lock("{folder}/")
+  book = read(folder)
+  letters = requests.letters(book, year)
+
+  outbox: Path = "{folder}/requests/{year}"
+  io.make_folders(outbox)
+  for name in io.list_names(outbox) {
+    if name.strip_suffix(request_suffix) is some(id) and not letters.has(id) {
+      io.remove("{outbox}/{name}", durable: false)
+    }
+  }
+
+  for id, text in letters {
+    io.save("{outbox}/{id}{request_suffix}", text, durable: false)
+  }
+
+  io.sync_tree(outbox)
+  (book, letters.size)
 }

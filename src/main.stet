@@ -26,6 +26,7 @@ type Command =
   | waive(client: Text, kind: Text, account: Text, period: Text, Waive)  // do without a paper
   | checklist(client: Text, year: Year)  // show all that's expected of one client
   | status(year: Year)  // list the files that are ready, and those that aren't
+  | requests(year: Year)  // write a request for each client who owes something
 
 type Year = periods.Year where it >= 1000, "needs four digits"
 
@@ -74,6 +75,10 @@ fn run(place: Path, command: Command) -> Text {
       reports.checklist(book.client(client), book.rules, year)
     }
     :status(year) => reports.status(folder.read(place), year)
+    :requests(year) => {
+      (book, count) = folder.write_requests(place, year)
+      "Wrote {count.with_noun("request", "requests")} in requests/{year}.\n{reports.status(book, year)}"
+    }
   }
 }
 

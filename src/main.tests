@@ -94,6 +94,7 @@ table Writer | arguments: Str {
   client     | "add-client bo Bo"
   arrival    | "receive lee W-2 Acme 2026"
   event      | "event lee left-job Acme 2026-05-01"
+  letters    | "requests 2026"
 }
 
 const last_year = "lee,arrival,W-2,,Acme,2025,\n"
@@ -162,4 +163,56 @@ test "status lists the files that are ready to start" with scenarios {
 
     expect papers("status 2027").starts_with("No file is ready to start.\nWaiting (2):\n")
   })
+}
+
+test "a request asks for just what's missing, to the day" with scenarios {
+  with_log(season, () => {
+    expect papers("requests 2026") == "Wrote 1 request in requests/2026.\n{papers("status 2026")}"
+    expect read_file(each("requests/2026/ortiz.request.txt", "requests/2026/cy.request.txt"))
+      is none
+    expect read_file("requests/2026/lee.request.txt") == """
+      Subject: Papers we still need for 2026
+
+      Dear Ann Lee,
+
+      To start on your 2026 return, we still need the following.
+
+      12 Elm St
+        - Form 1098 (mortgage interest) from Chase
+        - Rent statements from Keystone, covering:
+            January 1 to January 31, 2026
+            March 1 to June 30, 2026
+        - Property tax bill
+        - Form 1099-S (proceeds of the sale)
+
+      Globex
+        - Form W-2 (wages) [new job, January 5, 2026]
+
+      There's no need to send anything else again. If one of these no longer applies,
+      or something has changed that we haven't heard about, please let us know.
+
+      Thank you,
+      Your accountants
+
+      """
+  })
+}
+
+test "a request that's out of date is removed, and other files are left alone" with scenarios {
+  with_log(last_year, () => {
+    _ = papers("requests 2026")
+    _ = papers("requests 2027")
+    write_file("requests/2026/lee.txt", "my own copy")
+    _ = papers("receive lee W-2 Acme 2026")
+
+    expect papers("requests 2026")
+      .starts_with("Wrote 0 requests in requests/2026.\nReady to start (1)")
+    expect read_file("requests/2026/lee.request.txt") is none
+    expect read_file("requests/2026/lee.txt") == "my own copy"
+    expect read_file("requests/2027/lee.request.txt") is not none
+  })
+}
+
+test "requests that were cut short are finished by running the command again" with scenarios {
+  with_log(season, () => check_all_or_nothing("requests 2027", reads: ["status 2027"]))
 }

@@ -20,9 +20,7 @@ pub fn checklist(client: Client, firm: Rules, year: Year) -> Text {
   "{client.name} ({client.id}), {year}: {summary}\n{table_of(client.accounts, firm, year)}"
 }
 
-fn owed_count(items: [Item]) -> Text {
-  items.count(item => item.is_owed()).with_noun("item", "items")
-}
+fn owed_count(items: [Item]) -> Text { checklists.owed(items).size.with_noun("item", "items") }
 
 // Has a line for each of these accounts' items.
 pub fn table_of(all: [Account], firm: Rules, year: Year) -> Text {

@@ -1,0 +1,50 @@
+// The letters that ask clients for what's missing.
+import ./checklists { Item }
+import ./clients { Client, Id }
+import ./days { Span }
+import ./log { Log }
+import ./periods { Year }
+
+// Returns one letter for each client who owes something.
+pub fn letters(book: Log, year: Year) -> Map<Id, Text> {
+  var found = Map<Id, Text>()
+  for _, client in book.clients {
+    owed = checklists.owed(client.checklist(book.rules, year))
+    if not owed.is_empty() {
+      found[client.id] = letter(client.name, owed, year, book.rules.firm)
+    }
+  }
+
+  found
+}
+
+// An account's items have to be next to each other.
+fn letter(name: Str, owed: [Item], year: Year, firm: Str?) -> Text {
+  var text = "Subject: Papers we still need for {year}\n\nDear {name},\n\n"
+  text.add("To start on your {year} return, we still need the following.\n")
+
+  for at, item in owed {
+    if at == 0 or owed[at - 1].account != item.account { text.add("\n{item.account}\n") }
+    text.add(item_lines(item))
+  }
+
+  text.add("\nThere's no need to send anything else again. If one of these no longer applies,\n")
+  text.add("or something has changed that we haven't heard about, please let us know.\n\n")
+  text.add(if firm is some(signature) { "Thank you,\n{signature}\n" } else { "Thank you.\n" })
+  text
+}
+
+fn item_lines(item: Item) -> Text {
+  var text = "  - {item.paper.kind.title}"
+  if item.paper.issuer is some(issuer) { text.add(" from {issuer.text}") }
+  if item.paper.reason is :event(event) {
+    text.add(
+      " [{event.what.name.replace("-", " ")}, {periods.describe(Span { first: event.day, last: event.day })}]"
+    )
+  }
+
+  :gaps(spans) = item.status else return "{text}\n"
+  text.add(", covering:\n")
+  for span in spans { text.add("      {periods.describe(span)}\n") }
+  text
+}
