@@ -1,7 +1,9 @@
-// Adds what staff type to the log.
+// Adds what staff type to the log, and undoes their mistakes.
 import unicode
-import ./log { Log }
-import ./rows { Row }
+import ./clients
+import ./log { Log, refusal }
+import ./reports
+import ./rows { BadRow, Numbered, Row }
 import ./rules { Rules }
 
 // The log's new text, and what to tell the person who changed it.
@@ -34,4 +36,28 @@ fn trimmed(row: Row) -> Row {
     period: unicode.trim(row.period),
     note: unicode.trim(row.note),
   }
+}
+
+pub fn rows_of(text: Str, client: Str) -> List<Numbered> {
+  id = clients.parse_id(client)
+  found = rows.parse(text).filter(one => id is not none and clients.parse_id(one.row.client) == id)
+  if found.is_empty() { fail refusal("no client has the id \"{client}\"") }
+  found
+}
+
+// The client has to be named too, so that a mistyped number can't undo someone else's row.
+pub fn undo(firm: Rules, text: Str, client: Str, number: Int) -> Outcome {
+  target = rows_of(text, client).first_where(one => one.number == number)
+    else fail refusal("row {number} isn't one of {client}'s")
+
+  if target.row.is_undone() {
+    return Outcome { text, message: "Row {number} is already undone.\n" }
+  }
+
+  changed = rows.with_undone(text, target)
+  _ = Log(firm, rows.parse(changed)) catch BadRow(e) {
+    fail refusal("without row {number}, row {e.number} would be wrong: {e.message}")
+  }
+
+  Outcome { text: changed, message: "Undid this row:\n{reports.history([target])}" }
 }

@@ -22,9 +22,9 @@ fn log_path(folder: Path) -> Path { "{folder}/log.csv" }
 
 fn read_rules(folder: Path) -> Rules { rules.parse(io.read_text("{folder}/rules.txt")) }
 
-pub fn read(folder: Path) -> Log {
-  Log(read_rules(folder), rows.parse(io.read_text(log_path(folder))))
-}
+pub fn log_text(folder: Path) -> Text { io.read_text(log_path(folder)) }
+
+pub fn read(folder: Path) -> Log { Log(read_rules(folder), rows.parse(log_text(folder))) }
 
 // Replaces the log with what `change` makes of it, while other runs wait. Returns its message.
 pub fn change_log<E>(folder: Path, change: pure fn(Rules, Str) -> Outcome fails E) -> Text {

@@ -21,7 +21,7 @@ pub fn Log.new(take firm: Rules, all: [Numbered]) -> Log {
   var log = Log { rules: firm }
   for is_client in [true, false] {
     for one in all {
-      if (entry_of(one.row) == Entry.client) != is_client { continue }
+      if one.row.is_undone() or (entry_of(one.row) == Entry.client) != is_client { continue }
       log.add(one.row) catch e { fail BadRow { number: one.number, message: e.message } }
     }
   }

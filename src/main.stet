@@ -24,6 +24,8 @@ type Command =
   | receive(client: Text, kind: Text, issuer: Text, period: Text, Receive)  // log a paper's arrival
   | event(client: Text, event: Text, account: Text, date: Text)  // log a change, such as a new job
   | waive(client: Text, kind: Text, account: Text, period: Text, Waive)  // do without a paper
+  | history(client: Text)  // list what's logged for a client, by row
+  | undo(client: Text, row: Int)  // take back a row that was logged by mistake
   | checklist(client: Text, year: Year)  // show all that's expected of one client
   | status(year: Year)  // list the files that are ready, and those that aren't
   | requests(year: Year)  // write a request for each client who owes something
@@ -70,6 +72,9 @@ fn run(place: Path, command: Command) -> Text {
       period,
       note: options.reason,
     })
+    :history(client) => reports.history(entries.rows_of(folder.log_text(place), client))
+    :undo(client, row) =>
+      folder.change_log(place, (firm, text) => entries.undo(firm, text, client, row))
     :checklist(client, year) => {
       book = folder.read(place)
       reports.checklist(book.client(client), book.rules, year)

@@ -94,6 +94,7 @@ table Writer | arguments: Str {
   client     | "add-client bo Bo"
   arrival    | "receive lee W-2 Acme 2026"
   event      | "event lee left-job Acme 2026-05-01"
+  undo       | "undo lee 3"
   letters    | "requests 2026"
 }
 
@@ -105,7 +106,7 @@ test "two commands at once act as if one ran after the other" (first: Writer, se
 }
 
 test "whatever fails, the log is the old one or the new one" with scenarios {
-  with_log(last_year, () => check_all_or_nothing("receive lee W-2 Acme 2026"))
+  with_log(last_year, () => check_all_or_nothing(each("receive lee W-2 Acme 2026", "undo lee 3")))
 }
 
 // Ann changed jobs and sold her rental, Bo has sent everything, and Cy is new.
@@ -215,4 +216,37 @@ test "a request that's out of date is removed, and other files are left alone" w
 
 test "requests that were cut short are finished by running the command again" with scenarios {
   with_log(season, () => check_all_or_nothing("requests 2027", reads: ["status 2027"]))
+}
+
+test "an undone row no longer counts, but stays in the history" with scenarios {
+  with_log("{last_year}\nlee,arrival,W-2,,Acme,2026,\nbo,client,Bo,,,,\n", () => {
+    expect papers("undo lee 5") == """
+      Undid this row:
+        ROW  ENTRY    WHAT  ACCOUNT  ISSUER  PERIOD  NOTE
+        5    arrival  W-2            Acme    2026
+
+      """
+
+    expect papers("undo lee 5") == "Row 5 is already undone.\n"
+    expect papers("checklist lee 2026").starts_with("Ann Lee (lee), 2026: waiting for 1 item\n")
+    expect papers("history lee").lines() == [
+      "  ROW  ENTRY           WHAT     ACCOUNT  ISSUER  PERIOD  NOTE",
+      "  2    client          Ann Lee",
+      "  3    arrival         W-2               Acme    2025",
+      "  5    undone arrival  W-2               Acme    2026",
+    ]
+
+    expect refusal("undo lee 6") == "row 6 isn't one of lee's"
+    expect refusal("undo lee 2")
+      == "without row 2, row 3 would be wrong: no client has the id \"lee\""
+    expect refusal("history cy") == "no client has the id \"cy\""
+  })
+}
+
+test "a row that stops the log from being read can be undone" with scenarios {
+  with_log("lee,arrival,W-2,,Acme,Mar-26,\n", () => {
+    expect refusal("status 2026").starts_with("log.csv, row 3: \"Mar-26\" isn't a period")
+    _ = papers("undo lee 3")
+    _ = papers("status 2026")
+  })
 }

@@ -7,6 +7,7 @@ import ./clients { Client }
 import ./days { Span }
 import ./log { Log }
 import ./periods { Year }
+import ./rows { Numbered }
 import ./rules { Rules }
 
 pub fn checklist(client: Client, firm: Rules, year: Year) -> Text {
@@ -108,6 +109,16 @@ pub fn status(book: Log, year: Year) -> Text {
   }
 
   text
+}
+
+pub fn history(all: [Numbered]) -> Text {
+  var lines: List<List<Text>> = [["ROW", "ENTRY", "WHAT", "ACCOUNT", "ISSUER", "PERIOD", "NOTE"]]
+  for one in all {
+    row = one.row
+    lines.push(["{one.number}", row.entry, row.what, row.account, row.issuer, row.period, row.note])
+  }
+
+  indented_table(lines)
 }
 
 fn indented_table(lines: [List<Text>]) -> Text {

@@ -13,6 +13,11 @@ pub data Row {
 
 Row is csv.Csv
 
+// An undone row stays in the file, as a record and so that no other row's number changes.
+const undone_prefix = "undone "
+
+pub fn Row.is_undone(self) -> Bool { @entry.lower_ascii().starts_with(undone_prefix) }
+
 // Rows are numbered as in a spreadsheet, where the header is row 1.
 pub data Numbered { number: Size, row: Row }
 
@@ -35,6 +40,12 @@ pub fn parse(text: Str) -> List<Numbered> {
 pub fn with_row(text: Str, row: Row) -> Text {
   cells = open(text).names.map(column => row.cell(column))
   csv.with_changes(text, csv.Writer.for_people(','), [:append(cells)])
+}
+
+pub fn with_undone(text: Str, target: Numbered) -> Text {
+  column = open(text).names.find("entry") else panic("open checks the columns")
+  change = csv.Change.set(target.number, column, "{undone_prefix}{target.row.entry}")
+  csv.with_changes(text, csv.Writer.for_people(','), [change])
 }
 
 fn Row.cell(self, column: Str) -> Text {
