@@ -12,9 +12,19 @@ pub type Id = Text
 
 pub fn parse_id(typed: Str) -> Id? { Id.of(typed.trim().lower_ascii()) }
 
-pub data Client { id: Id, name: Text, accounts: List<Account> = [] }
+pub data Client {
+  id: Id,
+  name: Text,
+  last_year: periods.Year? = none,  // Set once they have left the firm.
+  accounts: List<Account> = [],
+}
+
+pub fn Client.has_left_by(self, year: periods.Year) -> Bool {
+  @last_year is some(last) and last < year
+}
 
 pub fn Client.checklist(self, firm: Rules, year: periods.Year) -> List<Item> {
+  if @has_left_by(year) { return [] }
   checklists.checklist(@accounts, firm.implications, periods.days_of(year))
 }
 

@@ -8,7 +8,7 @@ import ./rows { BadRow, Numbered, Row }
 import ./rules { Kind, Rules }
 
 // The words that can be in the column `entry`.
-pub type Entry = client | arrival | event | waiver
+pub type Entry = client | departure | arrival | event | waiver
 
 pub data Refusal { message: Text }
 
@@ -38,6 +38,7 @@ pub fn Log.add(edit self, row: Row) {
 
   match entry {
     :client => @add_client(row)
+    :departure => @add_departure(row)
     :arrival => @add_arrival(row)
     :event => @add_event(row)
     :waiver => @add_waiver(row)
@@ -50,6 +51,13 @@ fn Log.add_client(edit self, row: Row) {
 
   if @clients.get(id) is some(other) { fail refusal("the id {id} belongs to {other.name}") }
   @clients[id] = Client { id, name: name_in("client's name", row.what).text }
+}
+
+fn Log.add_departure(edit self, row: Row) {
+  year = periods.parse_year(row.period) else fail refusal("\"{row.period}\" isn't a year")
+  edit client = @clients[@client(row.client).id]
+  if client.last_year is some(last) { fail refusal("{client.id}'s last year is already {last}") }
+  client.last_year = year
 }
 
 // An arrival with no account belongs to one that's named after its issuer.

@@ -21,6 +21,7 @@ data Options {
 type Command =
   | init  // start a folder, with sample rules and an empty log
   | add_client(id: Text, name: Text)  // add a client, under a short id such as lee-ann
+  | end_client(client: Text, last_year: Year)  // stop asking a client who has left
   | receive(client: Text, kind: Text, issuer: Text, period: Text, Receive)  // log a paper's arrival
   | event(client: Text, event: Text, account: Text, date: Text)  // log a change, such as a new job
   | waive(client: Text, kind: Text, account: Text, period: Text, Waive)  // do without a paper
@@ -53,6 +54,7 @@ fn run(place: Path, command: Command) -> Text {
       "Ready. Edit rules.txt to suit the firm.\n"
     }
     :add_client(client, what) => add(place, Row { client, entry: "client", what })
+    :end_client(client, year) => add(place, Row { client, entry: "departure", period: "{year}" })
     :receive(client, what, issuer, period, options) => add(place, Row {
       client,
       entry: "arrival",

@@ -250,3 +250,17 @@ test "a row that stops the log from being read can be undone" with scenarios {
     _ = papers("status 2026")
   })
 }
+
+test "a client who has left is asked for their last year, and no later one" with scenarios {
+  with_log(last_year, () => {
+    _ = papers("end-client lee 2026")
+    expect papers("requests 2026").starts_with("Wrote 1 request ")
+    expect papers("requests 2027")
+      == "Wrote 0 requests in requests/2027.\nNo file is ready to start.\n"
+    expect papers("checklist lee 2027") == "Ann Lee (lee), 2027: no longer a client\n"
+    expect refusal("end-client lee 2027") == "lee's last year is already 2026"
+
+    _ = papers("undo lee 4")
+    expect papers("requests 2027").starts_with("Wrote 1 request ")
+  })
+}

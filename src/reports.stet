@@ -11,6 +11,9 @@ import ./rows { Numbered }
 import ./rules { Rules }
 
 pub fn checklist(client: Client, firm: Rules, year: Year) -> Text {
+  title = "{client.name} ({client.id}), {year}"
+  if client.has_left_by(year) { return "{title}: no longer a client\n" }
+
   items = client.checklist(firm, year)
   summary = match checklists.standing(items) {
     :ready => "ready to start"
@@ -18,7 +21,7 @@ pub fn checklist(client: Client, firm: Rules, year: Year) -> Text {
     :nothing_expected => "nothing is expected"
   }
 
-  "{client.name} ({client.id}), {year}: {summary}\n{table_of(client.accounts, firm, year)}"
+  "{title}: {summary}\n{table_of(client.accounts, firm, year)}"
 }
 
 fn owed_count(items: [Item]) -> Text { checklists.owed(items).size.with_noun("item", "items") }
@@ -95,6 +98,7 @@ table heading(standing: Standing) -> Str {
 pub fn status(book: Log, year: Year) -> Text {
   var groups = Map<Standing, List<List<Text>>>()
   for _, client in book.clients {
+    if client.has_left_by(year) { continue }
     items = client.checklist(book.rules, year)
     standing = checklists.standing(items)
     var line: List<Text> = [client.id, client.name]
