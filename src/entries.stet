@@ -1,6 +1,7 @@
 // Adds what staff type to the log, and undoes their mistakes.
 import unicode
 import ./clients
+import ./filing
 import ./log { Log, refusal }
 import ./reports
 import ./rows { BadRow, Numbered, Row }
@@ -13,7 +14,11 @@ pub data Outcome { text: Text, message: Text }
 pub fn add(firm: Rules, text: Str, typed: Row) -> Outcome {
   all = rows.parse(text)
   var book = Log(firm, all)
-  row = trimmed(typed)
+  var row = trimmed(typed)
+  if log.entry_of(row) == log.Entry.arrival and row.account.is_empty() {
+    row.account = account_cell(book, row)
+  }
+
   if all.first_where(one => one.row == row) is some(same) {
     return Outcome { text, message: "That's already logged, in row {same.number}.\n" }
   }
@@ -22,6 +27,19 @@ pub fn add(firm: Rules, text: Str, typed: Row) -> Outcome {
   changed = rows.with_row(text, row)
   added = rows.parse(changed).last() else panic("a row was just added")
   Outcome { text: changed, message: "Logged in row {added.number}.\n" }
+}
+
+// The cell stays empty for the account that's named after the issuer.
+fn account_cell(book: Log, row: Row) -> Text {
+  issuer = log.name_in("issuer", row.issuer)
+  account = filing.account_for(
+    book.client(row.client),
+    book.rules,
+    book.kind(row.what),
+    issuer,
+    log.period_in(row.period),
+  )
+  if account.key == issuer.key { "" } else { account.text }
 }
 
 // Cells are trimmed when they're read, so this makes the row that's checked the one that's read

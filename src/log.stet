@@ -29,7 +29,7 @@ pub fn Log.new(take firm: Rules, all: [Numbered]) -> Log {
   log
 }
 
-fn entry_of(row: Row) -> Entry? { Entry.from_name(row.entry.lower_ascii()) }
+pub fn entry_of(row: Row) -> Entry? { Entry.from_name(row.entry.lower_ascii()) }
 
 pub fn Log.add(edit self, row: Row) {
   entry = entry_of(row) else fail refusal(

@@ -264,3 +264,33 @@ test "a client who has left is asked for their last year, and no later one" with
     expect papers("requests 2027").starts_with("Wrote 1 request ")
   })
 }
+
+fn last_row() -> Text {
+  (read_file("log.csv") else panic("there's a log")).lines().last() else panic("it has a header")
+}
+
+test "a paper goes to the account that its issuer sent it for before" with scenarios {
+  with_log(season, () => {
+    _ = papers("receive lee 1098 chase 2026")
+    expect last_row() == "lee,arrival,1098,12 Elm St,chase,2026,"
+    expect papers("receive lee 1098 chase 2026").starts_with("That's already logged")
+
+    _ = papers("receive lee W-2 Globex 2026")
+    expect last_row() == "lee,arrival,W-2,,Globex,2026,"
+    _ = papers("receive lee 1099-INT Chase 2026")
+    expect last_row() == "lee,arrival,1099-INT,,Chase,2026,"
+  })
+}
+
+test "staff are asked when a paper could be for more than one account" with scenarios {
+  with_log(season, () => {
+    expect refusal("receive lee property-tax County 2026")
+      == `which account is this property-tax for? Add --account "12 Elm St" or --account "County"`
+
+    _ = papers("event lee refinanced 'Oak Ave' 2026-02-01")
+    question = `which account is this 1098 for? Add --account "12 Elm St" or --account "Oak Ave" or --account "Chase"`
+    expect refusal("receive lee 1098 Chase 2026") == question
+    _ = papers("receive lee 1098 Chase 2026 -a 'Oak Ave'")
+    expect refusal("receive lee 1098 Chase 2027") == question
+  })
+}
