@@ -9,12 +9,22 @@ pub data Event { what: EventType, day: Day }
 // A waiver with no issuer applies to them all.
 pub data Waiver { kind: Kind, issuer: Name?, period: Span, reason: Text }
 
+pub type Fact = arrival(Arrival) | event(Event) | waiver(Waiver)
+
 // These lists are in the order of the log, which needn't be the order of their dates.
 pub data Account {
   name: Name,
   arrivals: List<Arrival> = [],
   events: List<Event> = [],
   waivers: List<Waiver> = [],
+}
+
+pub fn Account.add(edit self, take fact: Fact) {
+  match take fact {
+    :arrival(arrival) => @arrivals.push(arrival)
+    :event(event) => @events.push(event)
+    :waiver(waiver) => @waivers.push(waiver)
+  }
 }
 
 // A closing is in force from the next day, until an opening that's dated after it.

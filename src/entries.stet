@@ -1,6 +1,7 @@
 // Adds what staff type to the log, and undoes their mistakes.
 import unicode
 import ./clients
+import ./feedback
 import ./filing
 import ./log { Log, refusal }
 import ./reports
@@ -26,20 +27,17 @@ pub fn add(firm: Rules, text: Str, typed: Row) -> Outcome {
   book.add(row)
   changed = rows.with_row(text, row)
   added = rows.parse(changed).last() else panic("a row was just added")
-  Outcome { text: changed, message: "Logged in row {added.number}.\n" }
+  Outcome {
+    text: changed,
+    message: "Logged in row {added.number}.\n{feedback.describe(book, row)}",
+  }
 }
 
 // The cell stays empty for the account that's named after the issuer.
 fn account_cell(book: Log, row: Row) -> Text {
-  issuer = log.name_in("issuer", row.issuer)
-  account = filing.account_for(
-    book.client(row.client),
-    book.rules,
-    book.kind(row.what),
-    issuer,
-    log.period_in(row.period),
-  )
-  if account.key == issuer.key { "" } else { account.text }
+  arrival = book.arrival_in(row)
+  account = filing.account_for(book.client(row.client), book.rules, arrival)
+  if account.key == arrival.issuer.key { "" } else { account.text }
 }
 
 // Cells are trimmed when they're read, so this makes the row that's checked the one that's read

@@ -1,6 +1,6 @@
 // Finds the account for a paper when staff don't name one. A paper that's filed under the wrong
 // account would be requested again, so this asks when it can't tell.
-import ./accounts { Account }
+import ./accounts { Account, Arrival }
 import ./clients { Client }
 import ./days { Span }
 import ./expectations
@@ -9,7 +9,8 @@ import ./names { Name }
 import ./periods
 import ./rules { Kind, Rules }
 
-pub fn account_for(client: Client, firm: Rules, kind: Kind, issuer: Name, period: Span) -> Name {
+pub fn account_for(client: Client, firm: Rules, arrival: Arrival) -> Name {
+  Arrival { kind, issuer, period } = arrival
   year = periods.days_of(periods.year_of(period.last))
   var usual = List<Name>(), awaiting = List<Name>()
   for account in client.accounts {

@@ -1,7 +1,6 @@
 // Turns the log's rows into clients and their accounts, and refuses any row that makes no sense.
-import ./accounts { Arrival, Event, Waiver }
+import ./accounts { Arrival, Event, Fact, Waiver }
 import ./clients { Client }
-import ./days { Span }
 import ./names { Name }
 import ./periods
 import ./rows { BadRow, Numbered, Row }
@@ -39,9 +38,11 @@ pub fn Log.add(edit self, row: Row) {
   match entry {
     :client => @add_client(row)
     :departure => @add_departure(row)
-    :arrival => @add_arrival(row)
-    :event => @add_event(row)
-    :waiver => @add_waiver(row)
+    :arrival | :event | :waiver => {
+      (account, fact) = @fact_in(row) else panic("these entries are facts")
+      edit client = @clients[@client(row.client).id]
+      client.account_or_new(account).add(fact)
+    }
   }
 }
 
@@ -60,38 +61,46 @@ fn Log.add_departure(edit self, row: Row) {
   client.last_year = year
 }
 
-// An arrival with no account belongs to one that's named after its issuer.
-fn Log.add_arrival(edit self, row: Row) {
-  issuer = name_in("issuer", row.issuer)
-  arrival = Arrival { kind: @kind(row.what), issuer, period: period_in(row.period) }
-  account = if row.account.is_empty() { issuer } else { name_in("account", row.account) }
-  edit client = @clients[@client(row.client).id]
-  client.account_or_new(account).arrivals.push(arrival)
+// Returns what the row says, and of which account, or none if it isn't about an account.
+pub fn Log.fact_in(self, row: Row) -> (Name, Fact)? {
+  fact: Fact = match try entry_of(row) {
+    :client | :departure => return none
+    :arrival => :arrival(@arrival_in(row))
+    :event => :event(@event_in(row))
+    :waiver => :waiver(@waiver_in(row))
+  }
+
+  // An arrival with no account belongs to one that's named after its issuer.
+  if fact is :arrival(arrival) and row.account.is_empty() { return (copy arrival.issuer, fact) }
+  (name_in("account", row.account), fact)
 }
 
-fn Log.add_event(edit self, row: Row) {
-  what = @rules.event(row.what) else fail refusal(
-    "rules.txt has no event \"{row.what}\". It has {@rules.events.map((_, one) => one.name).join(", ")}"
-  )
+pub fn Log.arrival_in(self, row: Row) -> Arrival {
+  Arrival {
+    kind: @kind(row.what),
+    issuer: name_in("issuer", row.issuer),
+    period: periods.parse(row.period) else fail not_a_period(row.period),
+  }
+}
+
+fn Log.event_in(self, row: Row) -> Event {
+  what = @rules.event(row.what) else {
+    known = @rules.events.map((_, one) => one.name).join(", ")
+    fail refusal("rules.txt has no event \"{row.what}\". It has {known}")
+  }
 
   day = periods.parse_day(row.period)
     else fail refusal("\"{row.period}\" isn't a date such as 2026-03-15")
-  account = name_in("account", row.account)
-  edit client = @clients[@client(row.client).id]
-  client.account_or_new(account).events.push(Event { what, day })
+  Event { what, day }
 }
 
-fn Log.add_waiver(edit self, row: Row) {
-  waiver = Waiver {
+fn Log.waiver_in(self, row: Row) -> Waiver {
+  Waiver {
     kind: @kind(row.what),
     issuer: if row.issuer.is_empty() { none } else { name_in("issuer", row.issuer) },
     period: periods.parse_open_ended(row.period) else fail not_a_period(row.period),
     reason: name_in("reason", row.note).text,
   }
-
-  account = name_in("account", row.account)
-  edit client = @clients[@client(row.client).id]
-  client.account_or_new(account).waivers.push(waiver)
 }
 
 pub fn Log.client(self, typed: Str) -> read Client {
@@ -99,17 +108,16 @@ pub fn Log.client(self, typed: Str) -> read Client {
   fail refusal("no client has the id \"{typed}\"")
 }
 
-pub fn Log.kind(self, typed: Str) -> Kind {
-  @rules.kind(typed) else fail refusal(
-    "rules.txt has no paper \"{typed}\". It has {@rules.kinds.map((_, one) => one.name).join(", ")}"
-  )
+fn Log.kind(self, typed: Str) -> Kind {
+  @rules.kind(typed) else {
+    known = @rules.kinds.map((_, one) => one.name).join(", ")
+    fail refusal("rules.txt has no paper \"{typed}\". It has {known}")
+  }
 }
 
-pub fn name_in(column: Str, typed: Str) -> Name {
+fn name_in(column: Str, typed: Str) -> Name {
   Name.of(typed) else fail refusal("the {column} is blank, or has a control character")
 }
-
-pub fn period_in(typed: Str) -> Span { periods.parse(typed) else fail not_a_period(typed) }
 
 fn not_a_period(typed: Str) -> Refusal {
   refusal("\"{typed}\" isn't a period such as 2026, 2026-Q1, 2026-03 or 2026-03-15..2026-04-14")

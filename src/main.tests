@@ -294,3 +294,39 @@ test "staff are asked when a paper could be for more than one account" with scen
     expect refusal("receive lee 1098 Chase 2027") == question
   })
 }
+
+test "an entry shows where its account now stands" with scenarios {
+  with_log(last_year, () => {
+    expect papers("receive lee bank-statement Acmee 2025-12-15..2026-01-14") == """
+      Logged in row 4.
+      Acmee is a new account. The others are: Acme
+      For 2025:
+        STATUS   ACCOUNT  PAPER           ISSUER  NOTE
+        MISSING  Acmee    bank-statement  Acmee   January 1 to December 14, 2025
+      For 2026:
+        STATUS   ACCOUNT  PAPER           ISSUER  NOTE
+        MISSING  Acmee    bank-statement  Acmee   January 15 to December 31, 2026
+
+      """
+
+    expect papers("event lee left-job Acme 2026-03-31") == """
+      Logged in row 5.
+      For 2026:
+        STATUS   ACCOUNT  PAPER  ISSUER  NOTE
+        MISSING  Acme     W-2    Acme    supplied in an earlier year
+      The whole account is closed, so none of its papers will carry over.
+
+      """
+
+    expect papers("event lee refinanced Acme 2027-03-31")
+      == "Logged in row 6.\nFor 2027, this account expects nothing.\n"
+  })
+}
+
+test "a waiver that matches nothing is refused" with scenarios {
+  with_log(last_year, () => {
+    slip = each("W-2 Acmee 2026", "K-1 Acme 2026", "W-2 Acme 2026 -i ADP")
+    expect refusal("waive lee {slip} -r lost")
+      == "no such paper is expected then. See `papers checklist lee 2026`"
+  })
+}

@@ -1,0 +1,74 @@
+// Shows staff what a new row did, so that they notice a slip while the paper is still in hand.
+import ./accounts { Account, Fact, Waiver }
+import ./checklists
+import ./clients { Client }
+import ./expectations
+import ./log { Log, refusal }
+import ./periods { Year, year_of }
+import ./reports
+import ./rows { Row }
+import ./rules { Rules }
+
+// `row` has to be in `book` already. Refuses a waiver that matches nothing.
+pub fn describe(book: Log, row: Row) -> Text {
+  (name, fact) = book.fact_in(row) else return ""
+  client = book.client(row.client)
+  account =
+    client.accounts.first_where(one => one.name.key == name.key) else panic("the row is in the log")
+
+  if fact is :waiver(waiver) and not waives_anything(waiver, account, book.rules) {
+    fail refusal(
+      "no such paper is expected then. See `papers checklist {client.id} {year_of(waiver.period.first)}`"
+    )
+  }
+
+  var text = new_account_note(client, account)
+  for year in years_to_show(fact) {
+    items = if client.has_left_by(year) {
+      ""
+    } else {
+      reports.table_of([account], book.rules, year)
+    }
+
+    text.add(
+      if items.is_empty() {
+        "For {year}, this account expects nothing.\n"
+      } else {
+        "For {year}:\n{items}"
+      }
+    )
+  }
+
+  if fact is :event(event) and event.what.effect is :closes {
+    text.add("The whole account is closed, so none of its papers will carry over.\n")
+  }
+
+  text
+}
+
+fn waives_anything(waiver: Waiver, account: Account, firm: Rules) -> Bool {
+  [waiver.period.first, waiver.period.last].any(day => {
+    papers = expectations.expected(account, firm.implications, periods.days_of(year_of(day)))
+    papers.any(paper => checklists.is_waiver_of(waiver, paper))
+  })
+}
+
+// A misspelled name starts a new account, so this shows the names that may have been meant.
+fn new_account_note(client: Client, account: Account) -> Text {
+  is_new = account.arrivals.size + account.events.size + account.waivers.size == 1
+  others = client.accounts.filter(one => one.name.key != account.name.key).map(one => one.name.text)
+  if not is_new or others.is_empty() { return "" }
+  "{account.name.text} is a new account. The others are: {others.join("; ")}\n"
+}
+
+fn years_to_show(fact: Fact) -> List<Year> {
+  match fact {
+    :event(event) => [year_of(event.day)]
+    :waiver(waiver) => [year_of(waiver.period.first)]
+    :arrival(arrival) => {
+      first = year_of(arrival.period.first)
+      last = year_of(arrival.period.last)
+      if arrival.kind.cadence is :day_for_day and first != last { [first, last] } else { [last] }
+    }
+  }
+}
