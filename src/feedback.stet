@@ -13,8 +13,9 @@ import ./rules { Rules }
 pub fn describe(book: Log, row: Row) -> Text {
   (name, fact) = book.fact_in(row) else return ""
   client = book.client(row.client)
-  account =
-    client.accounts.first_where(one => one.name.key == name.key) else panic("the row is in the log")
+  at = client.accounts.find_where(one => one.name.key == name.key)
+    else panic("the row is in the log")
+  account = client.accounts[at]
 
   if fact is :waiver(waiver) and not waives_anything(waiver, account, book.rules) {
     fail refusal(
@@ -27,7 +28,7 @@ pub fn describe(book: Log, row: Row) -> Text {
     items = if client.has_left_by(year) {
       ""
     } else {
-      reports.table_of([account], book.rules, year)
+      reports.table_of(client.accounts[at..at + 1], book.rules, year)
     }
 
     text.add(
