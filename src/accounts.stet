@@ -82,6 +82,14 @@ fn Account.day_before_reopening(self, closed: Day, limit: Day) -> Day {
 
 // Returns the day of the first opening, unless a closing shows that the account is older.
 pub fn Account.opening_day(self) -> Day? {
+  claim if result is some(day) {
+    any event in @events { event.what.effect is :opens and event.day == day }
+  }
+
+  claim if result is some(day) {
+    every event in @events { event.what.effect is :keeps or day <= event.day }
+  }
+
   first = try @events.filter(event => event.what.effect is :opens).map(event => event.day).min()
   is_older = @events.any(event => event.what.effect is :closes and event.day < first)
   if is_older { none } else { first }

@@ -37,7 +37,54 @@ fn calls_for(day: Day, kind: Kind, year: Span) -> Bool {
   day <= year.last and (day >= year.first or kind.cadence is not :once)
 }
 
+// Whether this day is neither closed nor before the account's first opening.
+pub spec fn is_open_on(account: Account, day: Int) -> Bool {
+  not account.is_closed_on(day)
+    and (account.opening_day() is none or (account.opening_day() is some(first) and first <= day))
+}
+
+pub spec fn lists(papers: [Expected], kind: Kind) -> Bool {
+  any paper in papers { paper.kind == kind }
+}
+
+pub spec fn lists_arrival(papers: [Expected], arrival: Arrival) -> Bool {
+  any paper in papers {
+    paper.kind == arrival.kind and paper.issuer?.key == arrival.issuer.key
+  }
+}
+
 pub fn expected(account: Account, implications: [Implication], year: Span) -> List<Expected> {
+  // Nothing is expected for a year, or a day, in which the account is closed.
+  claim every paper in result {
+    paper.needed.size > 0 and every day: Int {
+      if covers(paper.needed, day) { year.has(day) and not account.is_closed_on(day) }
+    }
+  }
+
+  // Every day on which it's open is needed.
+  claim every paper in result {
+    every day: Int {
+      if year.has(day) and is_open_on(account, day) { covers(paper.needed, day) }
+    }
+  }
+
+  // If it's open at all in the year, nothing that a paper, an event or a rule calls for is left
+  // out.
+  spec is_open = any day: Int { year.has(day) and is_open_on(account, day) }
+  claim every arrival in account.arrivals {
+    if is_open and carries_into(arrival, year) { lists_arrival(result, arrival) }
+  }
+
+  claim every event in account.events {
+    every kind in event.what.needs {
+      if is_open and calls_for(event.day, kind, year) { lists(result, kind) }
+    }
+  }
+
+  claim every rule in implications {
+    if is_open and lists(result, rule.premise) { lists(result, rule.conclusion) }
+  }
+
   unclosed = account.unclosed_days(year)
   opening = account.opening_day()
 
@@ -49,21 +96,59 @@ pub fn expected(account: Account, implications: [Implication], year: Span) -> Li
     Map()
   }
 
+  due = kinds_due(account, implications, year)
   var found = List<Expected>()
-  for kind, reason in kinds_due(account, implications, year) {
+  for kind, reason in due {
+    invariant every paper in found { due.has(paper.kind) }
+    invariant every done, _ in due {
+      if is_open and not _rest.has(done) { lists(found, done) }
+    }
+
+    invariant every arrival in account.arrivals {
+      if is_open and carries_into(arrival, year) and not _rest.has(arrival.kind) {
+        lists_arrival(found, arrival)
+      }
+    }
+
     needed = if opening is some(day) and not older.has(kind) {
       days.starting(unclosed, day)
     } else {
       copy unclosed
     }
 
-    if needed.is_empty() { continue }
+    prove every day: Int {
+      if year.has(day) and is_open_on(account, day) { covers(needed, day) }
+    }
 
-    issuers = issuers_of(account, kind, year)
-    if issuers.is_empty() { found.push(Expected { kind, issuer: none, reason, needed }) }
-    for _, issuer in issuers { found.push(Expected { kind, issuer, reason, needed }) }
+    if not needed.is_empty() {
+      found.append(for_each_issuer(account, Expected { kind, issuer: none, reason, needed }, year))
+    }
   }
 
+  found
+}
+
+// Returns `paper` once for each issuer that has sent it, or as it is if none has.
+fn for_each_issuer(account: Account, paper: Expected, year: Span) -> List<Expected> {
+  claim result.size > 0
+  claim every one in result { one.kind == paper.kind and one.needed == paper.needed }
+  claim every arrival in account.arrivals {
+    if arrival.kind == paper.kind and carries_into(arrival, year) { lists_arrival(result, arrival) }
+  }
+
+  var found = List<Expected>()
+  for at, arrival in account.arrivals {
+    invariant every one in found { one.kind == paper.kind and one.needed == paper.needed }
+    invariant every seen in account.arrivals[..at] {
+      if seen.kind == paper.kind and carries_into(seen, year) { lists_arrival(found, seen) }
+    }
+
+    if arrival.kind != paper.kind or not carries_into(arrival, year) { continue }
+    is_listed = found.any(one => one.issuer is some(issuer) and issuer.key == arrival.issuer.key)
+    if not is_listed { found.push(Expected { ..paper, issuer: arrival.issuer }) }
+  }
+
+  if found.is_empty() { found.push(paper) }
   found
 }
 
@@ -77,6 +162,20 @@ fn logged_before(account: Account, day: Day) -> Account {
 
 // Returns the kinds that papers, events and rules call for, whether or not the account is open.
 fn kinds_due(account: Account, implications: [Implication], year: Span) -> Map<Kind, Reason> {
+  claim every arrival in account.arrivals {
+    if carries_into(arrival, year) { result.has(arrival.kind) }
+  }
+
+  claim every event in account.events {
+    every kind in event.what.needs {
+      if calls_for(event.day, kind, year) { result.has(kind) }
+    }
+  }
+
+  claim every rule in implications {
+    if result.has(rule.premise) { result.has(rule.conclusion) }
+  }
+
   var kinds = Map<Kind, Reason>()
   for arrival in account.arrivals {
     if carries_into(arrival, year) { kinds[arrival.kind] = :supplied }
@@ -97,16 +196,31 @@ fn kinds_due(account: Account, implications: [Implication], year: Span) -> Map<K
   }
 }
 
-// Returns each issuer by its key, as it was first spelled.
-fn issuers_of(account: Account, kind: Kind, year: Span) -> Map<Text, Name> {
-  var issuers = Map<Text, Name>()
-  for arrival in account.arrivals {
-    if arrival.kind == kind
-        and carries_into(arrival, year)
-        and not issuers.has(arrival.issuer.key) {
-      issuers[arrival.issuer.key] = arrival.issuer
-    }
+// The year of a closing still has an open day, so `expected` leaves nothing out of it.
+pub proof fn the_final_year_is_open(account: Account, closing: Event) {
+  require account.events.has(closing), closing.what.effect is :closes
+  require every event in account.events {
+    if event.what.effect is :closes { event.day >= closing.day }
   }
 
-  issuers
+  claim if account.opening_day() returns _ { is_open_on(account, closing.day) }
+}
+
+// A client is never chased for an account that they closed in an earlier year.
+pub proof fn later_years_expect_nothing(
+  account: Account,
+  closing: Event,
+  implications: [Implication],
+  year: Span,
+) {
+  require account.events.has(closing), closing.what.effect is :closes, closing.day < year.first
+  require every event in account.events {
+    if event.what.effect is :opens { event.day <= closing.day }
+  }
+
+  claim expected(account, implications, year).is_empty()
+
+  if expected(account, implications, year) returns papers and papers.size > 0 {
+    prove covers(papers[0].needed, papers[0].needed[0].first)
+  }
 }

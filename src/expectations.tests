@@ -95,3 +95,12 @@ test "a home that's let partway through a year needs rent statements only from t
   history = account([arrival("1098", "Chase", "2025")], [event("bought-rental", "2026-06-01")])
   expect needed(history, "2026").last() == [period("2026-06..2026")]
 }
+
+test "only a statement that ends before the opening day shows that the account is older" {
+  (last_day, first_needed) = each(("2026-03-14", "2026-01-01"), ("2026-03-15", "2026-03-15"))
+  history = account(
+    [arrival("bank-statement", "Chase", "2026-03..{last_day}")],
+    [event("opened-bank", "2026-03-15")],
+  )
+  expect needed(history, "2026") == [[period("{first_needed}..2026")]]
+}
