@@ -66,10 +66,6 @@ fn years_to_show(fact: Fact) -> List<Year> {
   match fact {
     :event(event) => [year_of(event.day)]
     :waiver(waiver) => [year_of(waiver.period.first)]
-    :arrival(arrival) => {
-      first = year_of(arrival.period.first)
-      last = year_of(arrival.period.last)
-      if arrival.kind.cadence is :day_for_day and first != last { [first, last] } else { [last] }
-    }
+    :arrival(arrival) => arrival.end_years()
   }
 }

@@ -10,13 +10,13 @@ import ./periods
 import ./rules { Kind, Rules }
 
 pub fn account_for(client: Client, firm: Rules, arrival: Arrival) -> Name {
-  Arrival { kind, issuer, period } = arrival
-  year = periods.days_of(periods.year_of(period.last))
+  Arrival { kind, issuer, .. } = arrival
   var usual = List<Name>(), awaiting = List<Name>()
   for account in client.accounts {
     if account.arrivals.any(one => one.kind == kind and one.issuer.key == issuer.key) {
       usual.push(account.name)
-    } else if awaits_any_issuer(account, firm, kind, year) {
+    } else if arrival.end_years()
+        .any(year => awaits_any_issuer(account, firm, kind, periods.days_of(year))) {
       awaiting.push(account.name)
     }
   }

@@ -330,3 +330,19 @@ test "a waiver that matches nothing is refused" with scenarios {
       == "no such paper is expected then. See `papers checklist lee 2026`"
   })
 }
+
+test "a paper that runs past its account's final year isn't misfiled or hidden" with scenarios {
+  with_log("lee,event,sold-rental,Elm St,,2026-12-20,\n", () => {
+    expect refusal("receive lee rent-statement Keystone 2026-12-15..2027-01-14")
+      == `which account is this rent-statement for? Add --account "Elm St" or --account "Keystone"`
+
+    _ = papers("receive lee rent-statement Keystone 2026-12-15..2027-01-14 -a 'Elm St'")
+    _ = papers("receive lee K-1 Oak 2026-07..2027-06 -a 'Elm St'")
+    expect papers("checklist lee 2027") == """
+      Ann Lee (lee), 2027: nothing is expected
+        STATUS  ACCOUNT  PAPER  ISSUER  NOTE
+        extra   Elm St   K-1    Oak     the account is closed
+
+      """
+  })
+}

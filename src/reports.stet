@@ -1,10 +1,11 @@
 // What staff read: one client's checklist, and where every file stands.
 import time { Date }
 import unicode
-import ./accounts { Account }
+import ./accounts { Account, Arrival }
 import ./checklists { Item, Standing }
 import ./clients { Client }
 import ./days { Span }
+import ./expectations
 import ./log { Log }
 import ./periods { Year }
 import ./rows { Numbered }
@@ -77,7 +78,7 @@ fn waiver_reasons(account: Account, item: Item, year: Span) -> Text {
 // A closed account expects nothing, but whoever prepares the return should know what came for it.
 fn late_lines(account: Account, year: Span) -> List<List<Text>> {
   if not account.unclosed_days(year).is_empty() { return [] }
-  account.arrivals.filter(arrival => year.has(arrival.period.first)).map(arrival => {
+  account.arrivals.filter(arrival => is_for(arrival, year)).map(arrival => {
     line: List<Text> = [
       "extra",
       account.name.text,
@@ -87,6 +88,12 @@ fn late_lines(account: Account, year: Span) -> List<List<Text>> {
     ]
     line
   })
+}
+
+// A last statement that only runs on into the year doesn't count.
+fn is_for(arrival: Arrival, year: Span) -> Bool {
+  if arrival.kind.cadence is :day_for_day { return year.has(arrival.period.first) }
+  expectations.counts_for(arrival.period, year)
 }
 
 table heading(standing: Standing) -> Str {
