@@ -12,3 +12,16 @@
 4. Nothing drops off a checklist by itself. A recurring paper from any earlier year is expected until its account closes, along with all that events and the firm's rules call for.
 5. A client's request names everything that they still owe, and nothing of anyone else's.
 6. Nothing that staff have logged is lost, even in a crash or when two of them log at once.
+
+## Other rules
+- Tax years are calendar years, and the command never looks at today's date.
+- Names match whatever their case and spacing, but "Acme" and "Acme Corp" are different.
+- An account needs one paper of each kind from each issuer in a year, however many events call for it.
+- A rule's implied papers belong to the same account and year. Waiving a paper doesn't waive what it implies.
+- When an account's issuer changes, both are expected until staff waive the old one, and the new one's earlier days.
+- Days before an account's first opening aren't required, unless that kind of paper was due from something dated before it, or a closing is dated before it.
+- An account is open on its closing day. If it opens and closes on one day, it ends up closed. Reopening it brings back all of its recurring papers.
+- A paper for a year in which its account is closed is shown as "extra", and isn't requested.
+- A waiver without `--issuer` applies to every issuer. `waive` refuses one that matches no expected paper in its first or last year.
+- Logging an identical row again changes nothing. An undone row stays in the log, marked as undone.
+- A change to rules.txt applies to past years too.
