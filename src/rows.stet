@@ -11,7 +11,7 @@ pub data Row {
   note: Text = "",
 }
 
-Row is csv.Csv
+Row is csv.Csv { is_saved = true }
 
 // An undone row stays in the file, as a record and so that no other row's number changes.
 const undone_prefix = "undone "
