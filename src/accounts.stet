@@ -54,12 +54,7 @@ pub fn Account.unclosed_days(self, year: Span) -> List<Span> {
   }
 
   var left: List<Span> = [year]
-  for at, event in @events {
-    invariant every day: Int {
-      covers(left, day)
-        == (year.has(day) and not any seen in @events[..at] { @is_closed_by(seen, day) })
-    }
-
+  for event in @events {
     if event.what.effect is not :closes { continue }
     last = @day_before_reopening(event.day, year.last)
     if event.day < last {

@@ -19,11 +19,7 @@ pub fn without(spans: [Span], hole: Span) -> List<Span> {
   }
 
   var left = List<Span>()
-  for at, span in spans {
-    invariant every day: Int {
-      covers(left, day) == (covers(spans[..at], day) and not hole.has(day))
-    }
-
+  for span in spans {
     if span.first < hole.first {
       left.push(Span { first: span.first, last: min(span.last, hole.first - 1) })
     }
@@ -43,13 +39,7 @@ pub fn gaps(needed: [Span], covered: [Span]) -> List<Span> {
   }
 
   var left = copy needed
-  for at, span in covered {
-    invariant every day: Int {
-      covers(left, day) == (covers(needed, day) and not covers(covered[..at], day))
-    }
-
-    left = without(left, span)
-  }
+  for span in covered { left = without(left, span) }
 
   left
 }

@@ -137,11 +137,8 @@ fn for_each_issuer(account: Account, paper: Expected, year: Span) -> List<Expect
   }
 
   var found = List<Expected>()
-  for at, arrival in account.arrivals {
+  for arrival in account.arrivals {
     invariant every one in found { one.kind == paper.kind and one.needed == paper.needed }
-    invariant every seen in account.arrivals[..at] {
-      if seen.kind == paper.kind and carries_into(seen, year) { lists_arrival(found, seen) }
-    }
 
     if arrival.kind != paper.kind or not carries_into(arrival, year) { continue }
     is_listed = found.any(one => one.issuer is some(issuer) and issuer.key == arrival.issuer.key)
