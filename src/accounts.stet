@@ -84,6 +84,12 @@ fn Account.day_before_reopening(self, closed: Day, limit: Day) -> Day {
   last
 }
 
+spec fn Account.opens_only_after(self, day: Int) -> Bool {
+  every event in @events {
+    if event.what.effect is :opens { event.day > day }
+  }
+}
+
 // Returns the day of the first opening, unless a closing shows that the account is older.
 pub fn Account.opening_day(self) -> Day? {
   claim if result is some(day) {
@@ -92,6 +98,15 @@ pub fn Account.opening_day(self) -> Day? {
 
   claim if result is some(day) {
     every event in @events { event.what.effect is :keeps or day <= event.day }
+  }
+
+  // There's none only if no opening is logged, or some closing comes before them all.
+  claim (result is none) == every opening in @events {
+    if opening.what.effect is :opens {
+      any closing in @events {
+        closing.what.effect is :closes and @opens_only_after(closing.day)
+      }
+    }
   }
 
   first = try @events.filter(event => event.what.effect is :opens).map(event => event.day).min()

@@ -23,6 +23,16 @@ pub fn carries_into(arrival: Arrival, year: Span) -> Bool {
   claim if arrival.kind.cadence is not :once and arrival.period.last < year.first { result }
   claim if arrival.period.first > year.last { not result }
 
+  // A paper for the year itself is on its checklist, as is a statement with any day in it.
+  claim if counts_for(arrival.period, year) { result }
+  claim if arrival.kind.cadence is :day_for_day and arrival.period.first <= year.last { result }
+
+  // A paper that comes once stays off every other year's, and a fiscal year's waits until it ends.
+  claim if arrival.kind.cadence is :once and not counts_for(arrival.period, year) { not result }
+  claim if arrival.kind.cadence is :yearly and arrival.period.last > year.last {
+    result == counts_for(arrival.period, year)
+  }
+
   match arrival.kind.cadence {
     :once => counts_for(arrival.period, year)
     :yearly => arrival.period.last < year.first or counts_for(arrival.period, year)
@@ -193,17 +203,23 @@ fn kinds_due(account: Account, implications: [Implication], year: Span) -> Map<K
   }
 }
 
-// The year of a closing still has an open day, so `expected` leaves nothing out of it.
+// The year of a closing still has an open day, so `expected` leaves nothing out of it. That goes
+// for each closing but one of an account that's closed already.
 pub proof fn the_final_year_is_open(account: Account, closing: Event) {
   require account.events.has(closing), closing.what.effect is :closes
-  require every event in account.events {
-    if event.what.effect is :closes { event.day >= closing.day }
+  require every earlier in account.events {
+    if earlier.what.effect is :closes and earlier.day < closing.day {
+      any opening in account.events {
+        opening.what.effect is :opens and earlier.day < opening.day <= closing.day
+      }
+    }
   }
 
   claim if account.opening_day() returns _ { is_open_on(account, closing.day) }
 }
 
-// A client is never chased for an account that they closed in an earlier year.
+// A client is never chased for an account that they closed in an earlier year, and hadn't reopened
+// by the end of this one.
 pub proof fn later_years_expect_nothing(
   account: Account,
   closing: Event,
@@ -212,7 +228,7 @@ pub proof fn later_years_expect_nothing(
 ) {
   require account.events.has(closing), closing.what.effect is :closes, closing.day < year.first
   require every event in account.events {
-    if event.what.effect is :opens { event.day <= closing.day }
+    if event.what.effect is :opens { event.day <= closing.day or event.day > year.last }
   }
 
   claim expected(account, implications, year).is_empty()

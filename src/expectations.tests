@@ -104,3 +104,19 @@ test "only a statement that ends before the opening day shows that the account i
   )
   expect needed(history, "2026") == [[period("{first_needed}..2026")]]
 }
+
+test "an account that closes again after reopening is expected for that year too, and no later" {
+  history = account(
+    [arrival("bank-statement", "Chase", "2022")],
+    [
+      event("closed-account", "2026-03-31"),
+      event("closed-account", "2023-06-30"),
+      event("opened-bank", "2025-09-01"),
+    ],
+  )
+
+  expect needed(history, "2023") == [[period("2023-01..2023-06")]]
+  expect needed(history, "2025") == [[period("2025-09..2025")]]
+  expect needed(history, "2026") == [[period("2026-Q1")]]
+  expect papers(history, each("2024", "2027")).is_empty()
+}

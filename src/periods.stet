@@ -7,7 +7,11 @@ pub type Year = time.Year
 
 pub fn year_of(day: Day) -> Year { Date.from_day_number(day).year }
 
-pub fn days_of(year: Year) -> Span { months(year, 1, 12) }
+pub fn days_of(year: Year) -> Span {
+  claim every day: Day { result.has(day) == (year_of(day) == year) }
+
+  months(year, 1, 12)
+}
 
 fn months(year: Year, first: time.Month, last: time.Month) -> Span {
   Span {
