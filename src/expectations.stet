@@ -63,6 +63,70 @@ pub spec fn lists_arrival(papers: [Expected], arrival: Arrival) -> Bool {
   }
 }
 
+// Whether `kinds` has all that the account's papers and events call for, and all that those imply.
+pub spec fn has_all_due(
+  kinds: [Kind],
+  account: Account,
+  implications: [Implication],
+  year: Span,
+) -> Bool {
+  (every arrival in account.arrivals {
+    if carries_into(arrival, year) { kinds.has(arrival.kind) }
+  })
+    and (every event in account.events {
+      every kind in event.what.needs {
+        if calls_for(event.day, kind, year) { kinds.has(kind) }
+      }
+    })
+    and every rule in implications {
+      if kinds.has(rule.premise) { kinds.has(rule.conclusion) }
+    }
+}
+
+// Whether the log or the rules bear out this reason for expecting `kind`.
+spec fn is_true_reason(
+  reason: Reason,
+  kind: Kind,
+  account: Account,
+  implications: [Implication],
+  year: Span,
+) -> Bool {
+  match reason {
+    :supplied => any arrival in account.arrivals {
+      arrival.kind == kind and carries_into(arrival, year)
+    }
+    :event(event) =>
+      account.events.has(event) and event.what.needs.has(kind) and calls_for(event.day, kind, year)
+    :implied_by(premise) => any rule in implications {
+      rule.premise == premise and rule.conclusion == kind
+    }
+  }
+}
+
+// Whether the paper names an issuer that has sent it, or names none because nobody has.
+spec fn has_true_issuer(paper: Expected, account: Account, year: Span) -> Bool {
+  if paper.issuer is some(issuer) {
+    return any arrival in account.arrivals {
+      arrival.kind == paper.kind and carries_into(arrival, year) and arrival.issuer == issuer
+    }
+  }
+
+  every arrival in account.arrivals {
+    not (arrival.kind == paper.kind and carries_into(arrival, year))
+  }
+}
+
+// Whether two lines are for one kind from one issuer, or one of them is for that kind from anyone.
+spec fn overlap(a: Expected, b: Expected) -> Bool {
+  a.kind == b.kind and (a.issuer is none or b.issuer is none or a.issuer?.key == b.issuer?.key)
+}
+
+spec fn has_no_repeats(papers: [Expected]) -> Bool {
+  every later in 0..papers.size {
+    every earlier in 0..later { not overlap(papers[earlier], papers[later]) }
+  }
+}
+
 pub fn expected(account: Account, implications: [Implication], year: Span) -> List<Expected> {
   // Nothing is expected for a year, or a day, in which the account is closed.
   claim every paper in result {
@@ -95,6 +159,21 @@ pub fn expected(account: Account, implications: [Implication], year: Span) -> Li
     if is_open and lists(result, rule.premise) { lists(result, rule.conclusion) }
   }
 
+  // No other kind is listed: each is in every list that has all that's due, even the shortest. So
+  // rules that form a cycle can't call for each other's papers out of nothing.
+  claim every kinds: List<Kind> {
+    if has_all_due(kinds, account, implications, year) {
+      every paper in result { kinds.has(paper.kind) }
+    }
+  }
+
+  // No paper is listed twice, under an issuer that never sent it, or for a reason that's made up.
+  claim has_no_repeats(result)
+  claim every paper in result { has_true_issuer(paper, account, year) }
+  claim every paper in result {
+    is_true_reason(paper.reason, paper.kind, account, implications, year)
+  }
+
   unclosed = account.unclosed_days(year)
   opening = account.opening_day()
 
@@ -110,6 +189,13 @@ pub fn expected(account: Account, implications: [Implication], year: Span) -> Li
   var found = List<Expected>()
   for kind, reason in due {
     invariant every paper in found { due.has(paper.kind) }
+    invariant every paper in found { not _rest.has(paper.kind) }
+    invariant has_no_repeats(found)
+    invariant every paper in found { has_true_issuer(paper, account, year) }
+    invariant every paper in found {
+      is_true_reason(paper.reason, paper.kind, account, implications, year)
+    }
+
     invariant every done, _ in due {
       if is_open and not _rest.has(done) { lists(found, done) }
     }
@@ -130,8 +216,15 @@ pub fn expected(account: Account, implications: [Implication], year: Span) -> Li
       if year.has(day) and is_open_on(account, day) { covers(needed, day) }
     }
 
-    if not needed.is_empty() {
-      found.append(for_each_issuer(account, Expected { kind, issuer: none, reason, needed }, year))
+    if needed.is_empty() { continue }
+    papers = for_each_issuer(account, Expected { kind, issuer: none, reason, needed }, year)
+    spec before = found
+    found.append(papers)
+
+    // These two steps spare the prover a long search.
+    prove found[before.size].kind == kind
+    prove every done: Kind {
+      if lists(before, done) { lists(found, done) }
     }
   }
 
@@ -140,15 +233,28 @@ pub fn expected(account: Account, implications: [Implication], year: Span) -> Li
 
 // Returns `paper` once for each issuer that has sent it, or as it is if none has.
 fn for_each_issuer(account: Account, paper: Expected, year: Span) -> List<Expected> {
-  claim result.size > 0
-  claim every one in result { one.kind == paper.kind and one.needed == paper.needed }
+  require paper.issuer is none
+  claim result.size > 0 and has_no_repeats(result)
+  claim every one in result {
+    one.kind == paper.kind and one.needed == paper.needed and one.reason == paper.reason
+  }
+
+  claim every one in result { has_true_issuer(one, account, year) }
   claim every arrival in account.arrivals {
     if arrival.kind == paper.kind and carries_into(arrival, year) { lists_arrival(result, arrival) }
   }
 
   var found = List<Expected>()
   for arrival in account.arrivals {
-    invariant every one in found { one.kind == paper.kind and one.needed == paper.needed }
+    invariant every one in found {
+      one.kind == paper.kind and one.needed == paper.needed and one.reason == paper.reason
+    }
+
+    invariant every one in found {
+      one.issuer is not none and has_true_issuer(one, account, year)
+    }
+
+    invariant has_no_repeats(found)
 
     if arrival.kind != paper.kind or not carries_into(arrival, year) { continue }
     is_listed = found.any(one => one.issuer is some(issuer) and issuer.key == arrival.issuer.key)
@@ -181,6 +287,13 @@ fn kinds_due(account: Account, implications: [Implication], year: Span) -> Map<K
 
   claim every rule in implications {
     if result.has(rule.premise) { result.has(rule.conclusion) }
+  }
+
+  claim every kind, reason in result { is_true_reason(reason, kind, account, implications, year) }
+  claim every enough: List<Kind> {
+    if has_all_due(enough, account, implications, year) {
+      every kind, _ in result { enough.has(kind) }
+    }
   }
 
   var kinds = Map<Kind, Reason>()
