@@ -53,6 +53,10 @@ pub spec fn is_open_on(account: Account, day: Int) -> Bool {
     and (account.opening_day() is none or (account.opening_day() is some(first) and first <= day))
 }
 
+spec fn predates_opening(arrival: Arrival, account: Account) -> Bool {
+  account.opening_day() is some(opened) and arrival.period.last < opened
+}
+
 pub spec fn lists(papers: [Expected], kind: Kind) -> Bool {
   any paper in papers { paper.kind == kind }
 }
@@ -159,6 +163,34 @@ pub fn expected(account: Account, implications: [Implication], year: Span) -> Li
     if is_open and lists(result, rule.premise) { lists(result, rule.conclusion) }
   }
 
+  // An opening that's logged later never drops a paper that was already coming, or any of its days.
+  claim every arrival in account.arrivals {
+    if carries_into(arrival, year) and predates_opening(arrival, account) {
+      every day: Int {
+        if year.has(day) and not account.is_closed_on(day) {
+          lists_arrival(result, arrival) and every paper in result {
+            if paper.kind == arrival.kind { covers(paper.needed, day) }
+          }
+        }
+      }
+    }
+  }
+
+  // A day before the opening is needed only for a kind that's due from what is dated before it.
+  claim if account.opening_day() is some(opened) {
+    every paper in result {
+      every day: Int {
+        if day < opened and covers(paper.needed, day) {
+          every kinds: List<Kind> {
+            if has_all_due(kinds, logged_before(account, opened), implications, year) {
+              kinds.has(paper.kind)
+            }
+          }
+        }
+      }
+    }
+  }
+
   // No other kind is listed: each is in every list that has all that's due, even the shortest. So
   // rules that form a cycle can't call for each other's papers out of nothing.
   claim every kinds: List<Kind> {
@@ -185,6 +217,12 @@ pub fn expected(account: Account, implications: [Implication], year: Span) -> Li
     Map()
   }
 
+  prove every arrival in account.arrivals {
+    if carries_into(arrival, year) and predates_opening(arrival, account) {
+      older.has(arrival.kind)
+    }
+  }
+
   due = kinds_due(account, implications, year)
   var found = List<Expected>()
   for kind, reason in due {
@@ -202,6 +240,27 @@ pub fn expected(account: Account, implications: [Implication], year: Span) -> Li
 
     invariant every arrival in account.arrivals {
       if is_open and carries_into(arrival, year) and not _rest.has(arrival.kind) {
+        lists_arrival(found, arrival)
+      }
+    }
+
+    invariant every paper in found {
+      every day: Int {
+        if older.has(paper.kind) {
+          covers(paper.needed, day) == covers(unclosed, day)
+        } else if opening is some(opened) and day < opened {
+          not covers(paper.needed, day)
+        } else {
+          true
+        }
+      }
+    }
+
+    invariant every arrival in account.arrivals {
+      if not unclosed.is_empty()
+          and older.has(arrival.kind)
+          and carries_into(arrival, year)
+          and not _rest.has(arrival.kind) {
         lists_arrival(found, arrival)
       }
     }
@@ -266,6 +325,14 @@ fn for_each_issuer(account: Account, paper: Expected, year: Span) -> List<Expect
 }
 
 fn logged_before(account: Account, day: Day) -> Account {
+  claim every arrival: Arrival {
+    result.arrivals.has(arrival) == (account.arrivals.has(arrival) and arrival.period.last < day)
+  }
+
+  claim every event: Event {
+    result.events.has(event) == (account.events.has(event) and event.day < day)
+  }
+
   Account {
     name: account.name,
     arrivals: account.arrivals.filter(arrival => arrival.period.last < day),
@@ -349,4 +416,19 @@ pub proof fn later_years_expect_nothing(
   if expected(account, implications, year) returns papers and papers.size > 0 {
     prove covers(papers[0].needed, papers[0].needed[0].first)
   }
+}
+
+// Whatever else is logged, a recurring paper from an earlier year is listed until its account
+// closes.
+pub proof fn a_recurring_paper_never_drops_off(
+  account: Account,
+  arrival: Arrival,
+  implications: [Implication],
+  year: Span,
+  day: Day,
+) {
+  require account.arrivals.has(arrival), arrival.kind.cadence is not :once
+  require arrival.period.last < year.first, year.has(day), not account.is_closed_on(day)
+
+  claim lists_arrival(expected(account, implications, year), arrival)
 }
