@@ -28,7 +28,18 @@ pub data Account {
   waivers: List<Waiver> = [],
 }
 
+pub spec fn Account.has(self, fact: Fact) -> Bool {
+  match fact {
+    :arrival(arrival) => @arrivals.has(arrival)
+    :event(event) => @events.has(event)
+    :waiver(waiver) => @waivers.has(waiver)
+  }
+}
+
 pub fn Account.add(edit self, take fact: Fact) {
+  claim @name == old @name
+  claim every other: Fact { @has(other) == ((old self).has(other) or other == old fact) }
+
   match take fact {
     :arrival(arrival) => @arrivals.push(arrival)
     :event(event) => @events.push(event)

@@ -1,4 +1,4 @@
-import ./accounts { Account }
+import ./accounts { Account, Fact }
 import ./checklists { Item }
 import ./names { Name }
 import ./periods
@@ -12,12 +12,18 @@ pub type Id = Text
 
 pub fn parse_id(typed: Str) -> Id? { Id.of(typed.trim().lower_ascii()) }
 
-pub data Client {
-  id: Id,
-  name: Text,
-  last_year: periods.Year? = none,  // Set once they have left the firm.
-  accounts: List<Account> = [],
+pub type Client {
+  pub readonly id: Id,
+  pub readonly name: Text,
+  pub last_year: periods.Year? = none,  // Set once they have left the firm.
+  pub readonly accounts: List<Account> = [],
 }
+  // No account is split in two, where one half could be asked for what the other has.
+  claim every later in 0..@accounts.size {
+    every earlier in 0..later { @accounts[earlier].name.key != @accounts[later].name.key }
+  }
+
+pub fn Client.new(take id: Id, take name: Text) -> Client { Client { id, name } }
 
 pub fn Client.has_left_by(self, year: periods.Year) -> Bool {
   @last_year is some(last) and last < year
@@ -28,14 +34,28 @@ pub fn Client.checklist(self, firm: Rules, year: periods.Year) -> List<Item> {
   checklists.checklist(@accounts, firm.implications, periods.days_of(year))
 }
 
-// Returns the account, which is added if it's new.
-pub fn Client.account_or_new(edit self, name: Name) -> edit Account {
+// Adds the fact to the account with this name, which is added if it's new.
+pub fn Client.add(edit self, name: Name, take fact: Fact) {
+  claim @id == old @id and @name == old @name and @last_year == old @last_year
+
+  // The client now has this fact under this name, all that they had before, and nothing else.
+  claim every key: Text {
+    every other: Fact {
+      @has(key, other) == ((old self).has(key, other) or (key == name.key and other == old fact))
+    }
+  }
+
   at = @accounts.find_where(account => account.name.key == name.key) else {
     @accounts.push(Account { name })
     @accounts.size - 1
   }
 
-  @accounts[at]
+  @accounts[at].add(fact)
+}
+
+// Whether the fact is under the account whose name has this key.
+pub spec fn Client.has(self, key: Str, fact: Fact) -> Bool {
+  any account in @accounts { account.name.key == key and account.has(fact) }
 }
 
 expect parse_id(" Lee-2") == "lee-2"

@@ -14,6 +14,8 @@ pub data Refusal { message: Text }
 pub fn refusal(take message: Text) -> Refusal { Refusal { message } }
 
 pub type Log { pub readonly rules: Rules, pub readonly clients: Map<Text, Client> = Map() }
+  // Each client is kept under their own id, so no two share one, or a request's file.
+  claim every id, client in @clients { client.id == id }
 
 // Clients are added first, so that the rows can be in any order.
 pub fn Log.new(take firm: Rules, all: [Numbered]) -> Log {
@@ -41,7 +43,7 @@ pub fn Log.add(edit self, row: Row) {
     :arrival | :event | :waiver => {
       (account, fact) = @fact_in(row) else panic("these entries are facts")
       edit client = @clients[@client(row.client).id]
-      client.account_or_new(account).add(fact)
+      client.add(account, fact)
     }
   }
 }
@@ -51,7 +53,7 @@ fn Log.add_client(edit self, row: Row) {
     else fail refusal("a client's id is up to 100 letters, digits and hyphens, such as lee-ann")
 
   if @clients.get(id) is some(other) { fail refusal("the id {id} belongs to {other.name}") }
-  @clients[id] = Client { id, name: name_in("client's name", row.what).text }
+  @clients[id] = Client(id, name_in("client's name", row.what).text)
 }
 
 fn Log.add_departure(edit self, row: Row) {
