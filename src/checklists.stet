@@ -83,6 +83,11 @@ pub fn items_of(account: Account, implications: [Implication], year: Span) -> Li
   claim result.map(item => item.paper) == expectations.expected(account, implications, year)
   claim every item in result { item.is_owed() == not is_settled(account, item.paper, year) }
 
+  claim every item in result {
+    item.account == account.name.text
+      and (item.status is :gaps(_)) == (item.is_owed() and item.paper.kind.cadence is :day_for_day)
+  }
+
   // The days that are asked for are exactly those that we need and don't have.
   claim every item in result {
     if item.status is :gaps(asked) {
@@ -109,6 +114,9 @@ pub fn checklist(all: [Account], implications: [Implication], year: Span) -> Lis
     any account in all { items_of(account, implications, year).has(item) }
   }
 
+  // Each account's items are there once, and together.
+  claim result == all.flat_map(account => items_of(account, implications, year))
+
   var items = List<Item>()
   for account in all { items.append(items_of(account, implications, year)) }
   items
@@ -118,6 +126,7 @@ pub fn checklist(all: [Account], implications: [Implication], year: Span) -> Lis
 pub fn owed(items: [Item]) -> List<Item> {
   claim every item in items { result.has(item) == item.is_owed() }
   claim every item in result { items.has(item) }
+  claim every item in result { result.count_of(item) == items.count_of(item) }
 
   items.filter(item => item.is_owed())
 }

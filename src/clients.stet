@@ -1,5 +1,6 @@
 import ./accounts { Account, Fact }
 import ./checklists { Item }
+import ./expectations
 import ./names { Name }
 import ./periods
 import ./rules { Rules }
@@ -26,10 +27,34 @@ pub type Client {
 pub fn Client.new(take id: Id, take name: Text) -> Client { Client { id, name } }
 
 pub fn Client.has_left_by(self, year: periods.Year) -> Bool {
+  // They are still a client for their last year.
+  claim (not result) == (@last_year is none or (@last_year is some(last) and year <= last))
+
   @last_year is some(last) and last < year
 }
 
 pub fn Client.checklist(self, firm: Rules, year: periods.Year) -> List<Item> {
+  spec span = periods.days_of(year)
+
+  claim if @has_left_by(year) {
+    result.is_empty()
+  } else {
+    result == @accounts.flat_map(account => checklists.items_of(account, firm.implications, span))
+  }
+
+  // An item is owed exactly when some account expects a paper that isn't settled.
+  claim (any item in result { item.is_owed() })
+    == (not @has_left_by(year) and any account in @accounts {
+      any paper in expectations.expected(account, firm.implications, span) {
+        not checklists.is_settled(account, paper, span)
+      }
+    })
+
+  claim result.is_empty()
+    == (@has_left_by(year) or every account in @accounts {
+      expectations.expected(account, firm.implications, span).is_empty()
+    })
+
   if @has_left_by(year) { return [] }
   checklists.checklist(@accounts, firm.implications, periods.days_of(year))
 }

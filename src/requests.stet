@@ -2,11 +2,35 @@
 import ./checklists { Item }
 import ./clients { Client, Id }
 import ./days { Span }
+import ./expectations
 import ./log { Log }
 import ./periods { Year }
 
 // Returns one letter for each client who owes something.
 pub fn letters(book: Log, year: Year) -> Map<Id, Text> {
+  spec span = periods.days_of(year)
+
+  // A client gets a letter exactly when they haven't left, and an expected paper isn't settled.
+  claim every _, client in book.clients {
+    result.has(client.id)
+      == (not client.has_left_by(year) and any account in client.accounts {
+        any paper in expectations.expected(account, book.rules.implications, span) {
+          not checklists.is_settled(account, paper, span)
+        }
+      })
+  }
+
+  // Each letter is made from its own client's name and owed items, and from nobody else's.
+  claim every id, text in result {
+    book.clients.get(id) is some(client)
+      and text == letter(
+        client.name,
+        checklists.owed(client.checklist(book.rules, year)),
+        year,
+        book.rules.firm,
+      )
+  }
+
   var found = Map<Id, Text>()
   for _, client in book.clients {
     owed = checklists.owed(client.checklist(book.rules, year))
@@ -20,18 +44,40 @@ pub fn letters(book: Log, year: Year) -> Map<Id, Text> {
 
 // An account's items have to be next to each other.
 fn letter(name: Str, owed: [Item], year: Year, firm: Str?) -> Text {
+  // It leaves no item out.
+  claim every item in owed { result.contains(item_lines(item)) }
+
   var text = "Subject: Papers we still need for {year}\n\nDear {name},\n\n"
   text.add("To start on your {year} return, we still need the following.\n")
 
   for at, item in owed {
+    invariant every done in owed[..at] { text.contains(item_lines(done)) }
+
+    spec before = text
     if at == 0 or owed[at - 1].account != item.account { text.add("\n{item.account}\n") }
+    spec start = text.size
     text.add(item_lines(item))
+    prove appears_at(text, item_lines(item), start)
+    prove every done in owed[..at] { text.contains(item_lines(done)) } by {
+      still_contains(before, text, item_lines(done))
+    }
   }
+
+  spec body = text
 
   text.add("\nThere's no need to send anything else again. If one of these no longer applies,\n")
   text.add("or something has changed that we haven't heard about, please let us know.\n\n")
   text.add(if firm is some(signature) { "Thank you,\n{signature}\n" } else { "Thank you.\n" })
+  prove every item in owed { text.contains(item_lines(item)) } by {
+    still_contains(body, text, item_lines(item))
+  }
+
   text
+}
+
+proof fn still_contains(text: [u8], longer: [u8], part: [u8]) {
+  require text.is_prefix_of(longer), text.contains(part)
+  claim longer.contains(part)
 }
 
 fn item_lines(item: Item) -> Text {
