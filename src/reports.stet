@@ -3,7 +3,7 @@ import time { Date }
 import unicode
 import ./accounts { Account, Arrival }
 import ./checklists { Item, Standing }
-import ./clients { Client }
+import ./clients { Client, Id }
 import ./days { Span }
 import ./expectations
 import ./log { Log }
@@ -18,14 +18,14 @@ pub fn checklist(client: Client, firm: Rules, year: Year) -> Text {
   items = client.checklist(firm, year)
   summary = match checklists.standing(items) {
     :ready => "ready to start"
-    :waiting => "waiting for {owed_count(items)}"
+    :waiting => "waiting for {item_count(checklists.owed(items).size)}"
     :nothing_expected => "nothing is expected"
   }
 
   "{title}: {summary}\n{table_of(client.accounts, firm, year)}"
 }
 
-fn owed_count(items: [Item]) -> Text { checklists.owed(items).size.with_noun("item", "items") }
+fn item_count(count: Int) -> Text { count.with_noun("item", "items") }
 
 // Has a line for each of these accounts' items.
 pub fn table_of(all: [Account], firm: Rules, year: Year) -> Text {
@@ -102,20 +102,83 @@ table heading(standing: Standing) -> Str {
   :nothing_expected => "Nothing expected"
 }
 
-pub fn status(book: Log, year: Year) -> Text {
-  var groups = Map<Standing, List<List<Text>>>()
+// Where one client's file stands, and how many items they owe.
+data File { id: Id, name: Text, standing: Standing, owed: Size }
+
+// Returns a file for each client who hasn't left.
+fn files(book: Log, year: Year) -> List<File> {
+  spec span = periods.days_of(year)
+  spec implications = book.rules.implications
+
+  claim every id, client in book.clients {
+    result.count(file => file.id == id) == if client.has_left_by(year) { 0 } else { 1 }
+  }
+
+  claim every file in result { book.clients.get(file.id)?.name == file.name }
+
+  // A file is ready exactly when it expects some paper, and each that it expects is settled. It's
+  // waiting exactly when one isn't, which is also when its client gets a letter.
+  claim every _, client in book.clients {
+    expects_any = any account in client.accounts {
+      not expectations.expected(account, implications, span).is_empty()
+    }
+
+    lacks_none = every account in client.accounts {
+      every paper in expectations.expected(account, implications, span) {
+        checklists.is_settled(account, paper, span)
+      }
+    }
+
+    every file in result {
+      if file.id == client.id {
+        (file.standing is :ready) == (expects_any and lacks_none)
+          and (file.standing is :waiting) == not lacks_none
+      }
+    }
+  }
+
+  var found = List<File>()
   for _, client in book.clients {
     if client.has_left_by(year) { continue }
     items = client.checklist(book.rules, year)
     standing = checklists.standing(items)
-    var line: List<Text> = [client.id, client.name]
-    if standing is :waiting { line.push(owed_count(items)) }
-    groups.get_or_insert(standing, []).push(line)
+    found.push(File {
+      id: client.id,
+      name: client.name,
+      standing,
+      owed: checklists.owed(items).size,
+    })
   }
 
-  var text = if groups.has(:ready) { "" } else { "No file is ready to start.\n" }
+  found
+}
+
+// Returns the lines that go under one heading.
+fn lines_for(all: [File], standing: Standing) -> List<List<Text>> {
+  claim result.size == all.count(file => file.standing == standing)
+  claim every id: Text {
+    (any line in result { line.first() == id })
+      == any file in all { file.id == id and file.standing == standing }
+  }
+
+  all.filter(file => file.standing == standing).map(file => {
+    var line: List<Text> = [file.id, file.name]
+    if standing is :waiting { line.push(item_count(file.owed)) }
+    line
+  })
+}
+
+pub fn status(book: Log, year: Year) -> Text {
+  all = files(book, year)
+  var text = if all.any(file => file.standing is :ready) {
+    ""
+  } else {
+    "No file is ready to start.\n"
+  }
+
   for standing in Standing.all {
-    lines = groups.get(standing) else continue
+    lines = lines_for(all, standing)
+    if lines.is_empty() { continue }
     text.add("{heading(standing)} ({lines.size}):\n{indented_table(lines.sorted())}")
   }
 
