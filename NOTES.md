@@ -4,6 +4,7 @@
 - **Can a closed account come back?** SPEC.md says "never for later ones", but people get rehired. A paper that arrives late never reopens an account. Only an opening event that staff log, dated after the closing, does.
 - **Is a file with an empty checklist ready?** We say no. It usually means that nobody has logged anything for a new client.
 - **Does a waiver carry over?** We say no: it covers just the period that staff give it.
+- **Should `receive` ask whenever two accounts expect a paper?** We don't if one is named after the issuer, or every W-2 from an old job would be queried while a new job's is awaited. So Chase's statement for an account called "Savings" needs `--account` while the account "Chase" is open too. Without it, it's filed under "Chase", and requested again for "Savings".
 
 ## Rules that must always hold
 1. A file is ready only when every expected paper is received or waived, and every required day is covered.
@@ -21,6 +22,7 @@
 - When an account's issuer changes, both are expected until staff waive the old one, and the new one's earlier days.
 - Days before an account's first opening aren't required, unless that kind of paper was due from something dated before it, or a closing is dated before it.
 - An account is open on its closing day. If it opens and closes on one day, it ends up closed. Reopening it brings back all of its recurring papers.
+- `receive` never passes over an account that has had that kind of paper from that issuer. It asks if another account expects the paper in any year that it's good for, unless the issuer's namesake expects it too. A paper that's logged before the event that calls for it isn't moved.
 - A paper for a year in which its account is closed is shown as "extra", and isn't requested.
 - A waiver without `--issuer` applies to every issuer. `waive` refuses one that matches no expected paper in its first or last year.
 - Logging an identical row again changes nothing. An undone row stays in the log, marked as undone.

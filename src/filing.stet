@@ -1,40 +1,101 @@
 // Finds the account for a paper when staff don't name one. A paper that's filed under the wrong
 // account would be requested again, so this asks when it can't tell.
 import ./accounts { Account, Arrival }
+import ./checklists { is_arrival_of }
 import ./clients { Client }
 import ./days { Span }
-import ./expectations
+import ./expectations { counts_for, expected }
 import ./log { refusal }
 import ./names { Name }
-import ./periods
-import ./rules { Kind, Rules }
+import ./periods { Year, days_of, year_of }
+import ./rules { Rules }
 
 pub fn account_for(client: Client, firm: Rules, arrival: Arrival) -> Name {
-  Arrival { kind, issuer, .. } = arrival
-  var usual = List<Name>(), awaiting = List<Name>()
-  for account in client.accounts {
-    if account.arrivals.any(one => one.kind == kind and one.issuer.key == issuer.key) {
-      usual.push(account.name)
-    } else if arrival.end_years()
-        .any(year => awaits_any_issuer(account, firm, kind, periods.days_of(year))) {
-      awaiting.push(account.name)
+  spec namesake_expects_it = any account in client.accounts {
+    account.name.key == arrival.issuer.key and expects(account, firm, arrival)
+  }
+
+  // No account is passed over that has had this paper before. Nor is one that's waiting for it,
+  // except for the account that's named after the issuer, if that expects the paper too.
+  claim if succeeds {
+    every account in client.accounts {
+      if account.name.key != result.key {
+        not is_usual(account, arrival)
+          and (not expects(account, firm, arrival)
+            or (result == arrival.issuer and namesake_expects_it))
+      }
     }
   }
 
-  var choices = usual + awaiting
-  has_namesake = choices.any(name => name.key == issuer.key)
-  if choices.is_empty() or (has_namesake and usual.all(name => name.key == issuer.key)) {
-    return issuer
+  // It goes to the issuer's namesake, or else to an account that has had it before.
+  claim if succeeds {
+    result == arrival.issuer
+      or any account in client.accounts { account.name == result and is_usual(account, arrival) }
   }
 
+  // Staff are only asked if there's a doubt: an account under another name has had the paper but
+  // isn't the only candidate, or is waiting for it and has never had it.
+  claim if fails {
+    any account in client.accounts {
+      account.name.key != arrival.issuer.key
+        and if is_usual(account, arrival) {
+          any other in client.accounts {
+            other.name.key != account.name.key
+              and (is_usual(other, arrival) or expects(other, firm, arrival))
+          }
+        } else {
+          expects(account, firm, arrival)
+        }
+    }
+  }
+
+  Arrival { kind, issuer, .. } = arrival
+  usual = client.accounts.filter(account => is_usual(account, arrival)).map(account => account.name)
+  awaiting = client.accounts
+    .filter(account => not is_usual(account, arrival) and expects(account, firm, arrival))
+    .map(account => account.name)
+
+  // Having had the paper once isn't enough for the namesake, which may have closed since.
+  prefers_namesake = client.accounts.any(
+    account => account.name.key == issuer.key and expects(account, firm, arrival)
+  )
+  rivals = if prefers_namesake { copy usual } else { usual + awaiting }
+  if rivals.all(name => name.key == issuer.key) { return issuer }
   if usual.size == 1 and awaiting.is_empty() { return usual[0] }
 
-  if not has_namesake { choices.push(issuer) }
+  var choices = usual + awaiting
+  if not choices.any(name => name.key == issuer.key) { choices.push(issuer) }
   options = choices.map(name => "--account \"{name.text}\"").join(" or ")
   fail refusal("which account is this {kind.name} for? Add {options}")
 }
 
-fn awaits_any_issuer(account: Account, firm: Rules, kind: Kind, year: Span) -> Bool {
-  expectations.expected(account, firm.implications, year)
-    .any(paper => paper.kind == kind and paper.issuer is none)
+// Whether the account has had this kind of paper from this issuer.
+fn is_usual(account: Account, arrival: Arrival) -> Bool {
+  account.arrivals.any(one => one.kind == arrival.kind and one.issuer.key == arrival.issuer.key)
+}
+
+// Whether the paper matches one on the account's checklist, in any year that it's good for.
+fn expects(account: Account, firm: Rules, arrival: Arrival) -> Bool {
+  claim result == any year: Year {
+    is_good_for(arrival, days_of(year))
+      and any paper in expected(account, firm.implications, days_of(year)) {
+        is_arrival_of(arrival, paper)
+      }
+  }
+
+  for year in year_of(arrival.period.first)..=year_of(arrival.period.last) {
+    span = days_of(year)
+    if not is_good_for(arrival, span) { continue }
+    if expected(account, firm.implications, span).any(paper => is_arrival_of(arrival, paper)) {
+      return true
+    }
+  }
+
+  false
+}
+
+// Whether the paper can settle anything in this year.
+fn is_good_for(arrival: Arrival, year: Span) -> Bool {
+  if arrival.kind.cadence is not :day_for_day { return counts_for(arrival.period, year) }
+  arrival.period.first <= year.last and arrival.period.last >= year.first
 }

@@ -295,6 +295,46 @@ test "staff are asked when a paper could be for more than one account" with scen
   })
 }
 
+test "a closed account doesn't take a paper that an open one is waiting for" with scenarios {
+  moved = """
+    lee,arrival,bank-statement,,Chase,2025,
+    lee,event,closed-account,Chase,,2025-12-31,
+    lee,event,opened-bank,Savings,,2026-02-01,
+
+    """
+
+  with_log(moved, () => {
+    expect refusal("receive lee bank-statement Chase 2026-02")
+      == `which account is this bank-statement for? Add --account "Chase" or --account "Savings"`
+
+    _ = papers("receive lee bank-statement Chase 2025-12")
+    expect last_row() == "lee,arrival,bank-statement,,Chase,2025-12,"
+  })
+}
+
+test "nor does one that had the same paper for an earlier sale" with scenarios {
+  sales = "lee,arrival,sale-statement,,Title Co,2023,\nlee,event,sold-home,Elm St,,2026-05-01,\n"
+  with_log(sales, () => {
+    expect refusal("receive lee sale-statement 'Title Co' 2026-05-01")
+      == `which account is this sale-statement for? Add --account "Title Co" or --account "Elm St"`
+  })
+}
+
+test "a paper for several years isn't filed past an account that awaits it in any one"
+    with scenarios {
+  let_for_a_year = """
+    lee,event,bought-rental,Elm St,,2026-01-10,
+    lee,event,sold-rental,Elm St,,2026-11-30,
+
+    """
+
+  with_log(let_for_a_year, () => {
+    (kind, period) = each(("insurance", "2026..2027"), ("rent-statement", "2025-12..2027-01"))
+    expect refusal("receive lee {kind} Oak {period}")
+      == "which account is this {kind} for? Add --account \"Elm St\" or --account \"Oak\""
+  })
+}
+
 test "an entry shows where its account now stands" with scenarios {
   with_log(last_year, () => {
     expect papers("receive lee bank-statement Acmee 2025-12-15..2026-01-14") == """

@@ -9,6 +9,7 @@ pub fn year_of(day: Day) -> Year { Date.from_day_number(day).year }
 
 pub fn days_of(year: Year) -> Span {
   claim every day: Day { result.has(day) == (year_of(day) == year) }
+  claim every day: Day { (day < result.first) == (year_of(day) < year) }
 
   months(year, 1, 12)
 }
