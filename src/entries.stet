@@ -35,7 +35,7 @@ pub fn add(firm: Rules, text: Str, typed: Row) -> Outcome {
 
 // The cell stays empty for the account that's named after the issuer.
 fn account_cell(book: Log, row: Row) -> Text {
-  arrival = book.arrival_in(row)
+  arrival = log.arrival_in(book.rules, row)
   account = filing.account_for(book.client(row.client), book.rules, arrival)
   if account.key == arrival.issuer.key { "" } else { account.text }
 }

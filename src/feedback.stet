@@ -11,7 +11,7 @@ import ./rules { Rules }
 
 // `row` has to be in `book` already. Refuses a waiver that matches nothing.
 pub fn describe(book: Log, row: Row) -> Text {
-  (name, fact) = book.fact_in(row) else return ""
+  (name, fact) = log.fact_in(book.rules, row) else return ""
   client = book.client(row.client)
   at = client.accounts.find_where(one => one.name.key == name.key)
     else panic("the row is in the log")

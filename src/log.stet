@@ -2,7 +2,7 @@
 import ./accounts { Arrival, Event, Fact, Waiver }
 import ./clients { Client }
 import ./names { Name }
-import ./periods
+import ./periods { Year }
 import ./rows { BadRow, Numbered, Row }
 import ./rules { Kind, Rules }
 
@@ -17,22 +17,92 @@ pub type Log { pub readonly rules: Rules, pub readonly clients: Map<Text, Client
   // Each client is kept under their own id, so no two share one, or a request's file.
   claim every id, client in @clients { client.id == id }
 
+// What a row can say of the client with some id. An account is given by its name's key.
+type Statement =
+  | client(id: Text)
+  | last_year(id: Text, year: Year)
+  | fact(id: Text, account: Text, fact: Fact)
+
+spec fn Log.has(self, statement: Statement) -> Bool {
+  match statement {
+    :client(id) => @clients.has(id)
+    :last_year(id, year) => @clients.get(id) is some(client) and client.last_year == year
+    :fact(id, account, fact) => @clients.get(id) is some(client) and client.has(account, fact)
+  }
+}
+
+spec fn says(firm: Rules, row: Row, statement: Statement) -> Bool {
+  opaque
+  match statement {
+    :client(id) => clients.parse_id(row.client) == id and entry_of(row) == Entry.client
+    :last_year(id, year) => clients.parse_id(row.client) == id
+      and entry_of(row) == Entry.departure
+      and periods.parse_year(row.period) == year
+    :fact(id, account, fact) => clients.parse_id(row.client) == id
+      and fact_in(firm, row) returns some((name, given))
+      and name.key == account
+      and given == fact
+  }
+}
+
 // Clients are added first, so that the rows can be in any order.
 pub fn Log.new(take firm: Rules, all: [Numbered]) -> Log {
-  var log = Log { rules: firm }
-  for is_client in [true, false] {
-    for one in all {
-      if one.row.is_undone() or (entry_of(one.row) == Entry.client) != is_client { continue }
-      log.add(one.row) catch e { fail BadRow { number: one.number, message: e.message } }
+  // It has all that the rows say, apart from those that are undone, and nothing else.
+  claim if succeeds {
+    identical(result.rules, old firm) and every statement: Statement {
+      result.has(statement) == any one in all {
+        not one.row.is_undone() and says(result.rules, one.row, statement)
+      }
     }
   }
 
+  var log = Log { rules: firm }
+  log.add_rows(all, are_clients: true)
+  log.add_rows(all, are_clients: false)
   log
+}
+
+// Adds the rows that add a client, or else all of the others.
+fn Log.add_rows(edit self, all: [Numbered], are_clients: Bool) {
+  claim identical(@rules, old @rules)
+  claim if succeeds {
+    every statement: Statement {
+      @has(statement)
+        == ((old self).has(statement) or any one in all {
+          is_in_pass(one.row, are_clients) and says(old @rules, one.row, statement)
+        })
+    }
+  }
+
+  for at, one in all {
+    invariant identical(@rules, old @rules)
+    invariant every statement: Statement {
+      @has(statement)
+        == ((old self).has(statement) or any done in all[..at] {
+          is_in_pass(done.row, are_clients) and says(old @rules, done.row, statement)
+        })
+    }
+
+    if not is_in_pass(one.row, are_clients) { continue }
+    @add(one.row) catch e { fail BadRow { number: one.number, message: e.message } }
+  }
+}
+
+fn is_in_pass(row: Row, are_clients: Bool) -> Bool {
+  not row.is_undone() and (entry_of(row) == Entry.client) == are_clients
 }
 
 pub fn entry_of(row: Row) -> Entry? { Entry.from_name(row.entry.lower_ascii()) }
 
 pub fn Log.add(edit self, row: Row) {
+  claim identical(@rules, old @rules)
+
+  claim if succeeds {
+    every statement: Statement {
+      @has(statement) == ((old self).has(statement) or says(@rules, row, statement))
+    }
+  }
+
   entry = entry_of(row) else fail refusal(
     "the entry \"{row.entry}\" isn't one of {Entry.all.map(one => one.name).join(", ")}"
   )
@@ -41,7 +111,7 @@ pub fn Log.add(edit self, row: Row) {
     :client => @add_client(row)
     :departure => @add_departure(row)
     :arrival | :event | :waiver => {
-      (account, fact) = @fact_in(row) else panic("these entries are facts")
+      (account, fact) = fact_in(@rules, row) else panic("these entries are facts")
       edit client = @clients[@client(row.client).id]
       client.add(account, fact)
     }
@@ -64,12 +134,12 @@ fn Log.add_departure(edit self, row: Row) {
 }
 
 // Returns what the row says, and of which account, or none if it isn't about an account.
-pub fn Log.fact_in(self, row: Row) -> (Name, Fact)? {
+pub fn fact_in(firm: Rules, row: Row) -> (Name, Fact)? {
   fact: Fact = match try entry_of(row) {
     :client | :departure => return none
-    :arrival => :arrival(@arrival_in(row))
-    :event => :event(@event_in(row))
-    :waiver => :waiver(@waiver_in(row))
+    :arrival => :arrival(arrival_in(firm, row))
+    :event => :event(event_in(firm, row))
+    :waiver => :waiver(waiver_in(firm, row))
   }
 
   // An arrival with no account belongs to one that's named after its issuer.
@@ -77,17 +147,17 @@ pub fn Log.fact_in(self, row: Row) -> (Name, Fact)? {
   (name_in("account", row.account), fact)
 }
 
-pub fn Log.arrival_in(self, row: Row) -> Arrival {
+pub fn arrival_in(firm: Rules, row: Row) -> Arrival {
   Arrival {
-    kind: @kind(row.what),
+    kind: kind_in(firm, row.what),
     issuer: name_in("issuer", row.issuer),
     period: periods.parse(row.period) else fail not_a_period(row.period),
   }
 }
 
-fn Log.event_in(self, row: Row) -> Event {
-  what = @rules.event(row.what) else {
-    known = @rules.events.map((_, one) => one.name).join(", ")
+fn event_in(firm: Rules, row: Row) -> Event {
+  what = firm.event(row.what) else {
+    known = firm.events.map((_, one) => one.name).join(", ")
     fail refusal("rules.txt has no event \"{row.what}\". It has {known}")
   }
 
@@ -96,9 +166,9 @@ fn Log.event_in(self, row: Row) -> Event {
   Event { what, day }
 }
 
-fn Log.waiver_in(self, row: Row) -> Waiver {
+fn waiver_in(firm: Rules, row: Row) -> Waiver {
   Waiver {
-    kind: @kind(row.what),
+    kind: kind_in(firm, row.what),
     issuer: if row.issuer.is_empty() { none } else { name_in("issuer", row.issuer) },
     period: periods.parse_open_ended(row.period) else fail not_a_period(row.period),
     reason: name_in("reason", row.note).text,
@@ -110,9 +180,9 @@ pub fn Log.client(self, typed: Str) -> read Client {
   fail refusal("no client has the id \"{typed}\"")
 }
 
-fn Log.kind(self, typed: Str) -> Kind {
-  @rules.kind(typed) else {
-    known = @rules.kinds.map((_, one) => one.name).join(", ")
+fn kind_in(firm: Rules, typed: Str) -> Kind {
+  firm.kind(typed) else {
+    known = firm.kinds.map((_, one) => one.name).join(", ")
     fail refusal("rules.txt has no paper \"{typed}\". It has {known}")
   }
 }

@@ -51,4 +51,6 @@ test "a row that makes no sense is refused, and never skipped" {
   expect is_refused("lee,event,left-job,Acme,,2026,", "\"2026\" isn't a date")
   expect is_refused("lee,event,left-job,,Acme,2026-01-01,", "the account is blank")
   expect is_refused("lee,waiver,W-2,Acme,,2026,", "the reason is blank")
+  expect is_refused("lee,waiver,W-2,Acme,,..2026,lost", "\"..2026\" isn't a period")
+  expect is_refused("lee,departure,,,,26,", "\"26\" isn't a year")
 }
