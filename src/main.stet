@@ -11,6 +11,9 @@ import ./reports
 import ./rows { Row }
 import ./rules
 
+// No command changes a file in any other way. Each of these says what it may do.
+claim never uses files except [files.read, folder.create, folder.change_log, folder.write_requests]
+
 // Builds each client's checklist of tax papers, and asks only for what's missing.
 // A PERIOD is 2026, 2026-Q1, 2026-03, 2026-03-15, or two of those with .. between them.
 data Options {
