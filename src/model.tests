@@ -20,6 +20,28 @@ pub const firm = """
 pub type Paper = wage | loan | rent | deed
 pub type Change = start | stop | sell | hire
 pub type Issuer = ash | oak
+pub type Who = ann | bo
+
+// Both clients have an account called home, and one account is named after an issuer.
+pub table Place | who: Who | account: Str {
+  ann_home      | :ann     | "home"
+  ann_shop      | :ann     | "shop"
+  ann_ash       | :ann     | "ash"
+  bo_home       | :bo      | "home"
+}
+
+pub type Spelling = lower | upper | padded
+
+pub fn Spelling.write(self, name: Str) -> Text {
+  match self {
+    :lower => name
+    :upper => name.upper_ascii()
+    :padded => " {name}  "
+  }
+}
+
+// No date is in 2026, so it's like every later year.
+pub type TestYear = Int where 2023 <= it <= 2026
 
 // These are close together, so that periods often touch, overlap or miss by a day.
 pub table When | text: Str {
@@ -36,10 +58,10 @@ pub table When | text: Str {
 
 pub data Period { a: When, b: When }
 
-pub type Step =
-  | arrival(Paper, Issuer, Period)
-  | event(Change, When)
-  | waiver(Paper, Issuer?, Period)
+// A waiver's period, which may run on for good.
+pub data Term { period: Period, has_end: Bool = true }
+
+pub type Step = arrival(Paper, Issuer, Period) | event(Change, When) | waiver(Paper, Issuer?, Term)
 
 fn When.date(self) -> Date { Date.parse(@text) else panic("that's a date") }
 fn Period.first(self) -> Date { min(@a.date(), @b.date()) }
@@ -54,6 +76,18 @@ fn dates_of(year: Int) -> List<Date> {
 
 fn Period.is_for(self, year: Int) -> Bool {
   @last().year == year or dates_of(year).all(day => @has(day))
+}
+
+fn Term.has(self, day: Date) -> Bool {
+  if @has_end { @period.has(day) } else { @period.first() <= day }
+}
+
+fn Term.is_for(self, year: Int) -> Bool {
+  if @has_end { @period.is_for(year) } else { dates_of(year).all(day => @has(day)) }
+}
+
+pub fn Term.cell(self) -> Text {
+  if @has_end { @period.cell() } else { "{@period.first()}.." }
 }
 
 fn shows_expected(paper: Paper, period: Period, year: Int) -> Bool {
@@ -99,7 +133,7 @@ fn needed_days(steps: [Step], paper: Paper, year: Int) -> List<Date> {
   }
 
   var found = List<Date>()
-  for day in When.a.date().through(When.i.date()) {
+  for day in When.a.date().through(Date.of(year, 12, 31) else panic("that's a date")) {
     if openings.has(day) { is_open = true }
     if is_open and day.year == year { found.push(day) }
     if closings.has(day) { is_open = false }
@@ -108,12 +142,16 @@ fn needed_days(steps: [Step], paper: Paper, year: Int) -> List<Date> {
   found
 }
 
-// Returns a line for each expected paper or day, and whether it's settled.
-pub fn checklist(steps: [Step], year: Int) -> List<(Text, Bool)> {
-  var found = List<(Text, Bool)>()
+// An expected paper. `missing` has a line for it, or for each of its days, that's still owed.
+data Wanted { paper: Paper, issuer: Issuer?, is_received: Bool, missing: List<Text> }
+
+fn checklist(steps: [Step], year: Int) -> List<Wanted> {
+  var found = List<Wanted>()
   for paper in Paper.all {
     if not is_due(steps, paper, year) { continue }
     needed = needed_days(steps, paper, year)
+    if needed.is_empty() { continue }
+
     var issuers = List<Issuer?>()
     for step in steps {
       if step is :arrival(what, issuer, period)
@@ -125,34 +163,117 @@ pub fn checklist(steps: [Step], year: Int) -> List<(Text, Bool)> {
 
     if issuers.is_empty() { issuers.push(none) }
     for issuer in issuers {
-      held = steps.filter_map(step => match step {
-        :arrival(what, from, period) if what == paper and (issuer is none or issuer == from) =>
-          some(period)
-        :waiver(what, from, period) if what == paper and (from is none or issuer == from) =>
-          some(period)
-        else => none
-      })
+      var received = List<Term>(), waived = List<Term>()
+      for step in steps {
+        match step {
+          :arrival(what, from, period) if what == paper and (issuer is none or issuer == from) =>
+            received.push(Term { period })
+          :waiver(what, from, term) if what == paper and (from is none or issuer == from) =>
+            waived.push(term)
+          else => {}
+        }
+      }
 
       title = if issuer is some(from) { "{paper.name} from {from.name}" } else { "{paper.name}" }
-      if paper is :rent {
-        for day in needed {
-          found.push(("{title} {day}", held.any(period => period.has(day))))
-        }
-      } else if not needed.is_empty() {
-        found.push((title, held.any(period => period.is_for(year))))
-      }
+      found.push(Wanted {
+        paper,
+        issuer,
+        is_received: lacking(paper, needed, received, year).is_empty(),
+        missing: lacking(paper, needed, received + waived, year).map(part => "{title}{part}"),
+      })
     }
   }
 
   found
 }
 
+// Returns each needed day that isn't held, or for a paper that isn't day for day, one empty text.
+fn lacking(paper: Paper, needed: [Date], held: [Term], year: Int) -> List<Text> {
+  if paper is not :rent {
+    return if held.any(term => term.is_for(year)) { [] } else { [""] }
+  }
+
+  needed.filter(day => not held.any(term => term.has(day))).map(day => " {day}")
+}
+
+// All that's logged, and hasn't been undone.
+pub data Books { steps: List<(Place, Step)> = [], last_years: Map<Who, Int> = Map() }
+
+fn Books.steps_of(self, place: Place) -> List<Step> {
+  @steps.filter(one => one.0 == place).map(one => one.1)
+}
+
+// What the program wrote about one client, and the list of all the files.
+pub data Output { letter: Text?, checklist: Text, status: Text }
+
+pub fn Books.expect_agreement(self, who: Who, year: Int, output: Output) {
+  has_left = @last_years.get(who) is some(last) and year > last
+  var missing = List<Text>(), lines = List<Text>()
+  for place in Place.all.filter(one => one.who == who and not has_left) {
+    for wanted in checklist(@steps_of(place), year) {
+      missing.append(wanted.missing.map(line => "{place.account}: {line}"))
+      word = if wanted.is_received {
+        "received"
+      } else if wanted.missing.is_empty() {
+        "waived"
+      } else {
+        "missing"
+      }
+
+      lines.push("{word} {place.account} {wanted.paper.name} {wanted.issuer?.name else "(any)"}")
+    }
+  }
+
+  owed = lines.count(line => line.starts_with("missing")).with_noun("item", "items")
+  (heading, summary) = if has_left {
+    ("unlisted", "no longer a client")
+  } else if lines.is_empty() {
+    ("Nothing expected", "nothing is expected")
+  } else if missing.is_empty() {
+    ("Ready to start", "ready to start")
+  } else {
+    ("Waiting", "waiting for {owed}")
+  }
+
+  expect (output.letter is none) == missing.is_empty()
+  if output.letter is some(text) {
+    expect text.contains("{year}\n\nDear {who.name.upper_ascii()},\n")
+    expect asked_in(text) == missing.sorted()
+  }
+
+  expect output.checklist.starts_with("{who.name.upper_ascii()} ({who.name}), {year}: {summary}\n")
+  expect items_in(output.checklist) == lines.sorted()
+  expect listings_in(output.status, who)
+    == if has_left { [] } else { ["{heading} {if missing.is_empty() { "" } else { owed }}"] }
+}
+
+// Returns the status, account, kind and issuer of each expected paper in a checklist.
+fn items_in(text: Str) -> List<Text> {
+  text.lower_ascii()
+    .lines()[1..]
+    .map(line => line.words().list().first_items(4).join(" "))
+    .filter(line => not line.starts_with("status ") and not line.starts_with("extra "))
+    .sorted()
+}
+
+// Returns the heading that each of the client's lines is under, and the count of items on it.
+fn listings_in(status: Str, who: Who) -> List<Text> {
+  var found = List<Text>(), heading = ""
+  for line in status.lines() {
+    if not line.starts_with(" ") { heading = line.cut_text(" (").0 }
+    words = line.words().list()
+    if words[0] == who.name { found.push("{heading} {words[2..].join(" ")}") }
+  }
+
+  found
+}
+
 // Reads a letter as its client would, and returns a line for each paper or day that it asks for.
-pub fn asked_in(text: Str) -> List<Text> {
+fn asked_in(text: Str) -> List<Text> {
   var found = List<Text>(), account = "", title = ""
   for line in text.lines() {
     if line.strip_prefix("  - ") is some(item) {
-      title = item.trim_suffix(", covering:").cut_text(" [").0
+      title = item.trim_suffix(", covering:").cut_text(" [").0.lower_ascii()
       if not item.ends_with(":") { found.push("{account}: {title}") }
     } else if line.starts_with("      ") {
       (ends, some(year)) = line.trim().cut_text(", ") else panic("a span has a year")
@@ -161,7 +282,7 @@ pub fn asked_in(text: Str) -> List<Text> {
         found.push("{account}: {title} {day}")
       }
     } else {
-      account = line
+      account = line.lower_ascii()
     }
   }
 

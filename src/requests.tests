@@ -1,57 +1,91 @@
-// Compares each client's request and standing with the model's.
-import ./model { Step, asked_in, firm }
+// Compares each client's request, checklist and standing with the model's, for logs that are
+// written by hand.
+import ./model { Books, Output, Place, Spelling, Step, TestYear, Who, firm }
 import ./reports
 import ./rows
 import ./rules
 
-type Place = ann_home | ann_shop | bo_home
+// How a row is written. An arrival's account may be left blank if it's named after the issuer.
+data Style { spelling: Spelling = :lower, omits_account: Bool = false, is_undone: Bool = false }
 
-fn row_for(place: Place, step: Step) -> Text {
-  client = place.name.cut('_').0
-  match step {
-    :arrival(paper, issuer, period) =>
-      "{client},arrival,{paper.name},{place.name},{issuer.name},{period.cell()},\n"
-    :event(change, when) => "{client},event,{change.name},{place.name},,{when.text},\n"
-    :waiver(paper, issuer, period) =>
-      "{client},waiver,{paper.name},{place.name},{issuer?.name else ""},{period.cell()},ok\n"
+fn row_for(place: Place, step: Step, style: Style) -> Text {
+  cells: List<Text> = match step {
+    :arrival(paper, issuer, period) => {
+      is_blank = style.omits_account and place.account == issuer.name
+      [
+        "arrival",
+        paper.name,
+        if is_blank { "" } else { place.account },
+        issuer.name,
+        period.cell(),
+        "",
+      ]
+    }
+    :event(change, when) => ["event", change.name, place.account, "", when.text, ""]
+    :waiver(paper, issuer, term) => [
+      "waiver",
+      paper.name,
+      place.account,
+      issuer?.name else "",
+      term.cell(),
+      "ok",
+    ]
   }
+
+  line_of(place.who, cells, style)
 }
 
-fn agrees_with_model(history: [(Place, Step)], year: Year) {
-  lines = history.map(((place, step)) => row_for(place, step)).join("")
+fn line_of(who: Who, take cells: List<Text>, style: Style) -> Text {
+  if style.is_undone { cells[0] = "undone {cells[0]}" }
+  cells.insert(0, who.name)
+  "{cells.map(cell => style.spelling.write(cell)).join(",")}\n"
+}
+
+fn agrees_with_model(lines: Str, books: Books, year: Year) {
   book = Log(
     rules.parse(firm),
-    rows.parse("{rows.empty_file()}{lines}ann,client,Ann,,,,\nbo,client,Bo,,,,\n"),
+    rows.parse("{rows.empty_file()}{lines}ann,client,ANN,,,,\nbo,client,BO,,,,\n"),
   )
+
   written = letters(book, year)
-  ready = reports.status(book, year).cut_text("Waiting").0.cut_text("Nothing").0
-
-  for client in ["ann", "bo"] {
-    var missing = List<Text>(), expects_any = false
-    for place in Place.all.filter(one => one.name.starts_with(client)) {
-      for (line, is_settled) in model.checklist(
-        history.filter(one => one.0 == place).map(one => one.1),
-        year,
-      ) {
-        expects_any = true
-        if not is_settled { missing.push("{place.name}: {line}") }
-      }
-    }
-
-    expect written.has(client) == not missing.is_empty()
-    if written.get(client) is some(text) { expect asked_in(text) == missing.sorted() }
-    expect ready.contains("  {client} ") == (expects_any and missing.is_empty())
+  for who in Who.all {
+    books.expect_agreement(who, year, Output {
+      letter: written.get(who.name),
+      checklist: reports.checklist(book.client(who.name), book.rules, year),
+      status: reports.status(book, year),
+    })
   }
 }
 
-type TestYear = Int where 2023 <= it <= 2025
+fn plain_log_agrees(take steps: List<(Place, Step)>, year: Year) {
+  lines = steps.map(((place, step)) => row_for(place, step, Style {})).join("")
+  agrees_with_model(lines, Books { steps }, year)
+}
 
 test "one account's request matches the model" (steps: List<Step>, year: TestYear) {
   set_time_limit(120s)
-  agrees_with_model(steps.map(step => (Place.ann_home, step)), year)
+  plain_log_agrees(steps.map(step => (Place.ann_home, step)), year)
 }
 
 test "clients and accounts don't affect each other" (history: List<(Place, Step)>, year: TestYear) {
   set_time_limit(120s)
-  agrees_with_model(history, year)
+  plain_log_agrees(history, year)
+}
+
+test "nor do spellings, blank accounts, undone rows or another client's leaving" (
+  history: List<(Place, Step, Style)>,
+  departure: (Who, TestYear, Style),
+  year: TestYear,
+) {
+  set_time_limit(120s)
+  (who, last_year, style) = departure
+  var books = Books {}, lines = line_of(who, ["departure", "", "", "", "{last_year}", ""], style)
+  if not style.is_undone { books.last_years[who] = last_year }
+
+  for (place, step, how) in history {
+    lines.add(row_for(place, step, how))
+    if not how.is_undone { books.steps.push((place, step)) }
+  }
+
+  agrees_with_model(lines, books, year)
 }
