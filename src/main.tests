@@ -2,7 +2,10 @@
 import server/scenarios {
   CommandResult, check_all_or_nothing, check_concurrent, read_file, run_command, write_file,
 }
+import ./commands { papers, refusal }
+import ./model
 import ./rules
+import ./seasons
 
 test "init writes the sample rules, and never replaces the firm's own" with scenarios {
   scenarios.run(main, autostart: false, () => {
@@ -27,22 +30,6 @@ fn with_log(lines: Str, scene: fn()) {
     files: [("rules.txt", rules.starter), ("log.csv", text)],
     scene,
   )
-}
-
-// Runs a command that has to succeed, and returns what it printed.
-fn papers(arguments: Str) -> Text {
-  result = run_command(arguments)
-  expect (result.exit_code, result.stderr) == (0, "")
-  result.stdout
-}
-
-// Runs a command that has to be refused without changing the log, and returns its message.
-fn refusal(arguments: Str) -> Text {
-  before = read_file("log.csv")
-  result = run_command(arguments)
-  expect (result.exit_code, result.stdout) == (1, "")
-  expect read_file("log.csv") == before
-  result.stderr.trim_prefix("papers: ").trim_end()
 }
 
 test "each entry adds one row, and only once" with scenarios {
@@ -385,4 +372,17 @@ test "a paper that runs past its account's final year isn't misfiled or hidden" 
 
       """
   })
+}
+
+test "whatever staff type, the letters and lists match the model" (
+  actions: List<(seasons.Action, model.Spelling)>,
+  year: model.TestYear,
+) with scenarios {
+  set_time_limit(120s)
+  scenarios.run(
+    main,
+    autostart: false,
+    files: [("rules.txt", model.firm), ("log.csv", seasons.first_log)],
+    () => seasons.play(actions, year),
+  )
 }

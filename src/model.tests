@@ -294,3 +294,50 @@ fn date_in(words: Str, year: Str) -> Date {
   index = time.month_names.find(month) else panic("that's a month")
   Date.parse("{year}-{(index + 1).zero_pad(2)}-{day.pad_start(2, '0')}") else panic("that's a date")
 }
+
+// Returns the account for a paper that's received without one, or none if staff have to be asked.
+// `namesake` is the account that's named after the issuer.
+pub fn Books.account_for(
+  self,
+  namesake: Place,
+  paper: Paper,
+  issuer: Issuer,
+  period: Period,
+) -> Place? {
+  places = Place.all.filter(place => place.who == namesake.who)
+  have_had = places.filter(
+    place => @steps_of(place)
+      .any(step => step is :arrival(what, from, _) and what == paper and from == issuer)
+  )
+
+  expecting = places.filter(place => any year in 2023..=2025 {
+    is_good = if paper is :rent {
+      dates_of(year).any(day => period.has(day))
+    } else {
+      period.is_for(year)
+    }
+
+    is_good
+      and checklist(@steps_of(place), year)
+        .any(wanted => wanted.paper == paper and (wanted.issuer is none or wanted.issuer == issuer))
+  })
+
+  candidates = places.filter(
+    place => have_had.has(place) or (expecting.has(place) and not expecting.has(namesake))
+  )
+  if candidates.all(place => place == namesake) { return namesake }
+  [only] = have_had else return none
+  if expecting.all(place => place == only) { only } else { none }
+}
+
+// Whether a waiver matches a paper that's expected in its first or last year.
+pub fn Books.accepts_waiver(self, place: Place, paper: Paper, issuer: Issuer?, term: Term) -> Bool {
+  years: List<Int> = [
+    term.period.first().year,
+    if term.has_end { term.period.last().year } else { 2026 },
+  ]
+  years.any(
+    year => checklist(@steps_of(place), year)
+      .any(wanted => wanted.paper == paper and (issuer is none or wanted.issuer == issuer))
+  )
+}

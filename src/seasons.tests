@@ -1,0 +1,158 @@
+// Plays a generated season through the real commands, and checks each answer against the model.
+import server/scenarios { read_file }
+import ./commands { papers, refusal }
+import ./model { Books, Output, Paper, Period, Place, Spelling, Step, TestYear, Who }
+
+// What staff do in a generated season. `receive` is Ann's paper from Ash, with no account named.
+pub type Action =
+  | log(Place, Step)
+  | receive(Paper, Period)
+  | end_client(Who, TestYear)
+  | undo(Who, rows_back: u8)
+  | review(TestYear)
+
+type Entered = step(Place, Step) | departure(Who, TestYear)
+
+data Row { entered: Entered, spelling: Spelling, is_undone: Bool = false }
+
+// The rows that have been added to `first_log`.
+type Season { rows: List<Row> = [] }
+
+pub const first_log =
+  "client,entry,what,account,issuer,period,note\nann,client,ANN,,,,\nbo,client,BO,,,,\n"
+
+const first_row = 4
+
+pub fn play(actions: [(Action, Spelling)], year: TestYear) {
+  var season = Season {}
+  for (action, spelling) in actions { season.act(action, spelling) }
+  review(season.books(), year)
+}
+
+fn Season.books(self) -> Books {
+  var books = Books {}
+  for row in @rows {
+    if row.is_undone { continue }
+    match row.entered {
+      :step(place, step) => books.steps.push((place, step))
+      :departure(who, year) => books.last_years[who] = year
+    }
+  }
+
+  books
+}
+
+// Runs a command that has to be accepted, and then runs it again, which has to change nothing.
+fn Season.enter(edit self, arguments: Str, row: Row) {
+  before = read_file("log.csv") else panic("there's a log")
+  message = papers(arguments)
+  after = read_file("log.csv") else panic("there's a log")
+
+  if message.strip_prefix("That's already logged, in row ") is some(rest) {
+    number = rest.trim_suffix(".\n").to_int() else panic("that's a row's number")
+    expect @rows[number - first_row].logs(row.entered)
+    expect after == before
+    return
+  }
+
+  expect message.starts_with("Logged in row {first_row + @rows.size}.\n")
+  expect after.starts_with(before)
+  @rows.push(row)
+
+  expect papers(arguments).starts_with("That's already logged")
+  expect read_file("log.csv") == after
+}
+
+// This compares commands, since two draws of a period's ends can give the same one.
+fn Row.logs(self, entered: Entered) -> Bool {
+  not @is_undone and plain_command(@entered) == plain_command(entered)
+}
+
+fn plain_command(entered: Entered) -> Text {
+  match entered {
+    :step(place, step) => command_for(place, step, :lower)
+    :departure(who, year) => "end-client {who.name} {year}"
+  }
+}
+
+fn command_for(place: Place, step: Step, spelling: Spelling) -> Text {
+  who = quoted(place.who.name, spelling)
+  account = quoted(place.account, spelling)
+  match step {
+    :arrival(paper, issuer, period) => "receive {who} {quoted(paper.name, spelling)} {quoted(issuer.name, spelling)} {period.cell()} -a {account}"
+    :event(change, when) => "event {who} {quoted(change.name, spelling)} {account} {when.text}"
+    :waiver(paper, issuer, term) => {
+      option = if issuer is some(from) { " -i {quoted(from.name, spelling)}" } else { "" }
+      "waive {who} {quoted(paper.name, spelling)} {account} {term.cell()} -r ok{option}"
+    }
+  }
+}
+
+fn quoted(name: Str, spelling: Spelling) -> Text { "'{spelling.write(name)}'" }
+
+fn Season.act(edit self, action: Action, spelling: Spelling) {
+  books = @books()
+  match action {
+    :log(place, step) => {
+      arguments = command_for(place, step, spelling)
+      row = Row { entered: :step(place, step), spelling }
+      is_repeat =
+        @rows.any(one => one.logs(row.entered) and (one.spelling is :upper) == (spelling is :upper))
+      if step is :waiver(paper, issuer, term)
+          and not is_repeat
+          and not books.accepts_waiver(place, paper, issuer, term) {
+        expect refusal(arguments).starts_with("no such paper is expected then")
+      } else {
+        @enter(arguments, row)
+      }
+    }
+    :receive(paper, period) => {
+      arguments = "receive ann {paper.name} {quoted("ash", spelling)} {period.cell()}"
+      if books.account_for(:ann_ash, paper, :ash, period) is some(place) {
+        @enter(arguments, Row { entered: :step(place, :arrival(paper, :ash, period)), spelling })
+      } else {
+        expect refusal(arguments).starts_with("which account is this {paper.name} for?")
+      }
+    }
+    :end_client(who, year) => {
+      arguments = "end-client {quoted(who.name, spelling)} {year}"
+      if books.last_years.get(who) is some(last) and last != year {
+        expect refusal(arguments) == "{who.name}'s last year is already {last}"
+      } else {
+        @enter(arguments, Row { entered: :departure(who, year), spelling })
+      }
+    }
+    :undo(who, rows_back) => if not @rows.is_empty() {
+      @undo(who, @rows.size - 1 - rows_back % @rows.size)
+    }
+    :review(year) => review(books, year)
+  }
+}
+
+fn Season.undo(edit self, who: Who, at: Int) {
+  owner = match @rows[at].entered {
+    :step(place, _) => place.who
+    :departure(client, _) => client
+  }
+
+  arguments = "undo {who.name} {first_row + at}"
+  if owner != who {
+    expect refusal(arguments) == "row {first_row + at} isn't one of {who.name}'s"
+    return
+  }
+
+  expect papers(arguments).starts_with("Undid this row") == not @rows[at].is_undone
+  @rows[at].is_undone = true
+}
+
+fn review(books: Books, year: TestYear) {
+  status = papers("status {year}")
+  expect papers("requests {year}").ends_with(".\n{status}")
+  for who in Who.all {
+    books.expect_agreement(who, year, Output {
+      letter: read_file("requests/{year}/{who.name}.request.txt"),
+      checklist: papers("checklist {who.name} {year}"),
+      status,
+    })
+  }
+}
