@@ -1,4 +1,5 @@
 import ./helpers { sample_rules }
+import ./names
 
 fn reads_back(name: Str) {
   row = Row { client: "lee", entry: "client", what: name }
@@ -10,4 +11,61 @@ test "any name that's accepted reads back as it was typed" (name: Text) { reads_
 
 test "so does one that a spreadsheet would run or split" {
   reads_back(each("=1+1", "'=1", "''@a", "-x", "'", "\"a\", b", "a;=b", "a\nb", " \u{a0}+1 "))
+}
+
+// The ways in which a spreadsheet or an editor may have saved the log.
+data Layout { has_mark: Bool, has_crlf: Bool, ends_line: Bool, filler: List<Filler> }
+
+table Filler  | line: Str {
+  empty_line  | ""
+  empty_cells | ",,,,,,,"
+  two_lines   | "lee,arrival,W-2,,Acme,2024,\"sent twice,\nsee \"\"old\"\" file\",mine"
+  padded      | " LEE , Arrival ,W-2,, Acme ,2025,,'=1"
+  undone      | "lee,undone arrival,W-2,,Acme,Mar-26,,"
+}
+
+fn Layout.text(self) -> Text {
+  var lines: List<Str> = [
+    "client,entry,what,account,issuer,period,note,ours", "lee,client,Ann,,,,,",
+  ]
+  lines.extend(@filler.map(one => one.line))
+  lines.push("lee,arrival,W-2,,Acme,2026,,x")
+  end = if @has_crlf { "\r\n" } else { "\n" }
+  "{if @has_mark { "\u{feff}" } else { "" }}{lines.join(end)}{if @ends_line { end } else { "" }}"
+}
+
+test "an entry adds its row in full, and leaves the rest of the file as it was" (
+  layout: Layout,
+  remark: Text,
+) {
+  text = layout.text()
+  note = "The client says that none was ever issued: {names.Name.of(remark)?.text else "-"}"
+  row = Row {
+    client: "lee",
+    entry: "waiver",
+    what: "W-2",
+    account: "Acme",
+    issuer: "Acme",
+    period: "2027..",
+    note,
+  }
+
+  added = add(sample_rules(), text, row)
+
+  number = layout.filler.size + 4
+  expect added.message.starts_with("Logged in row {number}.\n")
+  expect added.text.starts_with(text)
+  expect rows.parse(added.text) == rows.parse(text) + [Numbered { number, row }]
+}
+
+test "an undo marks one row, and changes nothing else" (layout: Layout, choice: u8) {
+  text = layout.text()
+  var all = rows.parse(text)
+  at = 1 + choice % (all.size - 1)
+  undone = undo(sample_rules(), text, "lee", all[at].number).text
+
+  if not all[at].row.is_undone() { all[at].row.entry = "undone {all[at].row.entry}" }
+  expect rows.parse(undone) == all
+  expect undone.replace("undone ", "").replace(" ", "")
+    == text.replace("undone ", "").replace(" ", "")
 }

@@ -1,7 +1,9 @@
 // These tests run the real main on a simulated machine.
 import server/scenarios {
-  CommandResult, check_all_or_nothing, check_concurrent, read_file, run_command, write_file,
+  CommandResult, check_all_or_nothing, check_concurrent, power_loss, read_file, read_file_bytes,
+  remove_file, run_command, write_file,
 }
+import sim
 import ./commands { papers, refusal }
 import ./model
 import ./rules
@@ -203,6 +205,55 @@ test "a request that's out of date is removed, and other files are left alone" w
 
 test "requests that were cut short are finished by running the command again" with scenarios {
   with_log(season, () => check_all_or_nothing("requests 2027", reads: ["status 2027"]))
+}
+
+test "a slow run of requests doesn't bring back a letter that a later run has dropped"
+    with scenarios {
+  with_log(last_year, () => {
+    operation = each(1..=40)
+    (slow, later) = sim.pause_at_file_operation(
+      operation,
+      2s,
+      () => run_command("requests 2026"),
+      _ => {
+        _ = papers("receive lee W-2 Acme 2026")
+        papers("requests 2026")
+      },
+    )
+
+    expect slow.exit_code == 0
+    if operation == 40 { expect later is none }  // So no operation was left out.
+    expect (read_file("requests/2026/lee.request.txt") is none) == (later is not none)
+  })
+}
+
+test "a power cut loses no entry or letter that a command has reported" with scenarios {
+  with_log("{last_year}bo,client,Bo,,,,\n", () => {
+    _ = papers("requests 2026")
+    _ = papers("receive lee W-2 Acme 2026")
+    _ = papers("event bo new-job Acme 2026-03-01")
+    _ = papers("requests 2026")
+    log = read_file("log.csv")
+    letter = read_file("requests/2026/bo.request.txt") else panic("Bo owes a W-2")
+
+    power_loss()
+    expect read_file("log.csv") == log
+    expect read_file("requests/2026/bo.request.txt") == letter
+    expect read_file("requests/2026/lee.request.txt") is none
+  })
+}
+
+test "a log that's gone, or isn't UTF-8, is never replaced" with scenarios {
+  with_log("", () => {
+    latin_1 = concat([header, "lee,client,Ren", [0xe9], "e,,,,\n"])
+    write_file("log.csv", latin_1)
+    expect run_command("receive lee W-2 Acme 2026").exit_code == 3
+    expect read_file_bytes("log.csv") == latin_1
+
+    remove_file("log.csv")
+    expect run_command("add-client bo Bo").exit_code == 3
+    expect read_file("log.csv") is none
+  })
 }
 
 test "an undone row no longer counts, but stays in the history" with scenarios {
