@@ -437,3 +437,40 @@ test "whatever staff type, the letters and lists match the model" (
     () => seasons.play(actions, year),
   )
 }
+
+test "an entry for a year after the client left shows nothing as owed" with scenarios {
+  with_log("{last_year}lee,departure,,,,2025,\n", () => {
+    expect papers("event lee refinanced Acme 2026-03-31")
+      == "Logged in row 5.\nFor 2026, this account expects nothing.\n"
+  })
+}
+
+test "a checklist gives only this year's reasons, and every paper for a closed account"
+    with scenarios {
+  history = """
+    lee,arrival,K-1,,Oak,2024,
+    lee,waiver,K-1,Oak,,2025,lost
+    lee,waiver,K-1,Oak,,2026,no income
+    lee,event,closed-account,Chase,,2025-06-30,
+    lee,arrival,1099-INT,,Chase,2026,
+    lee,arrival,bank-statement,,Chase,2026-01,
+
+    """
+
+  with_log(history, () => {
+    expect papers("checklist lee 2026") == """
+      Ann Lee (lee), 2026: ready to start
+        STATUS  ACCOUNT  PAPER           ISSUER  NOTE
+        waived  Oak      K-1             Oak     no income
+        extra   Chase    1099-INT        Chase   the account is closed
+        extra   Chase    bank-statement  Chase   the account is closed
+
+      """
+  })
+}
+
+test "status lists the files under a heading in the order of their ids" with scenarios {
+  with_log("bo,client,Zed Bo,,,,\n", () => {
+    expect papers("status 2026").ends_with("Nothing expected (2):\n  bo   Zed Bo\n  lee  Ann Lee\n")
+  })
+}
