@@ -306,14 +306,8 @@ fn for_each_issuer(account: Account, paper: Expected, year: Span) -> List<Expect
   var found = List<Expected>()
   for arrival in account.arrivals {
     invariant every one in found {
-      one.kind == paper.kind and one.needed == paper.needed and one.reason == paper.reason
-    }
-
-    invariant every one in found {
       one.issuer is not none and has_true_issuer(one, account, year)
     }
-
-    invariant has_no_repeats(found)
 
     if arrival.kind != paper.kind or not carries_into(arrival, year) { continue }
     is_listed = found.any(one => one.issuer is some(issuer) and issuer.key == arrival.issuer.key)

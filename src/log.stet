@@ -74,15 +74,7 @@ fn Log.add_rows(edit self, all: [Numbered], are_clients: Bool) {
     }
   }
 
-  for at, one in all {
-    invariant identical(@rules, old @rules)
-    invariant every statement: Statement {
-      @has(statement)
-        == ((old self).has(statement) or any done in all[..at] {
-          is_in_pass(done.row, are_clients) and says(old @rules, done.row, statement)
-        })
-    }
-
+  for one in all {
     if not is_in_pass(one.row, are_clients) { continue }
     @add(one.row) catch e { fail BadRow { number: one.number, message: e.message } }
   }

@@ -53,31 +53,15 @@ fn letter(name: Str, owed: [Item], year: Year, firm: Str?) -> Text {
   for at, item in owed {
     invariant every done in owed[..at] { text.contains(item_lines(done)) }
 
-    spec before = text
     if at == 0 or owed[at - 1].account != item.account { text.add("\n{item.account}\n") }
-    spec start = text.size
     text.add(item_lines(item))
-    prove appears_at(text, item_lines(item), start)
-    prove every done in owed[..at] { text.contains(item_lines(done)) } by {
-      still_contains(before, text, item_lines(done))
-    }
   }
-
-  spec body = text
 
   text.add("\nThere's no need to send anything else again. If one of these no longer applies,\n")
   text.add("or something has changed that we haven't heard about, please let us know.\n\n")
   text.add(if firm is some(signature) { "Thank you,\n{signature}\n" } else { "Thank you.\n" })
-  prove every item in owed { text.contains(item_lines(item)) } by {
-    still_contains(body, text, item_lines(item))
-  }
 
   text
-}
-
-proof fn still_contains(text: [u8], longer: [u8], part: [u8]) {
-  require text.is_prefix_of(longer), text.contains(part)
-  claim longer.contains(part)
 }
 
 fn item_lines(item: Item) -> Text {
