@@ -71,6 +71,10 @@ pub fn account_for(client: Client, firm: Rules, arrival: Arrival) -> Name {
 
 // Whether the account has had this kind of paper from this issuer.
 fn is_usual(account: Account, arrival: Arrival) -> Bool {
+  claim result == any one in account.arrivals {
+    one.kind == arrival.kind and one.issuer.key == arrival.issuer.key
+  }
+
   account.arrivals.any(one => one.kind == arrival.kind and one.issuer.key == arrival.issuer.key)
 }
 
@@ -96,6 +100,13 @@ fn expects(account: Account, firm: Rules, arrival: Arrival) -> Bool {
 
 // Whether the paper can settle anything in this year.
 fn is_good_for(arrival: Arrival, year: Span) -> Bool {
+  claim result
+    == if arrival.kind.cadence is :day_for_day {
+      any day in year.first..=year.last { arrival.period.has(day) }
+    } else {
+      counts_for(arrival.period, year)
+    }
+
   if arrival.kind.cadence is not :day_for_day { return counts_for(arrival.period, year) }
   arrival.period.first <= year.last and arrival.period.last >= year.first
 }
