@@ -21,6 +21,7 @@
 - A rule's implied papers belong to the same account and year. Waiving a paper doesn't waive what it implies.
 - When an account's issuer changes, both are expected until staff waive the old one, and the new one's earlier days.
 - Days before an account's first opening aren't required, unless that kind of paper was due from something dated before it, or a closing is dated before it.
+- Closing an account that's closed already doesn't give it another final year.
 - An account is open on its closing day. If it opens and closes on one day, it ends up closed. Reopening it brings back all of its recurring papers.
 - `receive` never passes over an account that has had that kind of paper from that issuer. It asks if another account expects the paper in any year that it's good for, unless the issuer's namesake expects it too. A paper that's logged before the event that calls for it isn't moved.
 - A paper for a year in which its account is closed is shown as "extra", and isn't requested.
