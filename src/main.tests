@@ -367,7 +367,12 @@ test "a paper for several years isn't filed past an account that awaits it in an
     """
 
   with_log(let_for_a_year, () => {
-    (kind, period) = each(("insurance", "2026..2027"), ("rent-statement", "2025-12..2027-01"))
+    (kind, period) = each(
+      ("insurance", "2026..2027"),
+      ("insurance", "2026-01-10..2027-01-09"),
+      ("rent-statement", "2025-12..2027-01"),
+    )
+
     expect refusal("receive lee {kind} Oak {period}")
       == "which account is this {kind} for? Add --account \"Elm St\" or --account \"Oak\""
   })
@@ -472,5 +477,21 @@ test "a checklist gives only this year's reasons, and every paper for a closed a
 test "status lists the files under a heading in the order of their ids" with scenarios {
   with_log("bo,client,Zed Bo,,,,\n", () => {
     expect papers("status 2026").ends_with("Nothing expected (2):\n  bo   Zed Bo\n  lee  Ann Lee\n")
+  })
+}
+
+test "a paper or a waiver that runs from the account's opening settles its first year"
+    with scenarios {
+  bought = """
+    lee,event,bought-rental,Elm St,,2026-03-01,
+    lee,arrival,purchase-statement,Elm St,Title Co,2026-03-01,
+    lee,arrival,rent-statement,Elm St,Keystone,2026-03..2026-12,
+
+    """
+
+  with_log(bought, () => {
+    _ = papers("receive lee insurance Oak 2026-03..2027-02 -a 'Elm St'")
+    _ = papers("waive lee property-tax 'Elm St' 2026-03.. -r 'paid from escrow'")
+    expect papers("requests 2026").starts_with("Wrote 0 requests in requests/2026.\nReady to start")
   })
 }
