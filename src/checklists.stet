@@ -31,7 +31,7 @@ pub fn is_waiver_of(waiver: Waiver, paper: Expected) -> Bool {
   paper.issuer is some(wanted) and wanted.key == issuer.key
 }
 
-// Whether this day of a day-for-day paper has been received or waived.
+// Whether this day of a paper has been received or waived.
 pub spec fn has_day(account: Account, paper: Expected, day: Int) -> Bool {
   (any arrival in account.arrivals { is_arrival_of(arrival, paper) and arrival.period.has(day) })
     or any waiver in account.waivers { is_waiver_of(waiver, paper) and waiver.period.has(day) }
@@ -82,6 +82,15 @@ pub fn items_of(account: Account, implications: [Implication], year: Span) -> Li
   // Each expected paper is listed, and is owed unless it's settled.
   claim result.map(item => item.paper) == expectations.expected(account, implications, year)
   claim every item in result { item.is_owed() == not is_settled(account, item.paper, year) }
+
+  // Whatever its kind, a paper isn't asked for if we have or have waived every day that it's for.
+  claim every item in result {
+    if item.is_owed() {
+      any day: Int {
+        covers(item.paper.needed, day) and not has_day(account, item.paper, day)
+      }
+    }
+  }
 
   claim every item in result {
     item.account == account.name.text

@@ -143,7 +143,13 @@ fn needed_days(steps: [Step], paper: Paper, year: Int) -> List<Date> {
 }
 
 // An expected paper. `missing` has a line for it, or for each of its days, that's still owed.
-data Wanted { paper: Paper, issuer: Issuer?, is_received: Bool, missing: List<Text> }
+data Wanted {
+  paper: Paper,
+  issuer: Issuer?,
+  needed: List<Date>,
+  is_received: Bool,
+  missing: List<Text>,
+}
 
 fn checklist(steps: [Step], year: Int) -> List<Wanted> {
   var found = List<Wanted>()
@@ -178,6 +184,7 @@ fn checklist(steps: [Step], year: Int) -> List<Wanted> {
       found.push(Wanted {
         paper,
         issuer,
+        needed,
         is_received: lacking(paper, needed, received, year).is_empty(),
         missing: lacking(paper, needed, received + waived, year).map(part => "{title}{part}"),
       })
@@ -189,11 +196,15 @@ fn checklist(steps: [Step], year: Int) -> List<Wanted> {
 
 // Returns each needed day that isn't held, or for a paper that isn't day for day, one empty text.
 fn lacking(paper: Paper, needed: [Date], held: [Term], year: Int) -> List<Text> {
-  if paper is not :rent {
-    return if held.any(term => term.is_for(year)) { [] } else { [""] }
-  }
+  gaps = needed.filter(day => not held.any(term => term.has(day)))
+  if paper is :rent { return gaps.map(day => " {day}") }
+  if gaps.is_empty() or held.any(term => term.is_for(year)) { [] } else { [""] }
+}
 
-  needed.filter(day => not held.any(term => term.has(day))).map(day => " {day}")
+// Whether a paper or a waiver for this term would be of any use for this year's paper.
+fn Wanted.can_use(self, term: Term, year: Int) -> Bool {
+  if @paper is :rent { return dates_of(year).any(day => term.has(day)) }
+  lacking(@paper, @needed, [term], year).is_empty()
 }
 
 // All that's logged, and hasn't been undone.
@@ -311,15 +322,11 @@ pub fn Books.account_for(
   )
 
   expecting = places.filter(place => any year in 2023..=2025 {
-    is_good = if paper is :rent {
-      dates_of(year).any(day => period.has(day))
-    } else {
-      period.is_for(year)
-    }
-
-    is_good
-      and checklist(@steps_of(place), year)
-        .any(wanted => wanted.paper == paper and (wanted.issuer is none or wanted.issuer == issuer))
+    checklist(@steps_of(place), year).any(
+      wanted => wanted.paper == paper
+        and (wanted.issuer is none or wanted.issuer == issuer)
+        and wanted.can_use(Term { period }, year)
+    )
   })
 
   candidates = places.filter(
