@@ -39,15 +39,16 @@ pub spec fn has_day(account: Account, paper: Expected, day: Int) -> Bool {
 
 // Whether the paper has been received or waived, and day for day if its kind requires that.
 pub spec fn is_settled(account: Account, paper: Expected, year: Span) -> Bool {
-  if paper.kind.cadence is :day_for_day {
-    return every day: Int {
-      if covers(paper.needed, day) { has_day(account, paper, day) }
-    }
+  has_every_day = every day: Int {
+    if covers(paper.needed, day) { has_day(account, paper, day) }
   }
 
-  (any arrival in account.arrivals {
-    is_arrival_of(arrival, paper) and counts_for(arrival.period, year)
-  })
+  if paper.kind.cadence is :day_for_day { return has_every_day }
+
+  has_every_day
+    or (any arrival in account.arrivals {
+      is_arrival_of(arrival, paper) and counts_for(arrival.period, year)
+    })
     or any waiver in account.waivers {
       is_waiver_of(waiver, paper) and counts_for(waiver.period, year)
     }
@@ -66,16 +67,39 @@ fn status_of(account: Account, paper: Expected, year: Span) -> Status {
   received = account.arrivals.filter(one => is_arrival_of(one, paper)).map(one => one.period)
   waived = account.waivers.filter(one => is_waiver_of(one, paper)).map(one => one.period)
 
-  if paper.kind.cadence is not :day_for_day {
-    if received.any(period => counts_for(period, year)) { return :received }
-    return if waived.any(period => counts_for(period, year)) { :waived } else { :missing }
-  }
-
   unreceived = days.gaps(paper.needed, received)
   if unreceived.is_empty() { return :received }
   left = days.gaps(unreceived, waived)
   prove if not left.is_empty() { covers(left, left[0].first) }
-  if left.is_empty() { :waived } else { :gaps(left) }
+  if paper.kind.cadence is :day_for_day {
+    return if left.is_empty() { :waived } else { :gaps(left) }
+  }
+
+  if received.any(period => counts_for(period, year)) { return :received }
+  if left.is_empty() or waived.any(period => counts_for(period, year)) { :waived } else { :missing }
+}
+
+// Whether a paper or a waiver for `period` is of any use for this year's `paper`.
+pub fn is_good_for(period: Span, paper: Expected, year: Span) -> Bool {
+  claim result
+    == if paper.kind.cadence is :day_for_day {
+      any day in year.first..=year.last { period.has(day) }
+    } else {
+      counts_for(period, year) or every day: Int {
+        if covers(paper.needed, day) { period.has(day) }
+      }
+    }
+
+  if paper.kind.cadence is :day_for_day {
+    return period.first <= year.last and period.last >= year.first
+  }
+
+  prove every span in paper.needed {
+    covers(paper.needed, span.first) and covers(paper.needed, span.last)
+  }
+
+  counts_for(period, year)
+    or paper.needed.all(span => period.has(span.first) and period.has(span.last))
 }
 
 pub fn items_of(account: Account, implications: [Implication], year: Span) -> List<Item> {

@@ -1,10 +1,10 @@
 // Finds the account for a paper when staff don't name one. A paper that's filed under the wrong
 // account would be requested again, so this asks when it can't tell.
 import ./accounts { Account, Arrival }
-import ./checklists { is_arrival_of }
+import ./checklists { is_arrival_of, is_good_for }
 import ./clients { Client }
-import ./days { Span }
-import ./expectations { counts_for, expected }
+import ./days { Span, covers }
+import ./expectations { expected }
 import ./log { refusal }
 import ./names { Name }
 import ./periods { Year, days_of, year_of }
@@ -80,33 +80,25 @@ fn is_usual(account: Account, arrival: Arrival) -> Bool {
 
 // Whether the paper matches one on the account's checklist, in any year that it's good for.
 fn expects(account: Account, firm: Rules, arrival: Arrival) -> Bool {
-  claim result == any year: Year {
-    is_good_for(arrival, days_of(year))
-      and any paper in expected(account, firm.implications, days_of(year)) {
-        is_arrival_of(arrival, paper)
-      }
-  }
+  claim result == any year: Year { expects_in(account, firm, arrival, days_of(year)) }
 
   for year in year_of(arrival.period.first)..=year_of(arrival.period.last) {
-    span = days_of(year)
-    if not is_good_for(arrival, span) { continue }
-    if expected(account, firm.implications, span).any(paper => is_arrival_of(arrival, paper)) {
-      return true
-    }
+    if expects_in(account, firm, arrival, days_of(year)) { return true }
   }
 
   false
 }
 
-// Whether the paper can settle anything in this year.
-fn is_good_for(arrival: Arrival, year: Span) -> Bool {
-  claim result
-    == if arrival.kind.cadence is :day_for_day {
-      any day in year.first..=year.last { arrival.period.has(day) }
-    } else {
-      counts_for(arrival.period, year)
-    }
+fn expects_in(account: Account, firm: Rules, arrival: Arrival, year: Span) -> Bool {
+  claim result == any paper in expected(account, firm.implications, year) {
+    is_arrival_of(arrival, paper) and is_good_for(arrival.period, paper, year)
+  }
 
-  if arrival.kind.cadence is not :day_for_day { return counts_for(arrival.period, year) }
-  arrival.period.first <= year.last and arrival.period.last >= year.first
+  claim if result {
+    arrival.period.first <= year.last and arrival.period.last >= year.first
+  }
+
+  papers = expected(account, firm.implications, year)
+  prove every paper in papers { covers(paper.needed, paper.needed[0].first) }
+  papers.any(paper => is_arrival_of(arrival, paper) and is_good_for(arrival.period, paper, year))
 }
