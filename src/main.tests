@@ -414,6 +414,17 @@ test "a waiver that matches nothing is refused" with scenarios {
   })
 }
 
+test "a waiver is accepted exactly when its period waives something" with scenarios {
+  with_log("lee,event,sold-home,Elm St,,2026-05-01,\n", () => {
+    if each(true, false) {
+      expect refusal("waive lee 1099-S 'Elm St' 2026-05-01.. -r none").starts_with("no such paper")
+    } else {
+      _ = papers("waive lee 1099-S 'Elm St' 2025..2027 -r none")
+      expect papers("checklist lee 2026").starts_with("Ann Lee (lee), 2026: waiting for 1 item\n")
+    }
+  })
+}
+
 test "a paper that runs past its account's final year isn't misfiled or hidden" with scenarios {
   with_log("lee,event,sold-rental,Elm St,,2026-12-20,\n", () => {
     expect refusal("receive lee rent-statement Keystone 2026-12-15..2027-01-14")
