@@ -48,6 +48,13 @@ pub fn describe(book: Log, row: Row) -> Text {
 }
 
 fn waives_anything(waiver: Waiver, account: Account, firm: Rules) -> Bool {
+  claim result == any year: Year {
+    any paper in expectations.expected(account, firm.implications, periods.days_of(year)) {
+      checklists.is_waiver_of(waiver, paper)
+        and checklists.is_good_for(waiver.period, paper, periods.days_of(year))
+    }
+  }
+
   [waiver.period.first, waiver.period.last].any(day => {
     papers = expectations.expected(account, firm.implications, periods.days_of(year_of(day)))
     papers.any(paper => checklists.is_waiver_of(waiver, paper))

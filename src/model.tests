@@ -337,14 +337,13 @@ pub fn Books.account_for(
   if expecting.all(place => place == only) { only } else { none }
 }
 
-// Whether a waiver matches a paper that's expected in its first or last year.
+// Whether a waiver is of use for some paper that's expected, in any year.
 pub fn Books.accepts_waiver(self, place: Place, paper: Paper, issuer: Issuer?, term: Term) -> Bool {
-  years: List<Int> = [
-    term.period.first().year,
-    if term.has_end { term.period.last().year } else { 2026 },
-  ]
-  years.any(
-    year => checklist(@steps_of(place), year)
-      .any(wanted => wanted.paper == paper and (issuer is none or wanted.issuer == issuer))
-  )
+  any year in 2023..=2026 {
+    checklist(@steps_of(place), year).any(
+      wanted => wanted.paper == paper
+        and (issuer is none or wanted.issuer == issuer)
+        and wanted.can_use(term, year)
+    )
+  }
 }
