@@ -2,6 +2,7 @@
 import ./accounts { Account, Arrival, Waiver }
 import ./days { Span, covers }
 import ./expectations { Expected, counts_for }
+import ./periods { Year, days_of, year_of }
 import ./rules { Implication }
 
 // A day-for-day paper that isn't complete has `gaps`, and any other is `missing`.
@@ -100,6 +101,43 @@ pub fn is_good_for(period: Span, paper: Expected, year: Span) -> Bool {
 
   counts_for(period, year)
     or paper.needed.all(span => period.has(span.first) and period.has(span.last))
+}
+
+// Whether `period` is good for some paper that the account expects, in any year, and that
+// `matches`.
+pub fn is_wanted(
+  account: Account,
+  implications: [Implication],
+  period: Span,
+  matches: pure fn(Expected) -> Bool,
+) -> Bool {
+  claim result == any year: Year {
+    is_wanted_in(account, implications, period, days_of(year), matches)
+  }
+
+  for year in year_of(period.first)..=year_of(period.last) {
+    if is_wanted_in(account, implications, period, days_of(year), matches) { return true }
+  }
+
+  false
+}
+
+fn is_wanted_in(
+  account: Account,
+  implications: [Implication],
+  period: Span,
+  year: Span,
+  matches: pure fn(Expected) -> Bool,
+) -> Bool {
+  claim result == any paper in expectations.expected(account, implications, year) {
+    matches(paper) and is_good_for(period, paper, year)
+  }
+
+  claim if result { period.first <= year.last and period.last >= year.first }
+
+  papers = expectations.expected(account, implications, year)
+  prove every paper in papers { covers(paper.needed, paper.needed[0].first) }
+  papers.any(paper => matches(paper) and is_good_for(period, paper, year))
 }
 
 pub fn items_of(account: Account, implications: [Implication], year: Span) -> List<Item> {

@@ -55,10 +55,12 @@ fn waives_anything(waiver: Waiver, account: Account, firm: Rules) -> Bool {
     }
   }
 
-  [waiver.period.first, waiver.period.last].any(day => {
-    papers = expectations.expected(account, firm.implications, periods.days_of(year_of(day)))
-    papers.any(paper => checklists.is_waiver_of(waiver, paper))
-  })
+  checklists.is_wanted(
+    account,
+    firm.implications,
+    waiver.period,
+    paper => checklists.is_waiver_of(waiver, paper),
+  )
 }
 
 // A misspelled name starts a new account, so this shows the names that may have been meant.

@@ -1,13 +1,10 @@
 // Finds the account for a paper when staff don't name one. A paper that's filed under the wrong
 // account would be requested again, so this asks when it can't tell.
 import ./accounts { Account, Arrival }
-import ./checklists { is_arrival_of, is_good_for }
+import ./checklists { is_arrival_of }
 import ./clients { Client }
-import ./days { Span, covers }
-import ./expectations { expected }
 import ./log { refusal }
 import ./names { Name }
-import ./periods { Year, days_of, year_of }
 import ./rules { Rules }
 
 pub fn account_for(client: Client, firm: Rules, arrival: Arrival) -> Name {
@@ -80,25 +77,10 @@ fn is_usual(account: Account, arrival: Arrival) -> Bool {
 
 // Whether the paper matches one on the account's checklist, in any year that it's good for.
 fn expects(account: Account, firm: Rules, arrival: Arrival) -> Bool {
-  claim result == any year: Year { expects_in(account, firm, arrival, days_of(year)) }
-
-  for year in year_of(arrival.period.first)..=year_of(arrival.period.last) {
-    if expects_in(account, firm, arrival, days_of(year)) { return true }
-  }
-
-  false
-}
-
-fn expects_in(account: Account, firm: Rules, arrival: Arrival, year: Span) -> Bool {
-  claim result == any paper in expected(account, firm.implications, year) {
-    is_arrival_of(arrival, paper) and is_good_for(arrival.period, paper, year)
-  }
-
-  claim if result {
-    arrival.period.first <= year.last and arrival.period.last >= year.first
-  }
-
-  papers = expected(account, firm.implications, year)
-  prove every paper in papers { covers(paper.needed, paper.needed[0].first) }
-  papers.any(paper => is_arrival_of(arrival, paper) and is_good_for(arrival.period, paper, year))
+  checklists.is_wanted(
+    account,
+    firm.implications,
+    arrival.period,
+    paper => is_arrival_of(arrival, paper),
+  )
 }
