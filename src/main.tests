@@ -333,6 +333,15 @@ test "staff are asked when a paper could be for more than one account" with scen
   })
 }
 
+test "an account that's named after the issuer doesn't take a paper that another awaits too"
+    with scenarios {
+  with_log("lee,arrival,bank-statement,,Chase,2025,\n", () => {
+    _ = papers("event lee opened-bank Savings 2026-02-01")
+    expect refusal("receive lee bank-statement Chase 2026-02")
+      == `which account is this bank-statement for? Add --account "Chase" or --account "Savings"`
+  })
+}
+
 test "a closed account doesn't take a paper that an open one is waiting for" with scenarios {
   moved = """
     lee,arrival,bank-statement,,Chase,2025,
