@@ -8,18 +8,11 @@ import ./names { Name }
 import ./rules { Rules }
 
 pub fn account_for(client: Client, firm: Rules, arrival: Arrival) -> Name {
-  spec namesake_expects_it = any account in client.accounts {
-    account.name.key == arrival.issuer.key and expects(account, firm, arrival)
-  }
-
-  // No account is passed over that has had this paper before. Nor is one that's waiting for it,
-  // except for the account that's named after the issuer, if that expects the paper too.
+  // No account is passed over that expects this paper, or has had it before.
   claim if succeeds {
     every account in client.accounts {
       if account.name.key != result.key {
-        not is_usual(account, arrival)
-          and (not expects(account, firm, arrival)
-            or (result == arrival.issuer and namesake_expects_it))
+        not is_usual(account, arrival) and not expects(account, firm, arrival)
       }
     }
   }

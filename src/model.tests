@@ -329,10 +329,7 @@ pub fn Books.account_for(
     )
   })
 
-  candidates = places.filter(
-    place => have_had.has(place) or (expecting.has(place) and not expecting.has(namesake))
-  )
-  if candidates.all(place => place == namesake) { return namesake }
+  if (have_had + expecting).all(place => place == namesake) { return namesake }
   [only] = have_had else return none
   if expecting.all(place => place == only) { only } else { none }
 }
