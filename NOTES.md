@@ -4,7 +4,7 @@
 - **Can a closed account come back?** SPEC.md says "never for later ones", but people get rehired. A paper that arrives late never reopens an account. Only an opening event that staff log, dated after the closing, does.
 - **Is a file with an empty checklist ready?** We say no. It usually means that nobody has logged anything for a new client.
 - **Does a waiver carry over?** We say no: it covers just the period that staff give it.
-- **Should `receive` ask whenever two accounts expect a paper?** We don't if one is named after the issuer, or every W-2 from an old job would be queried while a new job's is awaited. So Chase's statement for an account called "Savings" needs `--account` while the account "Chase" is open too. Without it, it's filed under "Chase", and requested again for "Savings".
+- **Is `receive` right to ask whenever two accounts expect a paper?** It can't tell Chase's statement for a new account "Savings" from an old job's W-2 while a new job's is awaited, so it asks about both. The alternative is to prefer the account that's named after the issuer, which saves a question but can get a paper requested again.
 
 ## Rules that must always hold
 1. A file is ready only when every expected paper is received or waived, and every required day is covered.
@@ -23,7 +23,7 @@
 - Days before an account's first opening aren't required, unless that kind of paper was due from something dated before it, or a closing is dated before it.
 - Closing an account that's closed already doesn't give it another final year.
 - An account is open on its closing day. If it opens and closes on one day, it ends up closed. Reopening it brings back all of its recurring papers.
-- `receive` never passes over an account that has had that kind of paper from that issuer. It asks if another account expects the paper in any year that it's good for, unless the issuer's namesake expects it too. A paper that's logged before the event that calls for it isn't moved.
+- `receive` never passes over an account that has had that kind of paper from that issuer. It asks if another account expects the paper in any year that it's good for. A paper that's logged before the event that calls for it isn't moved.
 - A paper for a year in which its account is closed is shown as "extra", and isn't requested.
 - A waiver without `--issuer` applies to every issuer. Its period counts for a year just as a paper's would, and `waive` refuses one that counts for no expected paper.
 - Logging an identical row again changes nothing. An undone row stays in the log, marked as undone.

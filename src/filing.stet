@@ -45,15 +45,10 @@ pub fn account_for(client: Client, firm: Rules, arrival: Arrival) -> Name {
     .filter(account => not is_usual(account, arrival) and expects(account, firm, arrival))
     .map(account => account.name)
 
-  // Having had the paper once isn't enough for the namesake, which may have closed since.
-  prefers_namesake = client.accounts.any(
-    account => account.name.key == issuer.key and expects(account, firm, arrival)
-  )
-  rivals = if prefers_namesake { copy usual } else { usual + awaiting }
-  if rivals.all(name => name.key == issuer.key) { return issuer }
+  var choices = usual + awaiting
+  if choices.all(name => name.key == issuer.key) { return issuer }
   if usual.size == 1 and awaiting.is_empty() { return usual[0] }
 
-  var choices = usual + awaiting
   if not choices.any(name => name.key == issuer.key) { choices.push(issuer) }
   options = choices.map(name => "--account \"{name.text}\"").join(" or ")
   fail refusal("which account is this {kind.name} for? Add {options}")
