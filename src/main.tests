@@ -367,6 +367,22 @@ test "nor does one that had the same paper for an earlier sale" with scenarios {
   })
 }
 
+test "a paper doesn't go unasked to an account that had one before, but expects no more"
+    with scenarios {
+  sold = """
+    lee,event,sold-home,Elm St,,2023-05-01,
+    lee,arrival,sale-statement,Elm St,Chase,2023-05-01,
+    lee,arrival,1098,Elm St,Chase,2023,
+
+    """
+
+  with_log(sold, () => {
+    kind = each("sale-statement", "1098")
+    expect refusal("receive lee {kind} Chase 2026")
+      == "which account is this {kind} for? Add --account \"Elm St\" or --account \"Chase\""
+  })
+}
+
 test "a paper for several years isn't filed past an account that awaits it in any one"
     with scenarios {
   let_for_a_year = """
