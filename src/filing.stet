@@ -17,24 +17,25 @@ pub fn account_for(client: Client, firm: Rules, arrival: Arrival) -> Name {
     }
   }
 
-  // It goes to the issuer's namesake, or else to an account that has had it before.
+  // It goes to the issuer's namesake, or else to an account that has had it before and expects it.
   claim if succeeds {
-    result == arrival.issuer
-      or any account in client.accounts { account.name == result and is_usual(account, arrival) }
+    result == arrival.issuer or any account in client.accounts {
+      account.name == result and is_usual(account, arrival) and expects(account, firm, arrival)
+    }
   }
 
-  // Staff are only asked if there's a doubt: an account under another name has had the paper but
-  // isn't the only candidate, or is waiting for it and has never had it.
+  // Staff are only asked if there's a doubt: an account under another name has had the paper or
+  // expects it, but not both, or it isn't the only candidate.
   claim if fails {
     any account in client.accounts {
       account.name.key != arrival.issuer.key
-        and if is_usual(account, arrival) {
+        and if is_usual(account, arrival) and expects(account, firm, arrival) {
           any other in client.accounts {
             other.name.key != account.name.key
               and (is_usual(other, arrival) or expects(other, firm, arrival))
           }
         } else {
-          expects(account, firm, arrival)
+          is_usual(account, arrival) or expects(account, firm, arrival)
         }
     }
   }

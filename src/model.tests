@@ -331,7 +331,7 @@ pub fn Books.account_for(
 
   if (have_had + expecting).all(place => place == namesake) { return namesake }
   [only] = have_had else return none
-  if expecting.all(place => place == only) { only } else { none }
+  if expecting == [only] { only } else { none }
 }
 
 // Whether a waiver is of use for some paper that's expected, in any year.
