@@ -41,18 +41,20 @@ pub fn account_for(client: Client, firm: Rules, arrival: Arrival) -> Name {
   }
 
   Arrival { kind, issuer, .. } = arrival
-  usual = client.accounts.filter(account => is_usual(account, arrival)).map(account => account.name)
-  awaiting = client.accounts
-    .filter(account => not is_usual(account, arrival) and expects(account, firm, arrival))
-    .map(account => account.name)
+  candidates = client.accounts.filter(account => could_own(account, firm, arrival))
+  if candidates.all(account => account.name.key == issuer.key) { return issuer }
+  if candidates is [only] and is_usual(only, arrival) and expects(only, firm, arrival) {
+    return only.name
+  }
 
-  var choices = usual + awaiting
-  if choices.all(name => name.key == issuer.key) { return issuer }
-  if usual.size == 1 and awaiting.is_empty() { return usual[0] }
-
+  var choices = candidates.map(account => account.name)
   if not choices.any(name => name.key == issuer.key) { choices.push(issuer) }
   options = choices.map(name => "--account \"{name.text}\"").join(" or ")
   fail refusal("which account is this {kind.name} for? Add {options}")
+}
+
+fn could_own(account: Account, firm: Rules, arrival: Arrival) -> Bool {
+  is_usual(account, arrival) or expects(account, firm, arrival)
 }
 
 // Whether the account has had this kind of paper from this issuer.
