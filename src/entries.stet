@@ -16,9 +16,7 @@ pub fn add(firm: Rules, text: Str, typed: Row) -> Outcome {
   all = rows.parse(text)
   var book = Log(firm, all)
   var row = trimmed(typed)
-  if log.entry_of(row) == log.Entry.arrival and row.account.is_empty() {
-    row.account = account_cell(book, row)
-  }
+  if log.is_unassigned(row) { row.account = account_cell(book, row) }
 
   if all.first_where(one => one.row == row) is some(same) {
     return Outcome { text, message: "That's already logged, in row {same.number}.\n" }
@@ -61,11 +59,33 @@ pub fn rows_of(text: Str, client: Str) -> List<Numbered> {
   found
 }
 
-// The client has to be named too, so that a mistyped number can't undo someone else's row.
-pub fn undo(firm: Rules, text: Str, client: Str, number: Int) -> Outcome {
-  target = rows_of(text, client).first_where(one => one.number == number)
+// The client has to be named too, so that a mistyped number can't change someone else's row.
+fn numbered(theirs: [Numbered], client: Str, number: Int) -> Numbered {
+  theirs.first_where(one => one.number == number)
     else fail refusal("row {number} isn't one of {client}'s")
+}
 
+// Names the account of papers that were logged without one. It only ever fills an empty cell.
+pub fn assign(text: Str, client: Str, typed: Str, numbers: [Int]) -> Outcome {
+  account = log.name_in("account", typed).text
+  theirs = rows_of(text, client)
+  var blank = List<Size>()
+  for number in numbers {
+    target = numbered(theirs, client, number)
+    if log.is_unassigned(target.row) {
+      _ = blank.push_unique(target.number)
+    } else if log.entry_of(target.row) != log.Entry.arrival or target.row.account != account {
+      fail refusal("row {number} isn't a paper with no account")
+    }
+  }
+
+  changed = rows.with_cells(text, blank, "account", account)
+  assigned = rows_of(changed, client).filter(one => numbers.has(one.number))
+  Outcome { text: changed, message: "Assigned to {account}:\n{reports.history(assigned)}" }
+}
+
+pub fn undo(firm: Rules, text: Str, client: Str, number: Int) -> Outcome {
+  target = numbered(rows_of(text, client), client, number)
   if target.row.is_undone() {
     return Outcome { text, message: "Row {number} is already undone.\n" }
   }

@@ -58,6 +58,21 @@ test "an entry adds its row in full, and leaves the rest of the file as it was" 
   expect rows.parse(added.text) == rows.parse(text) + [Numbered { number, row }]
 }
 
+test "assigning a paper fills its account's cell, and changes nothing else" (
+  layout: Layout,
+  remark: Text,
+) {
+  text = layout.text()
+  account = names.Name.of(remark)?.text else "=Home"
+  var all = rows.parse(text)
+  at = all.size - 1
+  assigned = assign(text, "lee", account, [all[at].number]).text
+
+  all[at].row.account = account
+  expect rows.parse(assigned) == all
+  expect assigned.trim_end().ends_with(",Acme,2026,,x")
+}
+
 test "an undo marks one row, and changes nothing else" (layout: Layout, choice: u8) {
   text = layout.text()
   var all = rows.parse(text)

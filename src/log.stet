@@ -86,6 +86,9 @@ fn is_in_pass(row: Row, are_clients: Bool) -> Bool {
 
 pub fn entry_of(row: Row) -> Entry? { Entry.from_name(row.entry.lower_ascii()) }
 
+// Whether the row is a paper that nobody has named an account for, and that isn't undone.
+pub fn is_unassigned(row: Row) -> Bool { entry_of(row) == Entry.arrival and row.account.is_empty() }
+
 pub fn Log.add(edit self, row: Row) {
   claim identical(@rules, old @rules)
 
@@ -179,7 +182,7 @@ fn kind_in(firm: Rules, typed: Str) -> Kind {
   }
 }
 
-fn name_in(column: Str, typed: Str) -> Name {
+pub fn name_in(column: Str, typed: Str) -> Name {
   Name.of(typed) else fail refusal("the {column} is blank, or has a control character")
 }
 

@@ -29,12 +29,14 @@ type Command =
   | event(client: Text, event: Text, account: Text, date: Text)  // log a change, such as a new job
   | waive(client: Text, kind: Text, account: Text, period: Text, Waive)  // do without a paper
   | history(client: Text)  // list what's logged for a client, by row
+  | assign(client: Text, account: Text, rows: RowNumbers)  // name the account of logged papers
   | undo(client: Text, row: Int)  // take back a row that was logged by mistake
   | checklist(client: Text, year: Year)  // show all that's expected of one client
   | status(year: Year)  // list the files that are ready, and those that aren't
   | requests(year: Year)  // write a request for each client who owes something
 
 type Year = periods.Year where it >= 1000, "needs four digits"
+type RowNumbers = List<Int> where it.size > 0
 
 data Receive {
   account: Text?,  // the job, account or property that the paper is about
@@ -78,6 +80,8 @@ fn run(place: Path, command: Command) -> Text {
       note: options.reason,
     })
     :history(client) => reports.history(entries.rows_of(folder.log_text(place), client))
+    :assign(client, account, numbers) =>
+      folder.change_log(place, (_, text) => entries.assign(text, client, account, numbers))
     :undo(client, row) =>
       folder.change_log(place, (firm, text) => entries.undo(firm, text, client, row))
     :checklist(client, year) => {

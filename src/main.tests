@@ -83,6 +83,7 @@ table Writer | arguments: Str {
   client     | "add-client bo Bo"
   arrival    | "receive lee W-2 Acme 2026"
   event      | "event lee left-job Acme 2026-05-01"
+  assign     | "assign lee Globex 3"
   undo       | "undo lee 3"
   letters    | "requests 2026"
 }
@@ -95,7 +96,12 @@ test "two commands at once act as if one ran after the other" (first: Writer, se
 }
 
 test "whatever fails, the log is the old one or the new one" with scenarios {
-  with_log(last_year, () => check_all_or_nothing(each("receive lee W-2 Acme 2026", "undo lee 3")))
+  with_log(
+    last_year,
+    () => check_all_or_nothing(
+      each("receive lee W-2 Acme 2026", "assign lee Globex 3", "undo lee 3")
+    ),
+  )
 }
 
 // Ann changed jobs and sold her rental, Bo has sent everything, and Cy is new.
@@ -278,6 +284,38 @@ test "an undone row no longer counts, but stays in the history" with scenarios {
     expect refusal("undo lee 2")
       == "without row 2, row 3 would be wrong: no client has the id \"lee\""
     expect refusal("history cy") == "no client has the id \"cy\""
+  })
+}
+
+test "papers that were logged without an account can be given one, and no other row can"
+    with scenarios {
+  logged = """
+    lee,arrival,1098,,Chase,2025,
+    lee,arrival,property-tax,,County,2025,
+    lee,arrival,1099-INT,,Chase,2025,
+    lee,undone arrival,K-1,,Oak,2025,
+    bo,client,Bo,,,,
+
+    """
+
+  with_log(logged, () => {
+    expect refusal("assign lee Home 3 2") == "row 2 isn't a paper with no account"
+    expect refusal("assign lee Home 6") == "row 6 isn't a paper with no account"
+    expect refusal("assign bo Home 3") == "row 3 isn't one of bo's"
+    expect refusal("assign lee ' ' 3") == "the account is blank, or has a control character"
+
+    for _ in 0..2 {
+      expect papers("assign lee ' Home' 4 3 4") == """
+        Assigned to Home:
+          ROW  ENTRY    WHAT          ACCOUNT  ISSUER  PERIOD  NOTE
+          3    arrival  1098          Home     Chase   2025
+          4    arrival  property-tax  Home     County  2025
+
+        """
+    }
+
+    expect refusal("assign lee Shop 3") == "row 3 isn't a paper with no account"
+    expect papers("checklist lee 2025").starts_with("Ann Lee (lee), 2025: ready to start\n")
   })
 }
 

@@ -43,9 +43,14 @@ pub fn with_row(text: Str, row: Row) -> Text {
 }
 
 pub fn with_undone(text: Str, target: Numbered) -> Text {
-  column = open(text).names.find("entry") else panic("open checks the columns")
-  change = csv.Change.set(target.number, column, "{undone_prefix}{target.row.entry}")
-  csv.with_changes(text, csv.Writer.for_people(','), [change])
+  with_cells(text, [target.number], "entry", "{undone_prefix}{target.row.entry}")
+}
+
+// Returns the file with `value` in this column of each of these rows.
+pub fn with_cells(text: Str, numbers: [Size], column: Str, value: Str) -> Text {
+  at = open(text).names.find(column) else panic("open checks the columns")
+  changes = numbers.map(number => csv.Change.set(number, at, value))
+  csv.with_changes(text, csv.Writer.for_people(','), changes)
 }
 
 fn Row.cell(self, column: Str) -> Text {
