@@ -441,6 +441,55 @@ test "a paper for several years isn't filed past an account that awaits it in an
   })
 }
 
+test "a paper that's logged before the event that calls for it isn't requested again"
+    with scenarios {
+  with_log("", () => {
+    _ = papers("receive lee sale-statement 'Title Co' 2026-05-01")
+    sale = "event lee sold-home 'Elm St' 2026-05-01"
+    expect refusal(sale)
+      == "which account is the sale-statement from Title Co in row 3 for? Run `papers assign lee \"Elm St\" 3` or `papers assign lee \"Title Co\" 3`, and then log this again"
+
+    _ = papers("assign lee 'Elm St' 3")
+    _ = papers(sale)
+    _ = papers("receive lee 1099-S 'Title Co' 2026 -a 'Elm St'")
+    expect papers("requests 2026").starts_with("Wrote 0 requests in requests/2026.\nReady to start")
+  })
+}
+
+test "nor is one that's logged before the paper that implies it, or before its account is named"
+    with scenarios {
+  (first, second) = each(
+    ("property-tax County 2026", "1098 Chase 2026"),
+    ("1099-INT Chase 2025", "1099-INT Chase 2026 -a Savings"),
+  )
+
+  with_log("", () => {
+    _ = papers("receive lee {first}")
+    expect refusal("receive lee {second}").contains(" in row 3 for? Run `papers assign lee ")
+  })
+}
+
+test "one answer does for all of an issuer's statements, and isn't asked for again" with scenarios {
+  statements = """
+    lee,arrival,bank-statement,,Chase,2026-Q1,
+    lee,arrival,bank-statement,,Chase,2026-Q2,
+    lee,arrival,bank-statement,,Ally,2026,
+    lee,arrival,bank-statement,,Chase,2025,
+
+    """
+
+  with_log(statements, () => {
+    opening = "event lee opened-bank Citi 2026-02-01"
+    expect refusal(opening)
+      .contains("from Chase in rows 3, 4 for? Run `papers assign lee \"Citi\" 3 4`")
+    _ = papers("assign lee Chase 3 4")
+    expect refusal(opening).contains("from Ally in row 5 for?")
+    _ = papers("assign lee Ally 5")
+    _ = papers(opening)
+    _ = papers("event lee closed-account Citi 2026-11-30")
+  })
+}
+
 test "an entry shows where its account now stands" with scenarios {
   with_log(last_year, () => {
     expect papers("receive lee bank-statement Acmee 2025-12-15..2026-01-14") == """
