@@ -1,5 +1,7 @@
 import ./helpers { sample_rules }
+import ./model
 import ./names
+import ./rules
 
 fn reads_back(name: Str) {
   row = Row { client: "lee", entry: "client", what: name }
@@ -83,4 +85,41 @@ test "an undo marks one row, and changes nothing else" (layout: Layout, choice: 
   expect rows.parse(undone) == all
   expect undone.replace("undone ", "").replace(" ", "")
     == text.replace("undone ", "").replace(" ", "")
+}
+
+fn home_row(step: model.Step) -> Row? {
+  row = Row { client: "ann", entry: "event", account: "home" }
+  match step {
+    :arrival(paper, issuer, period) => Row {
+      ..row,
+      entry: "arrival",
+      what: paper.name,
+      issuer: issuer.name,
+      period: period.cell(),
+    }
+    :event(change, when) => Row { ..row, what: change.name, period: when.text }
+    :waiver(_, _, _) => none
+  }
+}
+
+test "an entry is queried exactly when its account could own a paper that was logged without one" (
+  paper: model.Paper,
+  period: model.Period,
+  steps: List<model.Step>,
+) {
+  set_time_limit(120s)
+  firm = rules.parse(model.firm)
+  var text =
+    "{rows.empty_file()}ann,client,ANN,,,,\nann,arrival,{paper.name},,ash,{period.cell()},\n"
+  var books = model.Books {}
+  for step in steps {
+    row = home_row(step) else continue
+    books.steps.push((:ann_home, step))
+    if books.could_own(:ann_home, :arrival(paper, :ash, period)) {
+      expect add(firm, text, row) fails log.Refusal { .. }
+      _ = books.steps.pop()
+    } else {
+      text = add(firm, text, row).text
+    }
+  }
 }

@@ -306,6 +306,26 @@ fn date_in(words: Str, year: Str) -> Date {
   Date.parse("{year}-{(index + 1).zero_pad(2)}-{day.pad_start(2, '0')}") else panic("that's a date")
 }
 
+fn Books.has_had(self, place: Place, paper: Paper, issuer: Issuer) -> Bool {
+  @steps_of(place).any(step => step is :arrival(what, from, _) and what == paper and from == issuer)
+}
+
+fn Books.expects(self, place: Place, paper: Paper, issuer: Issuer, period: Period) -> Bool {
+  any year in 2023..=2025 {
+    checklist(@steps_of(place), year).any(
+      wanted => wanted.paper == paper
+        and (wanted.issuer is none or wanted.issuer == issuer)
+        and wanted.can_use(Term { period }, year)
+    )
+  }
+}
+
+// Whether this step is a paper that may well belong to `place`.
+pub fn Books.could_own(self, place: Place, step: Step) -> Bool {
+  :arrival(paper, issuer, period) = step else return false
+  @has_had(place, paper, issuer) or @expects(place, paper, issuer, period)
+}
+
 // Returns the account for a paper that's received without one, or none if staff have to be asked.
 // `namesake` is the account that's named after the issuer.
 pub fn Books.account_for(
@@ -316,18 +336,8 @@ pub fn Books.account_for(
   period: Period,
 ) -> Place? {
   places = Place.all.filter(place => place.who == namesake.who)
-  have_had = places.filter(
-    place => @steps_of(place)
-      .any(step => step is :arrival(what, from, _) and what == paper and from == issuer)
-  )
-
-  expecting = places.filter(place => any year in 2023..=2025 {
-    checklist(@steps_of(place), year).any(
-      wanted => wanted.paper == paper
-        and (wanted.issuer is none or wanted.issuer == issuer)
-        and wanted.can_use(Term { period }, year)
-    )
-  })
+  have_had = places.filter(place => @has_had(place, paper, issuer))
+  expecting = places.filter(place => @expects(place, paper, issuer, period))
 
   if (have_had + expecting).all(place => place == namesake) { return namesake }
   [only] = have_had else return none

@@ -1,5 +1,5 @@
 // Plays a generated season through the real commands, and checks each answer against the model.
-import server/scenarios { read_file }
+import server/scenarios { read_file, run_command }
 import ./commands { papers, refusal }
 import ./model { Books, Output, Paper, Period, Place, Spelling, Step, TestYear, Who }
 
@@ -13,7 +13,13 @@ pub type Action =
 
 type Entered = step(Place, Step) | departure(Who, TestYear)
 
-data Row { entered: Entered, spelling: Spelling, is_undone: Bool = false }
+// A paper is unassigned if it's under its issuer's name only because nobody named an account.
+data Row {
+  entered: Entered,
+  spelling: Spelling,
+  is_undone: Bool = false,
+  is_unassigned: Bool = false,
+}
 
 // The rows that have been added to `first_log`.
 type Season { rows: List<Row> = [] }
@@ -42,19 +48,51 @@ fn Season.books(self) -> Books {
   books
 }
 
-// Runs a command that has to be accepted, and then runs it again, which has to change nothing.
+// Returns the numbers of the unassigned papers that this entry's account could own, once it's in.
+fn Season.in_doubt(self, entered: Entered) -> List<Int> {
+  :step(place, step) = entered else return []
+  if step is :waiver(_, _, _) { return [] }
+  var books = @books(), found = List<Int>()
+  books.steps.push((place, step))
+  for at, row in @rows {
+    if row.is_unassigned
+        and not row.is_undone
+        and row.entered is :step(home, paper)
+        and home != place
+        and home.who == place.who
+        and books.could_own(place, paper) {
+      found.push(first_row + at)
+    }
+  }
+
+  found
+}
+
+// Runs a command that has to be accepted, once staff have said whose the papers in doubt are. Then
+// runs it again, which has to change nothing.
 fn Season.enter(edit self, arguments: Str, row: Row) {
   before = read_file("log.csv") else panic("there's a log")
-  message = papers(arguments)
+  result = run_command(arguments)
+  message = result.stdout
   after = read_file("log.csv") else panic("there's a log")
 
   if message.strip_prefix("That's already logged, in row ") is some(rest) {
     number = rest.trim_suffix(".\n").to_int() else panic("that's a row's number")
     expect @rows[number - first_row].logs(row.entered)
-    expect after == before
+    expect (result.exit_code, result.stderr, after) == (0, "", before)
     return
   }
 
+  doubts = @in_doubt(row.entered)
+  if not doubts.is_empty() {
+    expect (result.exit_code, message, after) == (1, "", before)
+    expect result.stderr.lower_ascii().contains("or `papers assign ann \"ash\" {doubts[0]}")
+    _ = papers("assign ann ash {doubts.map(number => "{number}").join(" ")}")
+    for number in doubts { @rows[number - first_row].is_unassigned = false }
+    return @enter(arguments, row)
+  }
+
+  expect (result.exit_code, result.stderr) == (0, "")
   expect message.starts_with("Logged in row {first_row + @rows.size}.\n")
   expect after.starts_with(before)
   @rows.push(row)
@@ -109,7 +147,11 @@ fn Season.act(edit self, action: Action, spelling: Spelling) {
     :receive(paper, period) => {
       arguments = "receive ann {paper.name} {quoted("ash", spelling)} {period.cell()}"
       if books.account_for(:ann_ash, paper, :ash, period) is some(place) {
-        @enter(arguments, Row { entered: :step(place, :arrival(paper, :ash, period)), spelling })
+        @enter(arguments, Row {
+          entered: :step(place, :arrival(paper, :ash, period)),
+          spelling,
+          is_unassigned: place is :ann_ash,
+        })
       } else {
         expect refusal(arguments).starts_with("which account is this {paper.name} for?")
       }
