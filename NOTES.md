@@ -23,7 +23,8 @@
 - Days before an account's first opening aren't required, unless that kind of paper was due from something dated before it, or a closing is dated before it.
 - Closing an account that's closed already doesn't give it another final year.
 - An account is open on its closing day. If it opens and closes on one day, it ends up closed. Reopening it brings back all of its recurring papers.
-- `receive` never passes over an account that has had that kind of paper from that issuer. It asks if that account no longer expects it, unless it's named after the issuer, or if another account expects the paper in any year that it's good for. A paper that's logged before the event that calls for it isn't moved.
+- `receive` never passes over an account that has had that kind of paper from that issuer. It asks if that account no longer expects it, unless it's named after the issuer, or if another account expects the paper in any year that it's good for.
+- An event or a paper is refused while its account expects, or has had the like of, a paper that was logged with no account and went to its issuer's name. `assign` answers that for good. `undo`, `assign` and edits by hand don't ask.
 - A paper for a year in which its account is closed is shown as "extra", and isn't requested.
 - A waiver without `--issuer` applies to every issuer. Its period counts for a year just as a paper's would, and `waive` refuses one that counts for no expected paper.
 - Logging an identical row again changes nothing. An undone row stays in the log, marked as undone.

@@ -23,6 +23,7 @@ pub fn add(firm: Rules, text: Str, typed: Row) -> Outcome {
   }
 
   book.add(row)
+  check_earlier_papers(book, all, row)
   changed = rows.with_row(text, row)
   added = rows.parse(changed).last() else panic("a row was just added")
   Outcome {
@@ -36,6 +37,21 @@ fn account_cell(book: Log, row: Row) -> Text {
   arrival = log.arrival_in(book.rules, row)
   account = filing.account_for(book.client(row.client), book.rules, arrival)
   if account.key == arrival.issuer.key { "" } else { account.text }
+}
+
+// `row` has to be in `book` already. Only an event or a paper can give an account a use for
+// another.
+fn check_earlier_papers(book: Log, all: [Numbered], row: Row) {
+  (name, fact) = log.fact_in(book.rules, row) else return
+  if fact is :waiver(_) { return }
+
+  client = book.client(row.client)
+  account =
+    client.accounts.first_where(one => one.name.key == name.key) else panic("the row is in the log")
+
+  unassigned =
+    all.filter(one => clients.parse_id(one.row.client) == client.id and log.is_unassigned(one.row))
+  filing.check_earlier_papers(client, book.rules, account, unassigned)
 }
 
 // Cells are trimmed when they're read, so this makes the row that's checked the one that's read

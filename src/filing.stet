@@ -5,6 +5,7 @@ import ./checklists { is_arrival_of }
 import ./clients { Client }
 import ./log { refusal }
 import ./names { Name }
+import ./rows { Numbered }
 import ./rules { Rules }
 
 pub fn account_for(client: Client, firm: Rules, arrival: Arrival) -> Name {
@@ -51,6 +52,31 @@ pub fn account_for(client: Client, firm: Rules, arrival: Arrival) -> Name {
   if not choices.any(name => name.key == issuer.key) { choices.push(issuer) }
   options = choices.map(name => "--account \"{name.text}\"").join(" or ")
   fail refusal("which account is this {kind.name} for? Add {options}")
+}
+
+// Asks the same question of papers that were logged before this account had a use for them.
+// `unassigned` has the client's rows for the papers that were logged with no account.
+pub fn check_earlier_papers(client: Client, firm: Rules, account: Account, unassigned: [Numbered]) {
+  doubts = unassigned
+    .map(one => (one.number, log.arrival_in(firm, one.row)))
+    .filter(
+      ((_, paper)) => paper.issuer.key != account.name.key and could_own(account, firm, paper)
+    )
+
+  (_, first) = doubts.first() else return
+  numbers = doubts
+    .filter(((_, paper)) => paper.kind == first.kind and paper.issuer.key == first.issuer.key)
+    .map(((number, _)) => "{number}")
+
+  place = "{if numbers.size == 1 { "row" } else { "rows" }} {numbers.join(", ")}"
+  answers = [account.name.text, first.issuer.text].map(
+    name => "`papers assign {client.id} \"{name}\" {numbers.join(" ")}`"
+  )
+
+  fail refusal(
+    "which account is the {first.kind.name} from {first.issuer.text} in {place} for? "
+      + "Run {answers.join(" or ")}, and then log this again"
+  )
 }
 
 fn could_own(account: Account, firm: Rules, arrival: Arrival) -> Bool {
