@@ -327,6 +327,14 @@ test "a row that stops the log from being read can be undone" with scenarios {
   })
 }
 
+test "so can each of several, even one with no entry" with scenarios {
+  with_log("lee,arrival,W-2,,Acme,Mar-26,\nlee,,W-2,,Acme,2026,\n", () => {
+    _ = papers("undo lee 3")
+    _ = papers("undo lee 4")
+    _ = papers("status 2026")
+  })
+}
+
 test "a client who has left is asked for their last year, and no later one" with scenarios {
   with_log(last_year, () => {
     _ = papers("end-client lee 2026")
