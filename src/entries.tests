@@ -87,6 +87,35 @@ test "an undo marks one row, and changes nothing else" (layout: Layout, choice: 
     == text.replace("undone ", "").replace(" ", "")
 }
 
+table Line      | text: Str {
+  client        | "lee,client,Ann,,,,"
+  nameless      | "lee,client,,,,,"
+  paper         | "lee,arrival,W-2,,Acme,2025,"
+  departure     | "lee,departure,,,,2025,"
+  bad_period    | "lee,arrival,W-2,,Acme,Mar-26,"
+  no_entry      | "lee,,W-2,,Acme,2025,"
+  unknown_entry | "lee,paper,W-2,,Acme,2025,"
+  stranger      | "bo,arrival,W-2,,Acme,2025,"
+}
+
+test "undoing each row that's complained of always mends the log" (lines: List<Line>) {
+  firm = sample_rules()
+  var text = "{rows.empty_file()}{Line.client.text}\n"
+  for line in lines { text.add("{line.text}\n") }
+
+  for _ in 0..=lines.size {
+    _ = Log(firm, rows.parse(text)) catch BadRow(e) {
+      text =
+        undo(firm, text, if lines[e.number - 3] is :stranger { "bo" } else { "lee" }, e.number).text
+      continue
+    }
+
+    return
+  }
+
+  panic("a row is still complained of after it was undone")
+}
+
 fn home_row(step: model.Step) -> Row? {
   row = Row { client: "ann", entry: "event", account: "home" }
   match step {
