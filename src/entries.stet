@@ -5,7 +5,7 @@ import ./feedback
 import ./filing
 import ./log { Log, refusal }
 import ./reports
-import ./rows { BadRow, Numbered, Row }
+import ./rows { Numbered, Row }
 import ./rules { Rules }
 
 // The log's new text, and what to tell the person who changed it.
@@ -100,16 +100,26 @@ pub fn assign(text: Str, client: Str, typed: Str, numbers: [Int]) -> Outcome {
   Outcome { text: changed, message: "Assigned to {account}:\n{reports.history(assigned)}" }
 }
 
-pub fn undo(firm: Rules, text: Str, client: Str, number: Int) -> Outcome {
-  target = numbered(rows_of(text, client), client, number)
+// It doesn't load the log, so that bad rows can be undone one at a time.
+pub fn undo(text: Str, client: Str, number: Int) -> Outcome {
+  theirs = rows_of(text, client)
+  target = numbered(theirs, client, number)
   if target.row.is_undone() {
     return Outcome { text, message: "Row {number} is already undone.\n" }
   }
 
-  changed = rows.with_undone(text, target)
-  _ = Log(firm, rows.parse(changed)) catch BadRow(e) {
-    fail refusal("without row {number}, row {e.number} would be wrong: {e.message}")
+  // The only row that others depend on is the one that adds their client.
+  left = theirs.filter(one => one.number != number and not one.row.is_undone())
+  if adds_client(target) and not left.any(adds_client) and left.first() is some(orphan) {
+    fail refusal(
+      "without row {number}, row {orphan.number} would be wrong: no client has the id \"{client}\""
+    )
   }
 
-  Outcome { text: changed, message: "Undid this row:\n{reports.history([target])}" }
+  Outcome {
+    text: rows.with_undone(text, target),
+    message: "Undid this row:\n{reports.history([target])}",
+  }
 }
+
+fn adds_client(one: Numbered) -> Bool { log.entry_of(one.row) == log.Entry.client }

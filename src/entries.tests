@@ -79,7 +79,7 @@ test "an undo marks one row, and changes nothing else" (layout: Layout, choice: 
   text = layout.text()
   var all = rows.parse(text)
   at = 1 + choice % (all.size - 1)
-  undone = undo(sample_rules(), text, "lee", all[at].number).text
+  undone = undo(text, "lee", all[at].number).text
 
   if not all[at].row.is_undone() { all[at].row.entry = "undone {all[at].row.entry}" }
   expect rows.parse(undone) == all
@@ -104,9 +104,8 @@ test "undoing each row that's complained of always mends the log" (lines: List<L
   for line in lines { text.add("{line.text}\n") }
 
   for _ in 0..=lines.size {
-    _ = Log(firm, rows.parse(text)) catch BadRow(e) {
-      text =
-        undo(firm, text, if lines[e.number - 3] is :stranger { "bo" } else { "lee" }, e.number).text
+    _ = Log(firm, rows.parse(text)) catch rows.BadRow(e) {
+      text = undo(text, if lines[e.number - 3] is :stranger { "bo" } else { "lee" }, e.number).text
       continue
     }
 

@@ -82,8 +82,7 @@ fn run(place: Path, command: Command) -> Text {
     :history(client) => reports.history(entries.rows_of(folder.log_text(place), client))
     :assign(client, account, numbers) =>
       folder.change_log(place, (_, text) => entries.assign(text, client, account, numbers))
-    :undo(client, row) =>
-      folder.change_log(place, (firm, text) => entries.undo(firm, text, client, row))
+    :undo(client, row) => folder.change_log(place, (_, text) => entries.undo(text, client, row))
     :checklist(client, year) => {
       book = folder.read(place)
       reports.checklist(book.client(client), book.rules, year)

@@ -14,9 +14,9 @@ pub data Row {
 Row is csv.Csv { is_saved = true }
 
 // An undone row stays in the file, as a record and so that no other row's number changes.
-const undone_prefix = "undone "
+const undone_word = "undone"
 
-pub fn Row.is_undone(self) -> Bool { @entry.lower_ascii().starts_with(undone_prefix) }
+pub fn Row.is_undone(self) -> Bool { @entry.cut(' ').0.equals_no_case_ascii(undone_word) }
 
 // Rows are numbered as in a spreadsheet, where the header is row 1.
 pub data Numbered { number: Size, row: Row }
@@ -43,7 +43,7 @@ pub fn with_row(text: Str, row: Row) -> Text {
 }
 
 pub fn with_undone(text: Str, target: Numbered) -> Text {
-  with_cells(text, [target.number], "entry", "{undone_prefix}{target.row.entry}")
+  with_cells(text, [target.number], "entry", "{undone_word} {target.row.entry}")
 }
 
 // Returns the file with `value` in this column of each of these rows.
