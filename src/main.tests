@@ -209,6 +209,21 @@ test "a request that's out of date is removed, and other files are left alone" w
   })
 }
 
+test "a copy of a request is left alone, but not the request of a client who's been undone"
+    with scenarios {
+  with_log(last_year, () => {
+    _ = papers("requests 2026")
+    copy_path = "requests/2026/{each("lee-sent", "Copy of lee")}.request.txt"
+    write_file(copy_path, "what we sent in January")
+    _ = papers("undo lee 3")
+    _ = papers("undo lee 2")
+
+    _ = papers("requests 2026")
+    expect read_file(copy_path) == "what we sent in January"
+    expect read_file("requests/2026/lee.request.txt") is none
+  })
+}
+
 test "requests that were cut short are finished by running the command again" with scenarios {
   with_log(season, () => check_all_or_nothing("requests 2027", reads: ["status 2027"]))
 }
