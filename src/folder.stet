@@ -68,6 +68,9 @@ pub fn write_requests(folder: Path, year: Year) -> (Log, Int) {
 
   claim if succeeds { replace_letters returned _ }
 
+  // A file that staff saved under a name of their own is never removed.
+  claim before remove_letter(_, id) { last read returned book and book.has_used(id) }
+
   // The log is read under this lock, so that a slow run can't replace a later run's letters.
   claim before read(_) { io.lock returned _ }
 

@@ -13,7 +13,11 @@ pub data Refusal { message: Text }
 
 pub fn refusal(take message: Text) -> Refusal { Refusal { message } }
 
-pub type Log { pub readonly rules: Rules, pub readonly clients: Map<Text, Client> = Map() }
+pub type Log {
+  pub readonly rules: Rules,
+  pub readonly clients: Map<Text, Client> = Map(),
+  undone_ids: Set<Text>,
+}
   // Each client is kept under their own id, so no two share one, or a request's file.
   claim every id, client in @clients { client.id == id }
 
@@ -56,7 +60,9 @@ pub fn Log.new(take firm: Rules, all: [Numbered]) -> Log {
     }
   }
 
-  var log = Log { rules: firm }
+  undone_ids =
+    Set.of(all.filter(one => one.row.is_undone()).map(one => one.row.client.lower_ascii()))
+  var log = Log { rules: firm, undone_ids }
   log.add_rows(all, are_clients: true)
   log.add_rows(all, are_clients: false)
   log
@@ -174,6 +180,9 @@ pub fn Log.client(self, typed: Str) -> read Client {
   if clients.parse_id(typed) is some(id) and @clients.get(id) is some(client) { return client }
   fail refusal("no client has the id \"{typed}\"")
 }
+
+// Whether this is a client's id, or was until they were undone.
+pub fn Log.has_used(self, id: Str) -> Bool { @clients.has(id) or @undone_ids.has(id) }
 
 fn kind_in(firm: Rules, typed: Str) -> Kind {
   firm.kind(typed) else {
