@@ -28,4 +28,5 @@
 - A paper for a year in which its account is closed is shown as "extra", and isn't requested.
 - A waiver without `--issuer` applies to every issuer. Its period counts for a year just as a paper's would, and `waive` refuses one that counts for no expected paper.
 - Logging an identical row again changes nothing. An undone row stays in the log, marked as undone.
+- `requests` only removes `ID.request.txt` where ID is a client's, or is on an undone row. So a client who's deleted or renamed by hand in log.csv leaves their old letter behind.
 - A change to rules.txt applies to past years too.

@@ -62,7 +62,7 @@ pub fn write_requests(folder: Path, year: Year) -> (Log, Int) {
   ]
 
   // The letters are those of the log as it was just read, and of the year that was asked for.
-  claim before replace_letters(_, letters) {
+  claim before replace_letters(_, _, letters) {
     last read returned book and identical(letters, requests.letters(book, year))
   }
 
@@ -80,12 +80,12 @@ pub fn write_requests(folder: Path, year: Year) -> (Log, Int) {
 
   outbox: Path = "{folder}/requests/{year}"
   io.make_folders(outbox)
-  replace_letters(outbox, letters)
+  replace_letters(outbox, book, letters)
   io.sync_tree(outbox)
   (book, letters.size)
 }
 
-fn replace_letters(outbox: Path, letters: Map<Id, Text>) {
+fn replace_letters(outbox: Path, book: Log, letters: Map<Id, Text>) {
   claim never uses files except [files.read, save_letter, remove_letter]
 
   // Each letter is saved under its own client's id, and no other is.
@@ -95,11 +95,13 @@ fn replace_letters(outbox: Path, letters: Map<Id, Text>) {
   }
 
   // The letters that are removed are exactly those of the clients who no longer get one.
-  claim before remove_letter(_, id) { not letters.has(id) }
+  claim before remove_letter(_, id) { book.has_used(id) and not letters.has(id) }
   claim if succeeds {
     any io.list_names(_) returned names {
       every name in names {
-        if name.strip_suffix(request_suffix) is some(id) and not letters.has(id) {
+        if name.strip_suffix(request_suffix) is some(id)
+            and book.has_used(id)
+            and not letters.has(id) {
           remove_letter(id: id) returned _
         }
       }
@@ -109,12 +111,14 @@ fn replace_letters(outbox: Path, letters: Map<Id, Text>) {
   found = io.list_names(outbox)
   for at, name in found {
     invariant every done in found[..at] {
-      if done.strip_suffix(request_suffix) is some(id) and not letters.has(id) {
+      if done.strip_suffix(request_suffix) is some(id)
+          and book.has_used(id)
+          and not letters.has(id) {
         remove_letter(id: id) returned _
       }
     }
 
-    if name.strip_suffix(request_suffix) is some(id) and not letters.has(id) {
+    if name.strip_suffix(request_suffix) is some(id) and book.has_used(id) and not letters.has(id) {
       remove_letter(outbox, id)
     }
   }
