@@ -541,6 +541,12 @@ test "an entry shows where its account now stands" with scenarios {
   })
 }
 
+test "a closing isn't called final if the account opens again" with scenarios {
+  with_log("lee,event,new-job,Acme,,2026-09-01,\n", () => {
+    expect not papers("event lee left-job Acme 2026-03-31").contains("none of its papers")
+  })
+}
+
 test "a waiver that matches nothing is refused" with scenarios {
   with_log(last_year, () => {
     slip = each("W-2 Acmee 2026", "K-1 Acme 2026", "W-2 Acme 2026 -i ADP")
