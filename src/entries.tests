@@ -151,3 +151,20 @@ test "an entry is queried exactly when its account could own a paper that was lo
     }
   }
 }
+
+test "staff are told that nothing carries over only if nothing does" (
+  events: List<(model.Change, model.When)>,
+) {
+  set_time_limit(120s)
+  firm = rules.parse(model.firm)
+  var text = "{rows.empty_file()}ann,client,ANN,,,,\n", books = model.Books {}
+  for (change, when) in events {
+    step = model.Step.event(change, when)
+    books.steps.push((:ann_home, step))
+    added = add(firm, text, home_row(step) else panic("an event has a row"))
+    text = added.text
+    if added.message.contains("none of its papers will carry over") {
+      expect books.expects_nothing_after(:ann_home, when.date().year)
+    }
+  }
+}

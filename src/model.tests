@@ -63,7 +63,7 @@ pub data Term { period: Period, has_end: Bool = true }
 
 pub type Step = arrival(Paper, Issuer, Period) | event(Change, When) | waiver(Paper, Issuer?, Term)
 
-fn When.date(self) -> Date { Date.parse(@text) else panic("that's a date") }
+pub fn When.date(self) -> Date { Date.parse(@text) else panic("that's a date") }
 fn Period.first(self) -> Date { min(@a.date(), @b.date()) }
 fn Period.last(self) -> Date { max(@a.date(), @b.date()) }
 fn Period.has(self, day: Date) -> Bool { @first() <= day <= @last() }
@@ -212,6 +212,10 @@ pub data Books { steps: List<(Place, Step)> = [], last_years: Map<Who, Int> = Ma
 
 fn Books.steps_of(self, place: Place) -> List<Step> {
   @steps.filter(one => one.0 == place).map(one => one.1)
+}
+
+pub fn Books.expects_nothing_after(self, place: Place, year: Int) -> Bool {
+  every later in year + 1..=2026 { checklist(@steps_of(place), later).is_empty() }
 }
 
 // What the program wrote about one client, and the list of all the files.
