@@ -41,7 +41,14 @@ pub fn describe(book: Log, row: Row) -> Text {
   }
 
   if fact is :event(event) and event.what.effect is :closes {
-    text.add("The whole account is closed, so none of its papers will carry over.\n")
+    reopens = account.events.any(one => one.what.effect is :opens and one.day > event.day)
+    text.add(
+      if reopens {
+        "The whole account is closed until the later opening that's logged for it.\n"
+      } else {
+        "The whole account is closed, so none of its papers will carry over.\n"
+      }
+    )
   }
 
   text
