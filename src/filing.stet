@@ -3,8 +3,10 @@
 import ./accounts { Account, Arrival }
 import ./checklists { is_arrival_of }
 import ./clients { Client }
+import ./expectations
 import ./log { refusal }
 import ./names { Name }
+import ./periods { Year, days_of }
 import ./rows { Numbered }
 import ./rules { Rules }
 
@@ -94,6 +96,12 @@ fn is_usual(account: Account, arrival: Arrival) -> Bool {
 
 // Whether the paper matches one on the account's checklist, in any year that it's good for.
 fn expects(account: Account, firm: Rules, arrival: Arrival) -> Bool {
+  claim result == any year: Year {
+    any paper in expectations.expected(account, firm.implications, days_of(year)) {
+      is_arrival_of(arrival, paper) and checklists.is_good_for(arrival.period, paper, days_of(year))
+    }
+  }
+
   checklists.is_wanted(
     account,
     firm.implications,
