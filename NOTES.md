@@ -1,21 +1,13 @@
 # Notes
 
 ## Open questions
-- **Can a closed account come back?** SPEC.md says "never for later ones", but people get rehired. A paper that arrives late never reopens an account. Only an opening event that staff log, dated after the closing, does.
-- **Is a file with an empty checklist ready?** We say no. It usually means that nobody has logged anything for a new client.
-- **Does a waiver carry over?** We say no: it covers just the period that staff give it.
-- **Is `receive` right to ask whenever two accounts expect a paper?** It can't tell Chase's statement for a new account "Savings" from an old job's W-2 while a new job's is awaited, so it asks about both. The alternative is to prefer the account that's named after the issuer, which saves a question but can get a paper requested again.
 - **Should `requests` hold a letter back if a paper may be under the wrong account?** It doesn't. Only `receive` and `event` ask, so a row that's added by hand with no account can be requested again for another. So can a paper that `receive` filed under the account that usually gets it, before a second account's event was logged.
-- **When an account's issuer changes, does the new one take over?** We say no: both are expected until staff waive the old one, and the new one's earlier days. So a rental that changes managers in July is asked for half a year from each. Otherwise one issuer's statements could hide a gap in another's.
-- **Does an event call for a paper of its own?** We say no: an account needs one paper of each kind from each issuer in a year, however many events call for it. So after a refinancing, the old lender's 1098 is enough for the file to be ready.
-- **Does a closing end all of an account's papers?** We say yes. If a mortgage and a bank account are both left under the name "Chase", closing the bank account drops the 1098 from later years.
 - **What do a second closing, or a closing and an opening on one day, mean?** We take the account as closed from the first closing in both cases, so nothing is asked for after it. The alternative is to assume that it reopened.
-- **Is part of a year enough for a yearly paper?** We say yes, so one quarter's tax bill settles the year. The firm can make that kind day-for-day.
 
 ## Rules that must always hold
 1. A file is ready only when every expected paper is received or waived, and every required day is covered.
 2. A client is never asked for a paper, or a day, that we already have or have waived.
-3. A closed account is expected for its final year, and never for a later one.
+3. A closed account is expected for its final year, and never for a later one. Only an opening event that's dated after the closing brings it back. A paper that arrives late never does.
 4. Nothing drops off a checklist by itself. A recurring paper from any earlier year is expected until its account closes, along with all that events and the firm's rules call for.
 5. A client's request names everything that they still owe, and nothing of anyone else's.
 6. Nothing that staff have logged is lost, even in a crash or when two of them log at once.
@@ -23,13 +15,15 @@
 ## Other rules
 - Tax years are calendar years, and the command never looks at today's date.
 - Names match whatever their case and spacing, but "Acme" and "Acme Corp" are different.
+- A file with an empty checklist isn't ready.
+- An account needs one paper of each kind from each issuer in a year, however many events call for it.
 - A rule's implied papers belong to the same account and year. Waiving a paper doesn't waive what it implies.
 - Days before an account's first opening aren't required, unless that kind of paper was due from something dated before it, or a closing is dated before it.
 - An account is open on its closing day. Reopening it brings back all of its recurring papers.
-- `receive` never passes over an account that has had that kind of paper from that issuer. It asks if that account no longer expects it, unless it's named after the issuer, or if another account expects the paper in any year that it's good for.
+- `receive` never passes over an account that has had that kind of paper from that issuer. It asks if that account no longer expects it, unless it's named after the issuer, or if another account expects the paper in any year that it's good for. So it asks whenever two accounts expect it, even if one is named after the issuer.
 - An event or a paper is refused while its account expects, or has had the like of, a paper that was logged with no account and went to its issuer's name. `assign` answers that for good. `undo`, `assign` and edits by hand don't ask.
 - A paper for a year in which its account is closed is shown as "extra", and isn't requested.
-- A waiver without `--issuer` applies to every issuer. Its period counts for a year just as a paper's would, and `waive` refuses one that counts for no expected paper.
+- A waiver without `--issuer` applies to every issuer. No waiver carries over: its period counts for a year just as a paper's would, and `waive` refuses one that counts for no expected paper.
 - Logging an identical row again changes nothing. An undone row stays in the log, marked as undone. `undo` only refuses the row that adds a client, while they have others.
 - `requests` only removes `ID.request.txt` where ID is a client's, or is on an undone row. So a client who's deleted or renamed by hand in log.csv leaves their old letter behind.
 - A change to rules.txt applies to past years too.

@@ -647,3 +647,40 @@ test "a paper or a waiver that runs from the account's opening settles its first
     expect papers("requests 2026").starts_with("Wrote 0 requests in requests/2026.\nReady to start")
   })
 }
+
+// These follow README.md's advice on its limits.
+
+test "a paper that went to its usual account too soon is moved by logging it again" with scenarios {
+  with_log("lee,arrival,W-2,Acme,ADP,2025,\n", () => {
+    _ = papers("receive lee W-2 ADP 2026")
+    expect papers("event lee new-job Globex 2026-03-01").contains("MISSING  Globex")
+    expect papers("requests 2026").starts_with("Wrote 1 request ")
+
+    _ = papers("undo lee 4")
+    expect papers("receive lee W-2 ADP 2026 -a Globex").contains("received  Globex")
+  })
+}
+
+test "when an issuer changes, both are expected until they're waived" with scenarios {
+  merged = """
+    lee,arrival,bank-statement,Savings,Oak,2026-01..2026-06,
+    lee,arrival,bank-statement,Savings,Ash,2026-07..2027,
+
+    """
+
+  with_log(merged, () => {
+    expect papers("status 2026").ends_with("2 items\n")
+    _ = papers("waive lee bank-statement Savings 2026-07.. -i Oak -r merged")
+    _ = papers("waive lee bank-statement Savings 2026-01..2026-06 -i Ash -r merged")
+    expect papers("status {each(2026, 2027)}").starts_with("Ready to start")
+  })
+}
+
+test "a closing ends every paper under its name, but not one that's assigned elsewhere"
+    with scenarios {
+  with_log("lee,arrival,1098,,Chase,2025,\nlee,event,closed-account,Chase,,2025-06-30,\n", () => {
+    expect papers("checklist lee 2026") == "Ann Lee (lee), 2026: nothing is expected\n"
+    _ = papers("assign lee Home 3")
+    expect papers("checklist lee 2026").contains("MISSING  Home     1098")
+  })
+}
