@@ -4,7 +4,12 @@ import ./names { Name }
 import ./periods { Year, year_of }
 import ./rules { EventType, Kind }
 
-pub data Arrival { kind: Kind, issuer: Name, period: Span }
+pub data Arrival {
+  kind: Kind,
+  issuer: Name,
+  period: Span,
+  unassigned_row: Size? = none,  // Its row in the log, if that names no account.
+}
 
 // The year in which this paper ends, after the one in which it starts if it counts for that too.
 pub fn Arrival.end_years(self) -> List<Year> {
@@ -13,7 +18,7 @@ pub fn Arrival.end_years(self) -> List<Year> {
   if @kind.cadence is :day_for_day and first != last { [first, last] } else { [last] }
 }
 
-pub data Event { what: EventType, day: Day }
+pub data Event { what: EventType, day: Day, row: Size }
 
 // A waiver with no issuer applies to them all.
 pub data Waiver { kind: Kind, issuer: Name?, period: Span, reason: Text }

@@ -22,13 +22,13 @@ pub fn add(firm: Rules, text: Str, typed: Row) -> Outcome {
     return Outcome { text, message: "That's already logged, in row {same.number}.\n" }
   }
 
-  book.add(row)
-  check_earlier_papers(book, all, row)
   changed = rows.with_row(text, row)
   added = rows.parse(changed).last() else panic("a row was just added")
+  book.add(added)
+  check_earlier_papers(book, all, added)
   Outcome {
     text: changed,
-    message: "Logged in row {added.number}.\n{feedback.describe(book, row)}",
+    message: "Logged in row {added.number}.\n{feedback.describe(book, added)}",
   }
 }
 
@@ -39,13 +39,13 @@ fn account_cell(book: Log, row: Row) -> Text {
   if account.key == arrival.issuer.key { "" } else { account.text }
 }
 
-// `row` has to be in `book` already. Only an event or a paper can give an account a use for
+// `added` has to be in `book` already. Only an event or a paper can give an account a use for
 // another.
-fn check_earlier_papers(book: Log, all: [Numbered], row: Row) {
-  (name, fact) = log.fact_in(book.rules, row) else return
+fn check_earlier_papers(book: Log, all: [Numbered], added: Numbered) {
+  (name, fact) = log.fact_in(book.rules, added) else return
   if fact is :waiver(_) { return }
 
-  client = book.client(row.client)
+  client = book.client(added.row.client)
   account =
     client.accounts.first_where(one => one.name.key == name.key) else panic("the row is in the log")
 

@@ -6,13 +6,13 @@ import ./expectations
 import ./log { Log, refusal }
 import ./periods { Year, year_of }
 import ./reports
-import ./rows { Row }
+import ./rows { Numbered }
 import ./rules { Rules }
 
-// `row` has to be in `book` already. Refuses a waiver that matches nothing.
-pub fn describe(book: Log, row: Row) -> Text {
-  (name, fact) = log.fact_in(book.rules, row) else return ""
-  client = book.client(row.client)
+// `added` has to be in `book` already. Refuses a waiver that matches nothing.
+pub fn describe(book: Log, added: Numbered) -> Text {
+  (name, fact) = log.fact_in(book.rules, added) else return ""
+  client = book.client(added.row.client)
   at = client.accounts.find_where(one => one.name.key == name.key)
     else panic("the row is in the log")
   account = client.accounts[at]

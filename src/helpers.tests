@@ -13,8 +13,8 @@ pub fn period(text: Str) -> Span { periods.parse_open_ended(text) else panic("no
 pub fn name(text: Str) -> Name { Name.of(text) else panic("not a name") }
 pub fn kind(text: Str) -> Kind { sample_rules().kind(text) else panic("not a kind") }
 
-pub fn event(what: Str, day: Str) -> Event {
-  Event { what: sample_rules().event(what) else panic("not an event"), day: period(day).first }
+pub fn event(what: Str, day: Str, row: Size = 2) -> Event {
+  Event { what: sample_rules().event(what) else panic("not an event"), day: period(day).first, row }
 }
 
 pub fn arrival(what: Str, issuer: Str, covered: Str) -> Arrival {

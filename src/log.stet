@@ -35,15 +35,16 @@ spec fn Log.has(self, statement: Statement) -> Bool {
   }
 }
 
-spec fn says(firm: Rules, row: Row, statement: Statement) -> Bool {
+spec fn says(firm: Rules, one: Numbered, statement: Statement) -> Bool {
   opaque
+  row = one.row
   match statement {
     :client(id) => clients.parse_id(row.client) == id and entry_of(row) == Entry.client
     :last_year(id, year) => clients.parse_id(row.client) == id
       and entry_of(row) == Entry.departure
       and periods.parse_year(row.period) == year
     :fact(id, account, fact) => clients.parse_id(row.client) == id
-      and fact_in(firm, row) returns some((name, given))
+      and fact_in(firm, one) returns some((name, given))
       and name.key == account
       and given == fact
   }
@@ -55,7 +56,7 @@ pub fn Log.new(take firm: Rules, all: [Numbered]) -> Log {
   claim if succeeds {
     identical(result.rules, old firm) and every statement: Statement {
       result.has(statement) == any one in all {
-        not one.row.is_undone() and says(result.rules, one.row, statement)
+        not one.row.is_undone() and says(result.rules, one, statement)
       }
     }
   }
@@ -75,14 +76,14 @@ fn Log.add_rows(edit self, all: [Numbered], are_clients: Bool) {
     every statement: Statement {
       @has(statement)
         == ((old self).has(statement) or any one in all {
-          is_in_pass(one.row, are_clients) and says(old @rules, one.row, statement)
+          is_in_pass(one.row, are_clients) and says(old @rules, one, statement)
         })
     }
   }
 
   for one in all {
     if not is_in_pass(one.row, are_clients) { continue }
-    @add(one.row) catch e { fail BadRow { number: one.number, message: e.message } }
+    @add(one) catch e { fail BadRow { number: one.number, message: e.message } }
   }
 }
 
@@ -95,15 +96,16 @@ pub fn entry_of(row: Row) -> Entry? { Entry.from_name(row.entry.lower_ascii()) }
 // Whether the row is a paper that nobody has named an account for, and that isn't undone.
 pub fn is_unassigned(row: Row) -> Bool { entry_of(row) == Entry.arrival and row.account.is_empty() }
 
-pub fn Log.add(edit self, row: Row) {
+pub fn Log.add(edit self, added: Numbered) {
   claim identical(@rules, old @rules)
 
   claim if succeeds {
     every statement: Statement {
-      @has(statement) == ((old self).has(statement) or says(@rules, row, statement))
+      @has(statement) == ((old self).has(statement) or says(@rules, added, statement))
     }
   }
 
+  row = added.row
   entry = entry_of(row) else fail refusal(
     "the entry \"{row.entry}\" isn't one of {Entry.all.map(one => one.name).join(", ")}"
   )
@@ -112,7 +114,7 @@ pub fn Log.add(edit self, row: Row) {
     :client => @add_client(row)
     :departure => @add_departure(row)
     :arrival | :event | :waiver => {
-      (account, fact) = fact_in(@rules, row) else panic("these entries are facts")
+      (account, fact) = fact_in(@rules, added) else panic("these entries are facts")
       edit client = @clients[@client(row.client).id]
       client.add(account, fact)
     }
@@ -135,16 +137,22 @@ fn Log.add_departure(edit self, row: Row) {
 }
 
 // Returns what the row says, and of which account, or none if it isn't about an account.
-pub fn fact_in(firm: Rules, row: Row) -> (Name, Fact)? {
+pub fn fact_in(firm: Rules, one: Numbered) -> (Name, Fact)? {
+  Numbered { number, row } = one
+
+  // An arrival with no account belongs to one that's named after its issuer.
+  if is_unassigned(row) {
+    arrival = Arrival { ..arrival_in(firm, row), unassigned_row: number }
+    return (copy arrival.issuer, :arrival(arrival))
+  }
+
   fact: Fact = match try entry_of(row) {
     :client | :departure => return none
     :arrival => :arrival(arrival_in(firm, row))
-    :event => :event(event_in(firm, row))
+    :event => :event(event_in(firm, row, number))
     :waiver => :waiver(waiver_in(firm, row))
   }
 
-  // An arrival with no account belongs to one that's named after its issuer.
-  if fact is :arrival(arrival) and row.account.is_empty() { return (copy arrival.issuer, fact) }
   (name_in("account", row.account), fact)
 }
 
@@ -156,7 +164,7 @@ pub fn arrival_in(firm: Rules, row: Row) -> Arrival {
   }
 }
 
-fn event_in(firm: Rules, row: Row) -> Event {
+fn event_in(firm: Rules, row: Row, number: Size) -> Event {
   what = firm.event(row.what) else {
     known = firm.events.map((_, one) => one.name).join(", ")
     fail refusal("rules.txt has no event \"{row.what}\". It has {known}")
@@ -164,7 +172,7 @@ fn event_in(firm: Rules, row: Row) -> Event {
 
   day = periods.parse_day(row.period)
     else fail refusal("\"{row.period}\" isn't a date such as 2026-03-15")
-  Event { what, day }
+  Event { what, day, row: number }
 }
 
 fn waiver_in(firm: Rules, row: Row) -> Waiver {

@@ -17,8 +17,10 @@ test "rows in any order are gathered by client and account" {
   client = log.client("Lee")
   expect client.name == "Ann Lee"
   expect client.accounts.map(account => account.name.text) == ["Acme", "Elm St"]
-  expect client.accounts[0].arrivals == [arrival("W-2", "Acme", "2025")]
-  expect client.accounts[0].events == [event("left-job", "2026-03-31")]
+  expect client.accounts[0].arrivals
+    == [Arrival { ..arrival("W-2", "Acme", "2025"), unassigned_row: 2 }]
+  expect client.accounts[1].arrivals == [arrival("1098", "Acme", "2025")]
+  expect client.accounts[0].events == [event("left-job", "2026-03-31", row: 3)]
   expect client.accounts[0].waivers == [waiver("W-2", none, "2026..")]
 }
 
