@@ -24,8 +24,10 @@ test "init writes the sample rules, and never replaces the firm's own" with scen
 const header = "client,entry,what,account,issuer,period,note\n"
 
 // Runs the scene in a folder that has the sample rules, the client lee, and then these rows.
-fn with_log(lines: Str, scene: fn()) {
-  text = "{header}lee,client,Ann Lee,,,,\n{lines}"
+fn with_log(lines: Str, scene: fn()) { with_rows("lee,client,Ann Lee,,,,\n{lines}", scene) }
+
+fn with_rows(lines: Str, scene: fn()) {
+  text = "{header}{lines}"
   scenarios.run(
     main,
     autostart: false,
@@ -510,6 +512,103 @@ test "one answer does for all of an issuer's statements, and isn't asked for aga
     _ = papers("assign lee Ally 5")
     _ = papers(opening)
     _ = papers("event lee closed-account Citi 2026-11-30")
+  })
+}
+
+test "a letter is held until staff say whose a paper in doubt is" with scenarios {
+  logged = """
+    al,client,Al Ames,,,,
+    al,event,sold-home,12 Elm St,,2026-06-30,
+    al,arrival,sale-statement,,First Title,2026-06-30,
+    bo,client,Bo Bell,,,,
+    bo,arrival,W-2,,Acme,2025,
+    cy,client,Cy Cole,,,,
+    cy,arrival,W-2,,Acme,2026,
+
+    """
+
+  with_rows(logged, () => {
+    _ = papers("requests 2026")
+    write_file("requests/2026/al.request.txt", "An old letter.\n")
+    expect papers("requests 2026") == """
+      Wrote 1 request in requests/2026.
+      Ready to start (1):
+        cy  Cy Cole
+      Waiting (1):
+        bo  Bo Bell  1 item
+      To check (1):
+        al  Al Ames  row 4
+      Name each row's account with `papers assign`.
+
+      """
+
+    expect read_file("requests/2026/al.request.txt") is none
+    expect read_file("requests/2026/bo.request.txt") is not none
+    expect papers("checklist al 2026") == """
+      Al Ames (al), 2026: to check, row 4
+        STATUS    ACCOUNT      PAPER           ISSUER       NOTE
+        MISSING   12 Elm St    sale-statement  (any)        sold-home on 2026-06-30
+        MISSING   12 Elm St    1099-S          (any)        implied by sale-statement
+        received  First Title  sale-statement  First Title
+        MISSING   First Title  1099-S          (any)        implied by sale-statement
+
+      """
+
+    expect papers("assign al '12 Elm St' 4") == """
+      Assigned to 12 Elm St:
+        ROW  ENTRY    WHAT            ACCOUNT    ISSUER       PERIOD      NOTE
+        4    arrival  sale-statement  12 Elm St  First Title  2026-06-30
+
+      """
+
+    expect papers("requests 2026") == """
+      Wrote 2 requests in requests/2026.
+      Ready to start (1):
+        cy  Cy Cole
+      Waiting (2):
+        al  Al Ames  1 item
+        bo  Bo Bell  1 item
+
+      """
+
+    letter = read_file("requests/2026/al.request.txt") else panic("Al owes a 1099-S")
+    expect letter.lines().filter(line => line.starts_with("  - "))
+      == ["  - Form 1099-S (proceeds of the sale)"]
+  })
+}
+
+test "a statement is in doubt only if it has a day that's missing" with scenarios {
+  logged = """
+    al,client,Al Ames,,,,
+    al,event,opened-bank,Savings,,2026-02-01,
+    al,arrival,bank-statement,Savings,Chase,2026-02..2026-06,
+    al,arrival,bank-statement,,Chase,2026-Q1,
+    al,arrival,bank-statement,,Chase,2026-04..2026-07-01,
+    al,arrival,bank-statement,,Ally,2026,
+    al,arrival,bank-statement,,Chase,2026-Q4,
+    al,undone arrival,bank-statement,,Chase,2026-08,
+    bo,client,Bo Bell,,,,
+    bo,arrival,W-2,,Acme,2025,
+    bo,event,new-job,Globex,,2026-05-01,
+    bo,arrival,W-2,Acme,Acme,2026,
+
+    """
+
+  with_rows(logged, () => {
+    expect papers("status 2026") == """
+      No file is ready to start.
+      Waiting (1):
+        bo  Bo Bell  1 item
+      To check (1):
+        al  Al Ames  rows 6, 8
+      Name each row's account with `papers assign`.
+
+      """
+
+    _ = papers("assign al Chase 6")
+    expect papers("checklist al 2026").starts_with("Al Ames (al), 2026: to check, row 8\n")
+    _ = papers("assign al {each("Chase", "Savings", "Other")} 8")
+    expect papers("requests 2026").starts_with("Wrote 2 requests ")
   })
 }
 
