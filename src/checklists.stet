@@ -55,6 +55,20 @@ pub spec fn is_settled(account: Account, paper: Expected, year: Span) -> Bool {
     }
 }
 
+// Whether `arrival` would settle a paper that the account lacks, or cover a day that it lacks.
+pub spec fn would_supply(arrival: Arrival, account: Account, paper: Expected, year: Span) -> Bool {
+  if not is_arrival_of(arrival, paper) or is_settled(account, paper, year) { return false }
+  if paper.kind.cadence is :day_for_day {
+    return any day: Int {
+      covers(paper.needed, day) and not has_day(account, paper, day) and arrival.period.has(day)
+    }
+  }
+
+  counts_for(arrival.period, year) or every day: Int {
+    if covers(paper.needed, day) { has_day(account, paper, day) or arrival.period.has(day) }
+  }
+}
+
 fn status_of(account: Account, paper: Expected, year: Span) -> Status {
   claim (result is :received | :waived) == is_settled(account, paper, year)
   claim if result is :missing { paper.kind.cadence is not :day_for_day }

@@ -1,5 +1,6 @@
 import ./accounts { Account, Fact }
 import ./checklists { Item }
+import ./days { Span }
 import ./expectations
 import ./names { Name }
 import ./periods
@@ -57,6 +58,19 @@ pub fn Client.checklist(self, firm: Rules, year: periods.Year) -> List<Item> {
 
   if @has_left_by(year) { return [] }
   checklists.checklist(@accounts, firm.implications, periods.days_of(year))
+}
+
+// Whether this row is a paper that names no account, and would supply something that one lacks.
+pub spec fn Client.is_in_doubt(self, row: Int, firm: Rules, year: Span) -> Bool {
+  any home in @accounts {
+    any arrival in home.arrivals {
+      arrival.unassigned_row == row and any account in @accounts {
+        any paper in expectations.expected(account, firm.implications, year) {
+          checklists.would_supply(arrival, account, paper, year)
+        }
+      }
+    }
+  }
 }
 
 // Adds the fact to the account with this name, which is added if it's new.

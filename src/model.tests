@@ -147,6 +147,7 @@ data Wanted {
   paper: Paper,
   issuer: Issuer?,
   needed: List<Date>,
+  held: List<Term>,
   is_received: Bool,
   missing: List<Text>,
 }
@@ -185,6 +186,7 @@ fn checklist(steps: [Step], year: Int) -> List<Wanted> {
         paper,
         issuer,
         needed,
+        held: received + waived,
         is_received: lacking(paper, needed, received, year).is_empty(),
         missing: lacking(paper, needed, received + waived, year).map(part => "{title}{part}"),
       })
@@ -207,8 +209,20 @@ fn Wanted.can_use(self, term: Term, year: Int) -> Bool {
   lacking(@paper, @needed, [term], year).is_empty()
 }
 
+// Whether this step is a paper that would leave less to ask for.
+fn Wanted.is_helped_by(self, step: Step, year: Int) -> Bool {
+  :arrival(paper, issuer, period) = step else return false
+  paper == @paper
+    and (@issuer is none or @issuer == issuer)
+    and lacking(paper, @needed, @held + [Term { period }], year).size < @missing.size
+}
+
 // All that's logged, and hasn't been undone.
-pub data Books { steps: List<(Place, Step)> = [], last_years: Map<Who, Int> = Map() }
+pub data Books {
+  steps: List<(Place, Step)> = [],
+  unassigned: Map<Int, (Place, Step)> = Map(),  // The steps that name no account, by row.
+  last_years: Map<Who, Int> = Map(),
+}
 
 fn Books.steps_of(self, place: Place) -> List<Step> {
   @steps.filter(one => one.0 == place).map(one => one.1)
@@ -216,6 +230,21 @@ fn Books.steps_of(self, place: Place) -> List<Step> {
 
 pub fn Books.expects_nothing_after(self, place: Place, year: Int) -> Bool {
   every later in year + 1..=2026 { checklist(@steps_of(place), later).is_empty() }
+}
+
+fn Books.rows_in_doubt(self, who: Who, year: Int) -> List<Int> {
+  var found = List<Int>()
+  for place in Place.all.filter(one => one.who == who) {
+    for wanted in checklist(@steps_of(place), year) {
+      for row, (namesake, step) in @unassigned {
+        if namesake.who == who and namesake != place and wanted.is_helped_by(step, year) {
+          _ = found.push_unique(row)
+        }
+      }
+    }
+  }
+
+  found.sorted()
 }
 
 // What the program wrote about one client, and the list of all the files.
@@ -240,17 +269,21 @@ pub fn Books.expect_agreement(self, who: Who, year: Int, output: Output) {
   }
 
   owed = lines.count(line => line.starts_with("missing")).with_noun("item", "items")
-  (heading, summary) = if has_left {
-    ("unlisted", "no longer a client")
+  doubts = @rows_in_doubt(who, year).map(row => "{row}")
+  rows = if doubts is [only] { "row {only}" } else { "rows {doubts.join(", ")}" }
+  (heading, detail, summary) = if has_left {
+    ("unlisted", "", "no longer a client")
+  } else if not doubts.is_empty() {
+    ("To check", rows, "to check, {rows}")
   } else if lines.is_empty() {
-    ("Nothing expected", "nothing is expected")
+    ("Nothing expected", "", "nothing is expected")
   } else if missing.is_empty() {
-    ("Ready to start", "ready to start")
+    ("Ready to start", "", "ready to start")
   } else {
-    ("Waiting", "waiting for {owed}")
+    ("Waiting", owed, "waiting for {owed}")
   }
 
-  expect (output.letter is none) == missing.is_empty()
+  expect (output.letter is none) == (missing.is_empty() or not doubts.is_empty())
   if output.letter is some(text) {
     expect text.contains("{year}\n\nDear {who.name.upper_ascii()},\n")
     expect asked_in(text) == missing.sorted()
@@ -258,8 +291,7 @@ pub fn Books.expect_agreement(self, who: Who, year: Int, output: Output) {
 
   expect output.checklist.starts_with("{who.name.upper_ascii()} ({who.name}), {year}: {summary}\n")
   expect items_in(output.checklist) == lines.sorted()
-  expect listings_in(output.status, who)
-    == if has_left { [] } else { ["{heading} {if missing.is_empty() { "" } else { owed }}"] }
+  expect listings_in(output.status, who) == if has_left { [] } else { ["{heading} {detail}"] }
 }
 
 // Returns the status, account, kind and issuer of each expected paper in a checklist.
@@ -271,7 +303,7 @@ fn items_in(text: Str) -> List<Text> {
     .sorted()
 }
 
-// Returns the heading that each of the client's lines is under, and the count of items on it.
+// Returns the heading that each of the client's lines is under, and the count or the rows on it.
 fn listings_in(status: Str, who: Who) -> List<Text> {
   var found = List<Text>(), heading = ""
   for line in status.lines() {

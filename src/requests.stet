@@ -20,6 +20,14 @@ pub fn letters(book: Log, year: Year) -> Map<Id, Text> {
       })
   }
 
+  // No letter asks for a paper or a day that one of the client's papers with no account would
+  // supply.
+  claim every _, client in book.clients {
+    every row: Int {
+      if client.is_in_doubt(row, book.rules, span) { not result.has(client.id) }
+    }
+  }
+
   // Each letter is made from its own client's name and owed items, and from nobody else's.
   claim every id, text in result {
     book.clients.get(id) is some(client)

@@ -1,6 +1,6 @@
 // Compares each client's request, checklist and standing with the model's, for logs that are
 // written by hand.
-import ./model { Books, Output, Place, Spelling, Step, TestYear, Who, firm }
+import ./model { Books, Output, Paper, Period, Place, Spelling, Step, TestYear, Who, firm }
 import ./reports
 import ./rows
 import ./rules
@@ -8,19 +8,20 @@ import ./rules
 // How a row is written. An arrival's account may be left blank if it's named after the issuer.
 data Style { spelling: Spelling = :lower, omits_account: Bool = false, is_undone: Bool = false }
 
+fn is_blank(place: Place, step: Step, style: Style) -> Bool {
+  style.omits_account and step is :arrival(_, issuer, _) and place.account == issuer.name
+}
+
 fn row_for(place: Place, step: Step, style: Style) -> Text {
   cells: List<Text> = match step {
-    :arrival(paper, issuer, period) => {
-      is_blank = style.omits_account and place.account == issuer.name
-      [
-        "arrival",
-        paper.name,
-        if is_blank { "" } else { place.account },
-        issuer.name,
-        period.cell(),
-        "",
-      ]
-    }
+    :arrival(paper, issuer, period) => [
+      "arrival",
+      paper.name,
+      if is_blank(place, step, style) { "" } else { place.account },
+      issuer.name,
+      period.cell(),
+      "",
+    ]
     :event(change, when) => ["event", change.name, place.account, "", when.text, ""]
     :waiver(paper, issuer, term) => [
       "waiver",
@@ -84,7 +85,34 @@ test "nor do spellings, blank accounts, undone rows or another client's leaving"
 
   for (place, step, how) in history {
     lines.add(row_for(place, step, how))
-    if not how.is_undone { books.steps.push((place, step)) }
+    if how.is_undone { continue }
+    books.steps.push((place, step))
+    if is_blank(place, step, how) { books.unassigned[lines.count("\n") + 1] = (place, step) }
+  }
+
+  agrees_with_model(lines, books, year)
+}
+
+test "a letter is held exactly when a paper with no account would answer some of it" (
+  steps: List<Step>,
+  unassigned: List<(Paper, Period)>,
+  year: TestYear,
+) {
+  set_time_limit(120s)
+  var books = Books {}, lines = ""
+  for at, (paper, period) in unassigned {
+    step = Step.arrival(paper, :ash, period)
+    lines.add(row_for(:ann_ash, step, Style { omits_account: true }))
+    books.steps.push((:ann_ash, step))
+    books.unassigned[at + 2] = (:ann_ash, step)
+  }
+
+  // Bo lacks the same papers, but Ann's can't be his.
+  for place in [Place.ann_home, Place.bo_home] {
+    for step in steps {
+      lines.add(row_for(place, step, Style {}))
+      books.steps.push((place, step))
+    }
   }
 
   agrees_with_model(lines, books, year)

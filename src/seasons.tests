@@ -1,12 +1,14 @@
 // Plays a generated season through the real commands, and checks each answer against the model.
-import server/scenarios { read_file, run_command }
+import server/scenarios { read_file, run_command, write_file }
 import ./commands { papers, refusal }
 import ./model { Books, Output, Paper, Period, Place, Spelling, Step, TestYear, Who }
 
-// What staff do in a generated season. `receive` is Ann's paper from Ash, with no account named.
+// What staff do in a generated season. `receive` is Ann's paper from Ash, with no account named,
+// and `add_by_hand` writes the same straight into log.csv.
 pub type Action =
   | log(Place, Step)
   | receive(Paper, Period)
+  | add_by_hand(Paper, Period)
   | end_client(Who, TestYear)
   | undo(Who, rows_back: u8)
   | review(TestYear)
@@ -37,10 +39,13 @@ pub fn play(actions: [(Action, Spelling)], year: TestYear) {
 
 fn Season.books(self) -> Books {
   var books = Books {}
-  for row in @rows {
+  for at, row in @rows {
     if row.is_undone { continue }
     match row.entered {
-      :step(place, step) => books.steps.push((place, step))
+      :step(place, step) => {
+        books.steps.push((place, step))
+        if row.is_unassigned { books.unassigned[first_row + at] = (place, step) }
+      }
       :departure(who, year) => books.last_years[who] = year
     }
   }
@@ -155,6 +160,16 @@ fn Season.act(edit self, action: Action, spelling: Spelling) {
       } else {
         expect refusal(arguments).starts_with("which account is this {paper.name} for?")
       }
+    }
+    :add_by_hand(paper, period) => {
+      before = read_file("log.csv") else panic("there's a log")
+      line = "ann,arrival,{paper.name},,{spelling.write("ash")},{period.cell()},\n"
+      write_file("log.csv", before + line)
+      @rows.push(Row {
+        entered: :step(:ann_ash, :arrival(paper, :ash, period)),
+        spelling,
+        is_unassigned: true,
+      })
     }
     :end_client(who, year) => {
       arguments = "end-client {quoted(who.name, spelling)} {year}"
