@@ -1,16 +1,16 @@
 # Notes
 
 ## Open questions
-- **Should `requests` hold a letter back if a paper may be under the wrong account?** It doesn't. Only `receive` and `event` ask, so a row that's added by hand with no account can be requested again for another. So can a paper that `receive` filed under the account that usually gets it, before a second account's event was logged.
 - **What do a second closing, or a closing and an opening on one day, mean?** We take the account as closed from the first closing in both cases, so nothing is asked for after it. The alternative is to assume that it reopened.
 
 ## Rules that must always hold
 1. A file is ready only when every expected paper is received or waived, and every required day is covered.
-2. A client is never asked for a paper, or a day, that we already have or have waived.
+2. A client is never asked for a paper, or a day, that we already have or have waived. That includes any that one of their papers with no account named would supply.
 3. A closed account is expected for its final year, and never for a later one. Only an opening event that's dated after the closing brings it back. A paper that arrives late never does.
 4. Nothing drops off a checklist by itself. A recurring paper from any earlier year is expected until its account closes, along with all that events and the firm's rules call for.
 5. A client's request names everything that they still owe, and nothing of anyone else's.
 6. Nothing that staff have logged is lost, even in a crash or when two of them log at once.
+7. Each client who hasn't left and owes something either gets a letter or is listed under To check, never both, and is never ready.
 
 ## Other rules
 - Tax years are calendar years, and the command never looks at today's date.
@@ -21,7 +21,7 @@
 - Days before an account's first opening aren't required, unless that kind of paper was due from something dated before it, or a closing is dated before it.
 - An account is open on its closing day. Reopening it brings back all of its recurring papers.
 - `receive` never passes over an account that has had that kind of paper from that issuer. It asks if that account no longer expects it, unless it's named after the issuer, or if another account expects the paper in any year that it's good for. So it asks whenever two accounts expect it, even if one is named after the issuer.
-- An event or a paper is refused while its account expects, or has had the like of, a paper that was logged with no account and went to its issuer's name. `assign` answers that for good. `undo`, `assign` and edits by hand don't ask.
+- An event or a paper is refused while its account expects, or has had the like of, a paper that was logged with no account and went to its issuer's name. `assign` answers that for good. `undo`, `assign` and edits by hand don't ask, but a paper that they leave in doubt holds the letter.
 - A paper for a year in which its account is closed is shown as "extra", and isn't requested.
 - A waiver without `--issuer` applies to every issuer. No waiver carries over: its period counts for a year just as a paper's would, and `waive` refuses one that counts for no expected paper.
 - Logging an identical row again changes nothing. An undone row stays in the log, marked as undone. `undo` only refuses the row that adds a client, while they have others.

@@ -5,12 +5,25 @@ import ./expectations { Expected, counts_for }
 import ./periods { Year, days_of, year_of }
 import ./rules { Implication }
 
-// A day-for-day paper that isn't complete has `gaps`, and any other is `missing`.
-pub type Status = received | waived | missing | gaps(List<Span>)
+// A day-for-day paper that isn't complete has `gaps`, and any other is `missing`. Both hold the
+// needed days that nothing covers.
+pub type Status = received | waived | missing(List<Span>) | gaps(List<Span>)
 
 pub data Item { account: Text, paper: Expected, status: Status }
 
-pub fn Item.is_owed(self) -> Bool { @status is :missing | :gaps(_) }
+pub fn Item.is_owed(self) -> Bool { @status is :missing(_) | :gaps(_) }
+
+// Whether less would be owed if this item's account had `arrival`.
+pub fn Item.is_helped_by(self, arrival: Arrival, year: Span) -> Bool {
+  claim if result { @is_owed() }
+
+  period = arrival.period
+  is_arrival_of(arrival, @paper) and match @status {
+    :received | :waived => false
+    :missing(left) => counts_for(period, year) or days.are_within(left, period)
+    :gaps(left) => days.overlap(left, period)
+  }
+}
 
 pub fn is_arrival_of(arrival: Arrival, paper: Expected) -> Bool {
   claim result
@@ -56,7 +69,7 @@ pub spec fn is_settled(account: Account, paper: Expected, year: Span) -> Bool {
 }
 
 // Whether `arrival` would settle a paper that the account lacks, or cover a day that it lacks.
-pub spec fn would_supply(arrival: Arrival, account: Account, paper: Expected, year: Span) -> Bool {
+spec fn would_supply(arrival: Arrival, account: Account, paper: Expected, year: Span) -> Bool {
   if not is_arrival_of(arrival, paper) or is_settled(account, paper, year) { return false }
   if paper.kind.cadence is :day_for_day {
     return any day: Int {
@@ -69,11 +82,23 @@ pub spec fn would_supply(arrival: Arrival, account: Account, paper: Expected, ye
   }
 }
 
+pub spec fn could_use(
+  account: Account,
+  arrival: Arrival,
+  implications: [Implication],
+  year: Span,
+) -> Bool {
+  opaque
+  any paper in expectations.expected(account, implications, year) {
+    would_supply(arrival, account, paper, year)
+  }
+}
+
 fn status_of(account: Account, paper: Expected, year: Span) -> Status {
   claim (result is :received | :waived) == is_settled(account, paper, year)
-  claim if result is :missing { paper.kind.cadence is not :day_for_day }
+  claim if result is :missing(_) { paper.kind.cadence is not :day_for_day }
   claim if result is :gaps(_) { paper.kind.cadence is :day_for_day }
-  claim if result is :gaps(asked) {
+  claim if result is :missing(asked) | :gaps(asked) {
     every day: Int {
       covers(asked, day) == (covers(paper.needed, day) and not has_day(account, paper, day))
     }
@@ -91,7 +116,11 @@ fn status_of(account: Account, paper: Expected, year: Span) -> Status {
   }
 
   if received.any(period => counts_for(period, year)) { return :received }
-  if left.is_empty() or waived.any(period => counts_for(period, year)) { :waived } else { :missing }
+  if left.is_empty() or waived.any(period => counts_for(period, year)) {
+    :waived
+  } else {
+    :missing(left)
+  }
 }
 
 // Whether a paper or a waiver for `period` is of any use for this year's `paper`.
@@ -109,12 +138,7 @@ pub fn is_good_for(period: Span, paper: Expected, year: Span) -> Bool {
     return period.first <= year.last and period.last >= year.first
   }
 
-  prove every span in paper.needed {
-    covers(paper.needed, span.first) and covers(paper.needed, span.last)
-  }
-
-  counts_for(period, year)
-    or paper.needed.all(span => period.has(span.first) and period.has(span.last))
+  counts_for(period, year) or days.are_within(paper.needed, period)
 }
 
 // Whether `period` is good for some paper that the account expects, in any year, and that
@@ -183,6 +207,12 @@ pub fn items_of(account: Account, implications: [Implication], year: Span) -> Li
     }
   }
 
+  // Another paper would help exactly when it would supply something that the account lacks.
+  claim every arrival: Arrival {
+    (any item in result { item.is_helped_by(arrival, year) })
+      == could_use(account, arrival, implications, year)
+  }
+
   expectations.expected(account, implications, year).map(paper => Item {
     account: account.name.text,
     paper,
@@ -216,14 +246,35 @@ pub fn owed(items: [Item]) -> List<Item> {
   items.filter(item => item.is_owed())
 }
 
-pub type Standing = ready | waiting | nothing_expected
+// Returns the rows of the papers that name no account, and would help with one of these items.
+pub fn rows_that_help(arrivals: [Arrival], items: [Item], year: Span) -> List<Size> {
+  claim every row: Size {
+    result.has(row) == any arrival in arrivals {
+      arrival.unassigned_row == row and any item in items { item.is_helped_by(arrival, year) }
+    }
+  }
 
-pub fn standing(items: [Item]) -> Standing {
-  claim (result is :ready) == (items.size > 0 and every item in items { not item.is_owed() })
-  claim (result is :waiting) == any item in items { item.is_owed() }
+  var found = List<Size>()
+  for arrival in arrivals {
+    row = arrival.unassigned_row else continue
+    if items.any(item => item.is_helped_by(arrival, year)) { found.push(row) }
+  }
+
+  found
+}
+
+pub type Standing = ready | waiting | nothing_expected | to_check
+
+pub fn standing(items: [Item], rows_in_doubt: [Size]) -> Standing {
+  spec owes = any item in items { item.is_owed() }
+
+  claim (result is :ready) == (items.size > 0 and not owes)
+  claim (result is :waiting) == (owes and rows_in_doubt.is_empty())
+  claim (result is :to_check) == (owes and not rows_in_doubt.is_empty())
 
   if items.is_empty() { return :nothing_expected }
-  if items.any(item => item.is_owed()) { :waiting } else { :ready }
+  if not items.any(item => item.is_owed()) { return :ready }
+  if rows_in_doubt.is_empty() { :waiting } else { :to_check }
 }
 
 // Nobody starts on a return and then finds that an expected paper or day is missing.
@@ -232,12 +283,26 @@ pub proof fn a_ready_file_lacks_nothing(
   implications: [Implication],
   year: Span,
   account: Account,
+  rows_in_doubt: [Size],
 ) {
   require all.has(account)
   claim if items_of(account, implications, year) returns _
-      and standing(checklist(all, implications, year)) is :ready {
+      and standing(checklist(all, implications, year), rows_in_doubt) is :ready {
     every paper in expectations.expected(account, implications, year) {
       is_settled(account, paper, year)
     }
+  }
+}
+
+// A letter is never held for the sake of the account that a paper is already under.
+pub proof fn an_account_lacks_none_of_its_own_papers(
+  account: Account,
+  arrival: Arrival,
+  implications: [Implication],
+  year: Span,
+) {
+  require account.arrivals.has(arrival)
+  claim if expectations.expected(account, implications, year) returns _ {
+    not could_use(account, arrival, implications, year)
   }
 }

@@ -13,7 +13,7 @@ test "a paper settles only its own year, kind and issuer" {
   account.arrivals.push(arrival("K-1", "OAK", "2026"))
   account.arrivals.push(arrival("1099-INT", "Ash", "2026"))
   account.arrivals.push(arrival("K-1", "Ash", "2027"))
-  expect statuses(account, "2026") == [:received, :missing, :received]
+  expect statuses(account, "2026") == [:received, :missing([period("2026")]), :received]
 }
 
 test "a leap day that no statement covers is a gap" {
@@ -40,8 +40,9 @@ test "a waiver covers just its own days" {
 test "a waiver carries over only if its period does, and may name one issuer" {
   var account = account_with([arrival("K-1", "Oak", "2025"), arrival("K-1", "Ash", "2025")])
   account.waivers = [waiver("K-1", "Oak", "2026"), waiver("K-1", "Ash", "2027..")]
-  expect statuses(account, "2026") == [:waived, :missing]
-  expect statuses(account, each("2027", "2040")) == [:missing, :waived]
+  expect statuses(account, "2026") == [:waived, :missing([period("2026")])]
+  later = each("2027", "2040")
+  expect statuses(account, later) == [:missing([period(later)]), :waived]
 }
 
 test "a file is ready once all of its accounts are settled, but not when nothing is expected" {
@@ -50,8 +51,8 @@ test "a file is ready once all of its accounts are settled, but not when nothing
     Account { name: name("Acme"), events: [event("new-job", "2026-03-01")] },
   ]
 
-  expect standing(checklist(all, [], period("2025"))) == :nothing_expected
-  expect standing(checklist(all, [], period("2026"))) == :waiting
+  expect standing(checklist(all, [], period("2025")), []) == :nothing_expected
+  expect standing(checklist(all, [], period("2026")), []) == :waiting
   all[1].arrivals.push(arrival("W-2", "Acme", "2026"))
-  expect standing(checklist(all, [], period("2026"))) == :ready
+  expect standing(checklist(all, [], period("2026")), []) == :ready
 }

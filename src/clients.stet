@@ -1,4 +1,4 @@
-import ./accounts { Account, Fact }
+import ./accounts { Account, Arrival, Fact }
 import ./checklists { Item }
 import ./days { Span }
 import ./expectations
@@ -56,21 +56,48 @@ pub fn Client.checklist(self, firm: Rules, year: periods.Year) -> List<Item> {
       expectations.expected(account, firm.implications, span).is_empty()
     })
 
+  claim every arrival: Arrival {
+    (any item in result { item.is_helped_by(arrival, span) })
+      == (not @has_left_by(year) and @could_use(arrival, firm, span))
+  }
+
   if @has_left_by(year) { return [] }
   checklists.checklist(@accounts, firm.implications, periods.days_of(year))
 }
 
-// Whether this row is a paper that names no account, and would supply something that one lacks.
-pub spec fn Client.is_in_doubt(self, row: Int, firm: Rules, year: Span) -> Bool {
-  any home in @accounts {
-    any arrival in home.arrivals {
-      arrival.unassigned_row == row and any account in @accounts {
-        any paper in expectations.expected(account, firm.implications, year) {
-          checklists.would_supply(arrival, account, paper, year)
-        }
+// Whether `arrival` would supply something that one of the accounts lacks.
+spec fn Client.could_use(self, arrival: Arrival, firm: Rules, year: Span) -> Bool {
+  any account in @accounts {
+    checklists.could_use(account, arrival, firm.implications, year)
+  }
+}
+
+// Whether this row is a paper that names no account, and that some account could use. That's never
+// the issuer's namesake, which has it already.
+pub spec fn Client.is_in_doubt(self, row: Size, firm: Rules, year: Span) -> Bool {
+  opaque
+  any account in @accounts {
+    any arrival in account.arrivals {
+      arrival.unassigned_row == row and @could_use(arrival, firm, year)
+    }
+  }
+}
+
+// Returns the rows of the papers that name no account, and would help with one of these items.
+pub fn Client.rows_in_doubt(self, items: [Item], year: periods.Year) -> List<Size> {
+  claim result.is_sorted()
+  claim every row: Size {
+    result.has(row) == any account in @accounts {
+      any arrival in account.arrivals {
+        arrival.unassigned_row == row
+          and any item in items { item.is_helped_by(arrival, periods.days_of(year)) }
       }
     }
   }
+
+  span = periods.days_of(year)
+  owed = checklists.owed(items)
+  @accounts.flat_map(account => checklists.rows_that_help(account.arrivals, owed, span)).sorted()
 }
 
 // Adds the fact to the account with this name, which is added if it's new.

@@ -12,6 +12,27 @@ pub spec fn covers(spans: [Span], day: Int) -> Bool {
   any span in spans { span.first <= day <= span.last }
 }
 
+// Whether some day of `spans` is in `period`.
+pub fn overlap(spans: [Span], period: Span) -> Bool {
+  claim result == any day: Int { covers(spans, day) and period.has(day) }
+
+  prove every span in spans {
+    if span.last >= period.first { covers(spans, max(span.first, period.first)) }
+  }
+
+  spans.any(span => span.first <= period.last and span.last >= period.first)
+}
+
+// Whether every day of `spans` is in `period`.
+pub fn are_within(spans: [Span], period: Span) -> Bool {
+  claim result == every day: Int {
+    if covers(spans, day) { period.has(day) }
+  }
+
+  prove every span in spans { covers(spans, span.first) and covers(spans, span.last) }
+  spans.all(span => period.has(span.first) and period.has(span.last))
+}
+
 // Returns the days of `spans` that aren't in `hole`, in the same order.
 pub fn without(spans: [Span], hole: Span) -> List<Span> {
   claim every day: Int {

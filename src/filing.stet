@@ -68,11 +68,12 @@ pub fn check_earlier_papers(client: Client, firm: Rules, account: Account, unass
   (_, first) = doubts.first() else return
   numbers = doubts
     .filter(((_, paper)) => paper.kind == first.kind and paper.issuer.key == first.issuer.key)
-    .map(((number, _)) => "{number}")
+    .map(((number, _)) => number)
 
-  place = "{if numbers.size == 1 { "row" } else { "rows" }} {numbers.join(", ")}"
+  place = rows.describe(numbers)
+  operands = numbers.map(number => "{number}").join(" ")
   answers = [account.name.text, first.issuer.text].map(
-    name => "`papers assign {client.id} \"{name}\" {numbers.join(" ")}`"
+    name => "`papers assign {client.id} \"{name}\" {operands}`"
   )
 
   fail refusal(

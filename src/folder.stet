@@ -50,7 +50,7 @@ pub fn change_log<E>(folder: Path, change: pure fn(Rules, Str) -> Outcome fails 
 
 const request_suffix = ".request.txt"
 
-// Makes requests/YEAR hold a letter for each client who owes something, and for nobody else.
+// Makes requests/YEAR hold a letter for each client who's due one, and for nobody else.
 // Returns the log that they were written from, and how many there are.
 pub fn write_requests(folder: Path, year: Year) -> (Log, Int) {
   claim never uses files except [

@@ -121,7 +121,7 @@ const season = """
   lee,arrival,rent-statement,12 Elm St,Keystone,2026-02,
   lee,arrival,sale-statement,12 Elm St,Title Co,2026-06-30,
   lee,waiver,insurance,12 Elm St,,2026,paid from escrow
-  lee,arrival,W-2,,Acme,2026,
+  lee,arrival,W-2,Acme,Acme,2026,
 
   """
 
@@ -607,8 +607,60 @@ test "a statement is in doubt only if it has a day that's missing" with scenario
 
     _ = papers("assign al Chase 6")
     expect papers("checklist al 2026").starts_with("Al Ames (al), 2026: to check, row 8\n")
-    _ = papers("assign al {each("Chase", "Savings", "Other")} 8")
-    expect papers("requests 2026").starts_with("Wrote 2 requests ")
+
+    // A new account would lack the first quarter, which row 5 has.
+    (account, summary) = each(
+      ("Chase", "waiting for 2 items"),
+      ("Savings", "waiting for 2 items"),
+      ("Checking", "to check, row 5"),
+    )
+
+    _ = papers("assign al {account} 8")
+    expect papers("checklist al 2026").starts_with("Al Ames (al), 2026: {summary}\n")
+  })
+}
+
+test "files to check come last, with their rows in order, and only for the years in doubt"
+    with scenarios {
+  logged = """
+    lee,arrival,W-2,,Acme,2025,
+    lee,event,new-job,Globex,,2026-05-01,
+    lee,event,new-job,Initech,,2026-06-01,
+    bo,client,Bo,,,,
+    lee,departure,,,,2026,
+    lee,arrival,W-2,,Acme,2027,
+    lee,arrival,W-2,,ADP,2026,
+    lee,arrival,W-2,,Acme,2026,
+
+    """
+
+  with_log(logged, () => {
+    expect papers("status 2026") == """
+      No file is ready to start.
+      Nothing expected (1):
+        bo  Bo
+      To check (1):
+        lee  Ann Lee  rows 9, 10
+      Name each row's account with `papers assign`.
+
+      """
+
+    expect papers("status {each(2025, 2027)}").ends_with("Nothing expected (1):\n  bo  Bo\n")
+  })
+}
+
+test "a yearly paper that ends in a later year is in doubt only if it has all the days that are left"
+    with scenarios {
+  (start, summary) = each(("2026-07-01", "to check, row 5"), ("2026-07-02", "waiting for 4 items"))
+  logged = """
+    lee,event,bought-rental,Elm St,,2026-07-01,
+    lee,arrival,insurance,,Oak,2027,
+    lee,arrival,insurance,,Oak,{start}..2027-06,
+
+    """
+
+  with_log(logged, () => {
+    expect papers("checklist lee 2026").starts_with("Ann Lee (lee), 2026: {summary}\n")
   })
 }
 

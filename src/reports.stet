@@ -16,10 +16,12 @@ pub fn checklist(client: Client, firm: Rules, year: Year) -> Text {
   if client.has_left_by(year) { return "{title}: no longer a client\n" }
 
   items = client.checklist(firm, year)
-  summary = match checklists.standing(items) {
+  doubts = client.rows_in_doubt(items, year)
+  summary = match checklists.standing(items, doubts) {
     :ready => "ready to start"
     :waiting => "waiting for {item_count(checklists.owed(items).size)}"
     :nothing_expected => "nothing is expected"
+    :to_check => "to check, {rows.describe(doubts)}"
   }
 
   "{title}: {summary}\n{table_of(client.accounts, firm, year)}"
@@ -48,7 +50,7 @@ fn item_line(account: Account, item: Item, year: Span) -> List<Text> {
   (status, note) = match item.status {
     :received => ("received", "")
     :waived => ("waived", waiver_reasons(account, item, year))
-    :missing => ("MISSING", why_expected(item))
+    :missing(_) => ("MISSING", why_expected(item))
     :gaps(spans) => ("MISSING", spans.map(periods.describe).join("; "))
   }
 
@@ -100,10 +102,11 @@ table heading(standing: Standing) -> Str {
   :ready            => "Ready to start"
   :waiting          => "Waiting"
   :nothing_expected => "Nothing expected"
+  :to_check         => "To check"
 }
 
-// Where one client's file stands, and how many items they owe.
-data File { id: Id, name: Text, standing: Standing, owed: Size }
+// Where one client's file stands, how many items they owe, and which rows are in doubt.
+data File { id: Id, name: Text, standing: Standing, owed: Size, doubts: List<Size> }
 
 // Returns a file for each client who hasn't left.
 fn files(book: Log, year: Year) -> List<File> {
@@ -116,8 +119,8 @@ fn files(book: Log, year: Year) -> List<File> {
 
   claim every file in result { book.clients.get(file.id)?.name == file.name }
 
-  // A file is ready exactly when it expects some paper, and each that it expects is settled. It's
-  // waiting exactly when one isn't, which is also when its client gets a letter.
+  // A file is ready exactly when it expects some paper, and each that it expects is settled. If
+  // one isn't, it's either to be checked or waiting, and only then does its client get a letter.
   claim every _, client in book.clients {
     expects_any = any account in client.accounts {
       not expectations.expected(account, implications, span).is_empty()
@@ -129,10 +132,23 @@ fn files(book: Log, year: Year) -> List<File> {
       }
     }
 
+    has_doubt = any row: Size { client.is_in_doubt(row, book.rules, span) }
     every file in result {
       if file.id == client.id {
         (file.standing is :ready) == (expects_any and lacks_none)
-          and (file.standing is :waiting) == not lacks_none
+          and (file.standing is :waiting) == (not lacks_none and not has_doubt)
+          and (file.standing is :to_check) == has_doubt
+      }
+    }
+  }
+
+  // Staff are pointed to each row that's in doubt, and to no other.
+  claim every _, client in book.clients {
+    every file in result {
+      if file.id == client.id {
+        every row: Size {
+          file.doubts.has(row) == client.is_in_doubt(row, book.rules, span)
+        }
       }
     }
   }
@@ -141,12 +157,16 @@ fn files(book: Log, year: Year) -> List<File> {
   for _, client in book.clients {
     if client.has_left_by(year) { continue }
     items = client.checklist(book.rules, year)
-    standing = checklists.standing(items)
+    doubts = client.rows_in_doubt(items, year)
+    prove every row: Size { doubts.has(row) == client.is_in_doubt(row, book.rules, span) }
+    prove doubts.is_empty() or client.is_in_doubt(doubts[0], book.rules, span)
+    standing = checklists.standing(items, doubts)
     found.push(File {
       id: client.id,
       name: client.name,
       standing,
       owed: checklists.owed(items).size,
+      doubts,
     })
   }
 
@@ -164,6 +184,7 @@ fn lines_for(all: [File], standing: Standing) -> List<List<Text>> {
   all.filter(file => file.standing == standing).map(file => {
     var line: List<Text> = [file.id, file.name]
     if standing is :waiting { line.push(item_count(file.owed)) }
+    if standing is :to_check { line.push(rows.describe(file.doubts)) }
     line
   })
 }
@@ -180,6 +201,7 @@ pub fn status(book: Log, year: Year) -> Text {
     lines = lines_for(all, standing)
     if lines.is_empty() { continue }
     text.add("{heading(standing)} ({lines.size}):\n{indented_table(lines.sorted())}")
+    if standing is :to_check { text.add("Name each row's account with `papers assign`.\n") }
   }
 
   text

@@ -6,14 +6,16 @@ import ./expectations
 import ./log { Log }
 import ./periods { Year }
 
-// Returns one letter for each client who owes something.
+// Returns one letter for each client who owes something, unless a paper of theirs is in doubt.
 pub fn letters(book: Log, year: Year) -> Map<Id, Text> {
   spec span = periods.days_of(year)
 
-  // A client gets a letter exactly when they haven't left, and an expected paper isn't settled.
+  // A client gets a letter exactly when they haven't left, no paper of theirs is in doubt, and an
+  // expected paper isn't settled.
   claim every _, client in book.clients {
+    has_doubt = any row: Size { client.is_in_doubt(row, book.rules, span) }
     result.has(client.id)
-      == (not client.has_left_by(year) and any account in client.accounts {
+      == (not client.has_left_by(year) and not has_doubt and any account in client.accounts {
         any paper in expectations.expected(account, book.rules.implications, span) {
           not checklists.is_settled(account, paper, span)
         }
@@ -23,7 +25,7 @@ pub fn letters(book: Log, year: Year) -> Map<Id, Text> {
   // No letter asks for a paper or a day that one of the client's papers with no account would
   // supply.
   claim every _, client in book.clients {
-    every row: Int {
+    every row: Size {
       if client.is_in_doubt(row, book.rules, span) { not result.has(client.id) }
     }
   }
@@ -41,8 +43,14 @@ pub fn letters(book: Log, year: Year) -> Map<Id, Text> {
 
   var found = Map<Id, Text>()
   for _, client in book.clients {
-    owed = checklists.owed(client.checklist(book.rules, year))
-    if not owed.is_empty() {
+    items = client.checklist(book.rules, year)
+    owed = checklists.owed(items)
+    if owed.is_empty() { continue }
+
+    doubts = client.rows_in_doubt(items, year)
+    prove every row: Size { doubts.has(row) == client.is_in_doubt(row, book.rules, span) }
+    prove doubts.is_empty() or client.is_in_doubt(doubts[0], book.rules, span)
+    if doubts.is_empty() {
       found[client.id] = letter(client.name, owed, year, book.rules.firm)
     }
   }

@@ -21,6 +21,12 @@ pub fn Row.is_undone(self) -> Bool { @entry.cut(' ').0.equals_no_case_ascii(undo
 // Rows are numbered as in a spreadsheet, where the header is row 1.
 pub data Numbered { number: Size, row: Row }
 
+// Returns "row 4" or "rows 4, 6".
+pub fn describe(numbers: [Size]) -> Text {
+  noun = if numbers.size == 1 { "row" } else { "rows" }
+  "{noun} {numbers.map(number => "{number}").join(", ")}"
+}
+
 pub data BadRow { number: Int, message: Text }
 
 pub fn empty_file() -> Text { "{csv.column_names<Row>().join(",")}\n" }
