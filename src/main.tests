@@ -698,6 +698,88 @@ test "a closing isn't called final if the account opens again" with scenarios {
   })
 }
 
+test "a second closing is refused until the reopening is logged" with scenarios {
+  with_log("lee,arrival,W-2,,Acme,2024,\nlee,event,left-job,Acme,,2024-08-31,\n", () => {
+    closing = "event lee left-job Acme 2026-08-31"
+    expect refusal(closing)
+      == "that clashes with row 4, left-job on 2024-08-31. Acme would close when it's already closed, so log the reopening first or undo that row"
+
+    _ = papers(each("event lee new-job Acme 2026-06-01", "undo lee 4"))
+    expect papers(closing).contains("MISSING  Acme     W-2")
+  })
+}
+
+test "an event in a closed year is refused, whichever is logged second" with scenarios {
+  sale = "event lee sold-home Home 2024-05-01"
+  loan = "event lee refinanced Home 2026-03-01"
+  (first, second, other) =
+    each((sale, loan, "sold-home on 2024-05-01"), (loan, sale, "refinanced on 2026-03-01"))
+
+  with_log("", () => {
+    _ = papers(first)
+    expect refusal(second)
+      == "that clashes with row 3, {other}. Home would have an event in a year when it's closed, so log the reopening first or undo that row"
+  })
+}
+
+test "an opening and a closing on one day are refused, whichever is logged second" with scenarios {
+  (first, second) = each(("closed-account", "opened-bank"), ("opened-bank", "closed-account"))
+  with_log(
+    "lee,arrival,bank-statement,,Chase,2025,\nlee,event,{first},Chase,,2026-03-31,\n",
+    () => {
+      expect refusal("event lee {second} Chase 2026-03-31")
+        == "that clashes with row 4, {first} on 2026-03-31. Chase would open and close on one day, so date them a day apart"
+
+      _ = papers("event lee {second} Chase 2026-04-01")
+    },
+  )
+}
+
+test "a log that has a clash still takes entries that make no new one" with scenarios {
+  logged = """
+    lee,event,left-job,Acme,,2023-08-31,
+    lee,event,left-job,Acme,,2024-08-31,
+    lee,event,new-job,Acme,,2026-06-01,
+    lee,arrival,W-2,,Acme,2026,
+
+    """
+
+  with_log(logged, () => {
+    expect papers("event lee left-job Acme 2026-08-31") == """
+      Logged in row 7.
+      For 2026:
+        STATUS    ACCOUNT  PAPER  ISSUER  NOTE
+        received  Acme     W-2    Acme
+      The whole account is closed, so none of its papers will carry over.
+
+      """
+
+    expect papers("event lee left-job Acme 2024-08-31") == "That's already logged, in row 4.\n"
+    expect papers("checklist lee 2024") == "Ann Lee (lee), 2024: nothing is expected\n"
+  })
+}
+
+test "of several clashes, the one with the lowest row is named" with scenarios {
+  logged = """
+    lee,event,left-job,Globex,,2023-01-31,
+    lee,undone event,left-job,Acme,,2023-01-31,
+    lee,event,left-job,Acme,,2027-08-31,
+    lee,event,left-job,Acme,,2024-08-31,
+
+    """
+
+  with_log(logged, () => {
+    expect refusal("event lee left-job ACME 2026-08-31").starts_with("that clashes with row 5,")
+  })
+}
+
+test "of two clashing events that are logged at once, only one gets in" with scenarios {
+  with_log("", () => {
+    check_concurrent("event lee left-job Acme 2024-08-31", "event lee left-job Acme 2026-08-31")
+    expect papers("history lee").count("left-job") == 1
+  })
+}
+
 test "a waiver that matches nothing is refused" with scenarios {
   with_log(last_year, () => {
     slip = each("W-2 Acmee 2026", "K-1 Acme 2026", "W-2 Acme 2026 -i ADP")
