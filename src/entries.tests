@@ -130,6 +130,15 @@ fn home_row(step: model.Step) -> Row? {
   }
 }
 
+fn event_row(change: model.Change, when: model.When) -> Row {
+  home_row(:event(change, when)) else panic("an event has a row")
+}
+
+fn refusal_of(firm: Rules, text: Str, row: Row) -> Text {
+  _ = add(firm, text, row) catch log.Refusal(e) { return e.message }
+  panic("the row was accepted")
+}
+
 test "an entry is queried exactly when its account could own a paper that was logged without one" (
   paper: model.Paper,
   period: model.Period,
@@ -139,15 +148,21 @@ test "an entry is queried exactly when its account could own a paper that was lo
   firm = rules.parse(model.firm)
   var text =
     "{rows.empty_file()}ann,client,ANN,,,,\nann,arrival,{paper.name},,ash,{period.cell()},\n"
-  var books = model.Books {}
+  var books = model.Books {}, events = Map<Int, (model.Change, model.When)>()
   for step in steps {
     row = home_row(step) else continue
+    if step is :event(change, when) and model.new_clash(events, (change, when)) is not none {
+      expect refusal_of(firm, text, row).starts_with("that clashes")
+      continue
+    }
+
     books.steps.push((:ann_home, step))
     if books.could_own(:ann_home, :arrival(paper, :ash, period)) {
-      expect add(firm, text, row) fails log.Refusal { .. }
+      expect refusal_of(firm, text, row).starts_with("which account")
       _ = books.steps.pop()
     } else {
       text = add(firm, text, row).text
+      if step is :event(change, when) { events[events.size] = (change, when) }
     }
   }
 }
@@ -159,12 +174,58 @@ test "staff are told that nothing carries over only if nothing does" (
   firm = rules.parse(model.firm)
   var text = "{rows.empty_file()}ann,client,ANN,,,,\n", books = model.Books {}
   for (change, when) in events {
-    step = model.Step.event(change, when)
-    books.steps.push((:ann_home, step))
-    added = add(firm, text, home_row(step) else panic("an event has a row"))
+    books.steps.push((:ann_home, :event(change, when)))
+    row = event_row(change, when)
+    added = add(firm, text, row) catch log.Refusal(e) {
+      // It can still be added by hand.
+      expect e.message.starts_with("that clashes")
+      text = rows.with_row(text, row)
+      continue
+    }
+
     text = added.text
     if added.message.contains("none of its papers will carry over") {
       expect books.expects_nothing_after(:ann_home, when.date().year)
     }
+  }
+}
+
+test "no event that's accepted is ignored, whatever is accepted after it" (
+  events: List<(model.Change, model.When)>,
+) {
+  set_time_limit(120s)
+  firm = rules.parse(model.firm)
+  var text = "{rows.empty_file()}ann,client,ANN,,,,\n", books = model.Books {}
+  for (change, when) in events {
+    added = add(firm, text, event_row(change, when)) catch log.Refusal(_) { continue }
+    text = added.text
+    books.steps.push((:ann_home, :event(change, when)))
+  }
+
+  for (place, step) in books.steps {
+    expect step is :event(change, when) and books.heeds(place, change, when)
+  }
+}
+
+test "an event is refused exactly when it makes a new clash, whatever clashes the log has" (
+  by_hand: List<(model.Change, model.When)>,
+  event: (model.Change, model.When),
+) {
+  set_time_limit(120s)
+  firm = rules.parse(model.firm)
+  var text = "{rows.empty_file()}ann,client,ANN,,,,\n"
+  var events = Map<Int, (model.Change, model.When)>()
+  for at, (change, when) in by_hand {
+    text = rows.with_row(text, event_row(change, when))
+    events[at + 3] = (change, when)
+  }
+
+  row = event_row(event.0, event.1)
+  if by_hand.has(event) {
+    expect add(firm, text, row).text == text
+  } else if model.new_clash(events, event) is some(other) {
+    expect refusal_of(firm, text, row).starts_with("that clashes with row {other},")
+  } else {
+    expect add(firm, text, row).text == rows.with_row(text, row)
   }
 }

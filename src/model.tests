@@ -232,6 +232,23 @@ pub fn Books.expects_nothing_after(self, place: Place, year: Int) -> Bool {
   every later in year + 1..=2026 { checklist(@steps_of(place), later).is_empty() }
 }
 
+// Whether an event has its effect: the papers that it calls for are on its year's checklist, and
+// the account is open on the day of a closing, or the day after an opening.
+pub fn Books.heeds(self, place: Place, change: Change, when: When) -> Bool {
+  steps = @steps_of(place)
+  day = when.date()
+  match change {
+    :start => {
+      next = Date.from_day_number(day.day_number() + 1)
+      checklist(steps, next.year).any(wanted => wanted.paper is :rent and wanted.needed.has(next))
+    }
+    :stop => needed_days(steps, :rent, day.year).has(day)
+    :sell =>
+      checklist(steps, day.year).any(wanted => wanted.paper is :deed and wanted.needed.has(day))
+    :hire => checklist(steps, day.year).any(wanted => wanted.paper is :wage)
+  }
+}
+
 fn Books.rows_in_doubt(self, who: Who, year: Int) -> List<Int> {
   var found = List<Int>()
   for place in Place.all.filter(one => one.who == who) {
@@ -389,4 +406,46 @@ pub fn Books.accepts_waiver(self, place: Place, paper: Paper, issuer: Issuer?, t
         and wanted.can_use(term, year)
     )
   }
+}
+
+// Returns the closings that keep the account closed on `day`, by playing its events in date order.
+fn closings_in_force(events: Map<Int, (Change, When)>, day: Date) -> List<Int> {
+  var rows = List<Int>()
+  for today in When.all.filter(when => when.date() <= day) {
+    if events.values().has((:start, today)) { rows.clear() }
+    for row, (change, when) in events {
+      if change is :stop | :sell and when == today and today.date() < day { rows.push(row) }
+    }
+  }
+
+  rows
+}
+
+// Returns the rows of each two of an account's events that clash, with the lower first.
+fn clashes(events: Map<Int, (Change, When)>) -> List<(Int, Int)> {
+  var found = List<(Int, Int)>()
+  for row, (change, when) in events {
+    others = match change {
+      :stop | :sell => closings_in_force(events, when.date())
+      :hire => {
+        year = dates_of(when.date().year)
+        at_end = closings_in_force(events, year[year.size - 1])
+        closings_in_force(events, year[0]).filter(other => at_end.has(other))
+      }
+      :start =>
+        events.keys().filter(other => events[other].0 is :stop | :sell and events[other].1 == when)
+    }
+
+    for other in others { found.push((min(row, other), max(row, other))) }
+  }
+
+  found.sorted()
+}
+
+// Returns the lowest row in any clash that adding `event` to these would make.
+pub fn new_clash(events: Map<Int, (Change, When)>, event: (Change, When)) -> Int? {
+  var after = copy events
+  after[Int.max_value()] = event
+  before = clashes(events)
+  (try clashes(after).first_where(pair => not before.has(pair))).0
 }

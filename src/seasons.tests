@@ -1,7 +1,7 @@
 // Plays a generated season through the real commands, and checks each answer against the model.
 import server/scenarios { read_file, run_command, write_file }
 import ./commands { papers, refusal }
-import ./model { Books, Output, Paper, Period, Place, Spelling, Step, TestYear, Who }
+import ./model { Books, Change, Output, Paper, Period, Place, Spelling, Step, TestYear, When, Who }
 
 // What staff do in a generated season. `receive` is Ann's paper from Ash, with no account named,
 // and `add_by_hand` writes the same straight into log.csv.
@@ -73,8 +73,21 @@ fn Season.in_doubt(self, entered: Entered) -> List<Int> {
   found
 }
 
-// Runs a command that has to be accepted, once staff have said whose the papers in doubt are. Then
-// runs it again, which has to change nothing.
+// Returns the lowest row that this entry would clash with.
+fn Season.new_clash(self, entered: Entered) -> Int? {
+  :step(place, :event(change, when)) = entered else return none
+  var events = Map<Int, (Change, When)>()
+  for at, row in @rows {
+    if not row.is_undone and row.entered is :step(home, :event(what, day)) and home == place {
+      events[first_row + at] = (what, day)
+    }
+  }
+
+  model.new_clash(events, (change, when))
+}
+
+// Runs a command that has to be accepted unless it clashes, once staff have said whose the papers
+// in doubt are. Then runs it again, which has to change nothing.
 fn Season.enter(edit self, arguments: Str, row: Row) {
   before = read_file("log.csv") else panic("there's a log")
   result = run_command(arguments)
@@ -85,6 +98,12 @@ fn Season.enter(edit self, arguments: Str, row: Row) {
     number = rest.trim_suffix(".\n").to_int() else panic("that's a row's number")
     expect @rows[number - first_row].logs(row.entered)
     expect (result.exit_code, result.stderr, after) == (0, "", before)
+    return
+  }
+
+  if @new_clash(row.entered) is some(other) {
+    expect (result.exit_code, message, after) == (1, "", before)
+    expect result.stderr.contains("clashes with row {other},")
     return
   }
 
