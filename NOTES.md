@@ -1,7 +1,7 @@
 # Notes
 
 ## Open questions
-- **What do a second closing, or a closing and an opening on one day, mean?** We take the account as closed from the first closing in both cases, so nothing is asked for after it. The alternative is to assume that it reopened.
+None.
 
 ## Rules that must always hold
 1. A file is ready only when every expected paper is received or waived, and every required day is covered.
@@ -11,6 +11,7 @@
 5. A client's request names everything that they still owe, and nothing of anyone else's.
 6. Nothing that staff have logged is lost, even in a crash or when two of them log at once.
 7. Each client who hasn't left and owes something either gets a letter or is listed under To check, never both, and is never ready.
+8. `event` never adds a clash to the log.
 
 ## Other rules
 - Tax years are calendar years, and the command never looks at today's date.
@@ -20,6 +21,7 @@
 - A rule's implied papers belong to the same account and year. Waiving a paper doesn't waive what it implies.
 - Days before an account's first opening aren't required, unless that kind of paper was due from something dated before it, or a closing is dated before it.
 - An account is open on its closing day. Reopening it brings back all of its recurring papers.
+- A clash is between two events, so a new event that clashes with one that's in a clash already is refused too. Two closings on one day don't clash with each other, and an account isn't closed before its first opening.
 - `receive` never passes over an account that has had that kind of paper from that issuer. It asks if that account no longer expects it, unless it's named after the issuer, or if another account expects the paper in any year that it's good for. So it asks whenever two accounts expect it, even if one is named after the issuer.
 - An event or a paper is refused while its account expects, or has had the like of, a paper that was logged with no account and went to its issuer's name. `assign` answers that for good. `undo`, `assign` and edits by hand don't ask, but a paper that they leave in doubt holds the letter.
 - A paper for a year in which its account is closed is shown as "extra", and isn't requested.

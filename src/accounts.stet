@@ -53,7 +53,7 @@ pub fn Account.add(edit self, take fact: Fact) {
 }
 
 // A closing is in force from the next day, until an opening that's dated after it.
-spec fn Account.is_closed_by(self, closing: Event, day: Int) -> Bool {
+pub spec fn Account.is_closed_by(self, closing: Event, day: Int) -> Bool {
   closing.what.effect is :closes and closing.day < day and every opening in @events {
     not (opening.what.effect is :opens and closing.day < opening.day <= day)
   }
@@ -79,6 +79,14 @@ pub fn Account.unclosed_days(self, year: Span) -> List<Span> {
   }
 
   left
+}
+
+// Whether this closing is in force on every day of `span`.
+pub fn Account.stays_closed(self, closing: Event, span: Span) -> Bool {
+  require closing.what.effect is :closes
+  claim result == every day in span.first..=span.last { @is_closed_by(closing, day) }
+
+  closing.day < span.first and @day_before_reopening(closing.day, span.last) == span.last
 }
 
 // Returns `limit` if the account hasn't reopened by then.

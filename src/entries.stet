@@ -1,5 +1,6 @@
 // Adds what staff type to the log, and undoes their mistakes.
 import unicode
+import ./clashes
 import ./clients
 import ./feedback
 import ./filing
@@ -25,7 +26,7 @@ pub fn add(firm: Rules, text: Str, typed: Row) -> Outcome {
   changed = rows.with_row(text, row)
   added = rows.parse(changed).last() else panic("a row was just added")
   book.add(added)
-  check_earlier_papers(book, all, added)
+  check_earlier_rows(book, all, added)
   Outcome {
     text: changed,
     message: "Logged in row {added.number}.\n{feedback.describe(book, added)}",
@@ -39,15 +40,19 @@ fn account_cell(book: Log, row: Row) -> Text {
   if account.key == arrival.issuer.key { "" } else { account.text }
 }
 
-// `added` has to be in `book` already. Only an event or a paper can give an account a use for
-// another.
-fn check_earlier_papers(book: Log, all: [Numbered], added: Numbered) {
+// Refuses an event that clashes with another, and an event or a paper that gives its account a use
+// for an unassigned one. `added` has to be in `book` already.
+fn check_earlier_rows(book: Log, all: [Numbered], added: Numbered) {
   (name, fact) = log.fact_in(book.rules, added) else return
   if fact is :waiver(_) { return }
 
   client = book.client(added.row.client)
   account =
     client.accounts.first_where(one => one.name.key == name.key) else panic("the row is in the log")
+
+  if fact is :event(event) and clashes.first_with(account, event) is some(other) {
+    fail refusal(clashes.describe(account, event, other))
+  }
 
   unassigned =
     all.filter(one => clients.parse_id(one.row.client) == client.id and log.is_unassigned(one.row))

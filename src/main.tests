@@ -687,8 +687,15 @@ test "an entry shows where its account now stands" with scenarios {
 
       """
 
-    expect papers("event lee refinanced Acme 2027-03-31")
-      == "Logged in row 6.\nFor 2027, this account expects nothing.\n"
+    expect papers("receive lee bank-statement Acme 2026..2027-01-14") == """
+      Logged in row 6.
+      For 2026:
+        STATUS    ACCOUNT  PAPER           ISSUER  NOTE
+        MISSING   Acme     W-2             Acme    supplied in an earlier year
+        received  Acme     bank-statement  Acme
+      For 2027, this account expects nothing.
+
+      """
   })
 }
 

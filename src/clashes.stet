@@ -1,0 +1,101 @@
+// Finds events that contradict each other, so that one of the two would be ignored.
+import time { Date }
+import ./accounts { Account, Event }
+import ./days { Span }
+import ./periods { days_of, year_of }
+import ./rules { Effect }
+
+// Every clash is between a closing and one other of the account's events.
+spec fn is_clash(account: Account, closing: Event, other: Event) -> Bool {
+  year = days_of(year_of(other.day))
+  match other.what.effect {
+    :closes => account.is_closed_by(closing, other.day)
+    :keeps => every day in year.first..=year.last { account.is_closed_by(closing, day) }
+    :opens => closing.what.effect is :closes and closing.day == other.day
+  }
+}
+
+spec fn has_clash(account: Account, closing: Event, other: Event) -> Bool {
+  account.events.has(closing) and account.events.has(other) and is_clash(account, closing, other)
+}
+
+// Whether `closing` is a closing that leaves `other` with no effect.
+fn overrides(account: Account, closing: Event, other: Event) -> Bool {
+  claim result == is_clash(account, closing, other)
+
+  if closing.what.effect is not :closes { return false }
+  match other.what.effect {
+    :closes => account.stays_closed(closing, Span { first: other.day, last: other.day })
+    :keeps => account.stays_closed(closing, days_of(year_of(other.day)))
+    :opens => closing.day == other.day
+  }
+}
+
+// Returns the event with the lowest row of those that clash with `event`.
+pub fn first_with(account: Account, event: Event) -> Event? {
+  claim if result is some(first) {
+    account.events.has(first)
+      and (is_clash(account, first, event) or is_clash(account, event, first))
+  }
+
+  claim every other in account.events {
+    if is_clash(account, other, event) or is_clash(account, event, other) {
+      result is some(first) and first.row <= other.row
+    }
+  }
+
+  account.events
+    .filter(other => overrides(account, other, event) or overrides(account, event, other))
+    .min_by(other => other.row)
+}
+
+// What's wrong, and what to do, when a closing clashes with an event that has this effect.
+table advice(effect: Effect) -> Str {
+  :closes => "close when it's already closed, so log the reopening first or undo that row"
+  :keeps  => "have an event in a year when it's closed, so log the reopening first or undo that row"
+  :opens  => "open and close on one day, so date them a day apart"
+}
+
+// `event` has to clash with `logged`.
+pub fn describe(account: Account, event: Event, logged: Event) -> Text {
+  effect = if event.what.effect is :closes { logged.what.effect } else { event.what.effect }
+  "that clashes with row {logged.row}, {logged.what.name} on {Date.from_day_number(logged.day)}. "
+    + "{account.name.text} would {advice(effect)}"
+}
+
+// An event that `first_with` passes adds no clash to its account, even between two older events.
+pub proof fn a_passed_event_adds_no_clash(before: Account, after: Account, event: Event) {
+  require every one: Event {
+    after.events.has(one) == (before.events.has(one) or one == event)
+  }
+
+  claim if first_with(after, event) is none {
+    every closing: Event {
+      every other: Event {
+        if has_clash(after, closing, other) { has_clash(before, closing, other) }
+      }
+    }
+  }
+}
+
+// Without a clash, no event is lost in a closed year, and no opening is over by the next day.
+pub proof fn only_a_clash_hides_an_event(account: Account, event: Event) {
+  require account.events.has(event)
+  require every closing in account.events { not is_clash(account, closing, event) }
+
+  claim any day: Int {
+    days_of(year_of(event.day)).has(day) and not account.is_closed_on(day)
+  }
+
+  claim if event.what.effect is :opens { not account.is_closed_on(event.day + 1) }
+
+  // The open day is the event's own, the year's first, or that of a reopening.
+  year = days_of(year_of(event.day))
+  prove every opening in account.events {
+    if opening.what.effect is :opens { not account.is_closed_on(opening.day) }
+  }
+
+  prove not account.is_closed_on(event.day)
+    or not account.is_closed_on(year.first)
+    or any opening in account.events { opening.what.effect is :opens and year.has(opening.day) }
+}
