@@ -43,3 +43,10 @@ assert "ready to start" in papers("checklist", "c1", "2026")
 last_row = papers("history", "c1").splitlines()[-1].split()[0]
 papers("undo", "c1", last_row)
 assert f"Waiting ({waiting - 3}):" in papers("status", "2026")
+
+# A new job that's added by hand puts each client's W-2 in doubt, and holds every letter.
+with open("log.csv", "a") as log:
+    for number in range(CLIENTS):
+        log.write(f"c{number},event,new-job,Globex,,2026-09-01,\n")
+assert f"To check ({CLIENTS}):" in papers("requests", "2026")
+assert os.listdir("requests/2026") == []
