@@ -24,7 +24,7 @@ pub fn add(firm: Rules, text: Str, typed: Row) -> Outcome {
   }
 
   changed = rows.with_row(text, row)
-  added = rows.parse(changed).last() else panic("a row was just added")
+  added = Numbered { number: rows.last_number(changed), row }
   book.add(added)
   check_earlier_rows(book, all, added)
   Outcome {

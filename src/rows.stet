@@ -42,6 +42,13 @@ pub fn parse(text: Str) -> List<Numbered> {
   found
 }
 
+// Returns the number of the file's last row, without keeping any of them.
+pub fn last_number(text: Str) -> Size {
+  var reader = open(text), last = reader.row_number
+  while reader.next() { last = reader.row_number }
+  last
+}
+
 // Returns the file with one more row. The rest stays as it was, byte for byte.
 pub fn with_row(text: Str, row: Row) -> Text {
   cells = open(text).names.map(column => row.cell(column))
