@@ -18,6 +18,7 @@ None.
 - Names match whatever their case and spacing, but "Acme" and "Acme Corp" are different.
 - A file with an empty checklist isn't ready.
 - An account needs one paper of each kind from each issuer in a year, however many events call for it.
+- A new issuer doesn't take over from an old one, part of a year settles a yearly paper, and a closing ends all of its account's papers. A paper whose row names an account is never queried or in doubt.
 - A rule's implied papers belong to the same account and year. Waiving a paper doesn't waive what it implies.
 - Days before an account's first opening aren't required, unless that kind of paper was due from something dated before it, or a closing is dated before it.
 - An account is open on its closing day. Reopening it brings back all of its recurring papers.
@@ -25,7 +26,7 @@ None.
 - `receive` never passes over an account that has had that kind of paper from that issuer. It asks if that account no longer expects it, unless it's named after the issuer, or if another account expects the paper in any year that it's good for. So it asks whenever two accounts expect it, even if one is named after the issuer.
 - An event or a paper is refused while its account expects, or has had the like of, a paper that was logged with no account and went to its issuer's name. `assign` answers that for good. `undo`, `assign` and edits by hand don't ask, but a paper that they leave in doubt holds the letter.
 - A paper for a year in which its account is closed is shown as "extra", and isn't requested.
-- A waiver without `--issuer` applies to every issuer. No waiver carries over: its period counts for a year just as a paper's would, and `waive` refuses one that counts for no expected paper.
+- A waiver without `--issuer` applies to every issuer. It covers only its own period, which counts for a year just as a paper's would, and `waive` refuses one that counts for no expected paper.
 - Logging an identical row again changes nothing. An undone row stays in the log, marked as undone. `undo` only refuses the row that adds a client, while they have others.
 - `requests` only removes `ID.request.txt` where ID is a client's, or is on an undone row. So a client who's deleted or renamed by hand in log.csv leaves their old letter behind.
 - A change to rules.txt applies to past years too.
