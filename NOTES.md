@@ -7,25 +7,33 @@ None.
 1. A file is ready only when every expected paper is received or waived, and every required day is covered.
 2. A client is never asked for a paper, or a day, that we already have or have waived. That includes any that one of their papers with no account named would supply.
 3. A closed account is expected for its final year, and never for a later one. Only an opening event that's dated after the closing brings it back. A paper that arrives late never does.
-4. Nothing drops off a checklist by itself. A recurring paper from any earlier year is expected until its account closes, along with all that events and the firm's rules call for.
+4. Nothing drops off a checklist by itself. A recurring paper from any earlier year is expected until its account closes or a switch stops its issuer, along with all that events, switches and the firm's rules call for.
 5. A client's request names everything that they still owe, and nothing of anyone else's.
 6. Nothing that staff have logged is lost, even in a crash or when two of them log at once.
 7. Each client who hasn't left and owes something either gets a letter or is listed under To check, never both, and is never ready.
 8. `event` never adds a clash to the log.
+9. A switch never leaves a required day required of nobody, and no file is ready until each issuer's share is received or waived.
+10. No issuer is asked for a day, or a year, that a switch took from it.
+11. A switch changes nothing that other accounts expect, and nothing changes for a log that has none.
 
 ## Other rules
 - Tax years are calendar years, and the command never looks at today's date.
 - Names match whatever their case and spacing, but "Acme" and "Acme Corp" are different.
 - A file with an empty checklist isn't ready.
 - An account needs one paper of each kind from each issuer in a year, however many events call for it.
-- A new issuer doesn't take over from an old one, part of a year settles a yearly paper, and a closing ends all of its account's papers. A paper whose row names an account is never queried or in doubt.
+- A new issuer takes over from an old one only by a switch, part of a year settles a yearly paper, and a closing ends all of its account's papers. A paper whose row names an account is never queried or in doubt.
 - A rule's implied papers belong to the same account and year. Waiving a paper doesn't waive what it implies.
-- Days before an account's first opening aren't required, unless that kind of paper was due from something dated before it, or a closing is dated before it.
+- Days before an account's first opening aren't required, unless that kind of paper was due from a paper, an event or a switch dated before it, or a closing is dated before it.
 - An account is open on its closing day. Reopening it brings back all of its recurring papers.
 - A clash is between two events, so a new event that clashes with one that's in a clash already is refused too. Two closings on one day don't clash with each other, and an account isn't closed before its first opening.
-- `receive` never passes over an account that has had that kind of paper from that issuer. It asks if that account no longer expects it, unless it's named after the issuer, or if another account expects the paper in any year that it's good for. So it asks whenever two accounts expect it, even if one is named after the issuer.
-- An event or a paper is refused while its account expects, or has had the like of, a paper that was logged with no account and went to its issuer's name. `assign` answers that for good. `undo`, `assign` and edits by hand don't ask, but a paper that they leave in doubt holds the letter.
-- A paper for a year in which its account is closed is shown as "extra", and isn't requested.
+- Within an account and a kind, the latest switch that names an issuer says whether a day is that issuer's. Before the first that names it, OLD has every day, and NEW has none unless one of its papers ended before that switch. Other issuers have every day.
+- A switch calls for its kind, and all that it implies, from OLD in the year of the day before it, and from NEW from its own year on. An issuer is only expected in a year in which one of its days is required. If that leaves none, any issuer's paper will do, and none is "extra".
+- A yearly paper or a waiver that covers all of an issuer's required days settles that issuer's year, even if it ends in a later one.
+- Issuers whose papers carry into the year are listed first. The others follow in the order of the rows of the switches that call for them that year, OLD before NEW. Their missing yearly papers are noted with the earliest such switch, even if an event or a rule calls for that kind too, and their lines in a letter name no event.
+- `switch` makes its refusals in the order that README.md gives, and then asks about earlier papers. Two switches may stop one issuer on the same day, or start one on any days.
+- `receive` never passes over an account that has had that kind of paper from that issuer, and a switch counts as a paper from both of its issuers. It asks if that account no longer expects it, unless it's named after the issuer, or if another account expects the paper in any year that it's good for. So it asks whenever two accounts expect it, even if one is named after the issuer.
+- An event, a switch or a paper is refused while its account expects, or has had the like of, a paper that was logged with no account and went to its issuer's name. `assign` answers that for good. `undo`, `assign` and edits by hand don't ask, but a paper that they leave in doubt holds the letter.
+- A paper for a year in which its account is closed is shown as "extra", and isn't requested. So is one from an issuer that a switch has left with no required day in that year. A statement is extra only in the year in which it starts.
 - A waiver without `--issuer` applies to every issuer. It covers only its own period, which counts for a year just as a paper's would, and `waive` refuses one that counts for no expected paper.
 - Logging an identical row again changes nothing. An undone row stays in the log, marked as undone. `undo` only refuses the row that adds a client, while they have others.
 - `requests` only removes `ID.request.txt` where ID is a client's, or is on an undone row. So a client who's deleted or renamed by hand in log.csv leaves their old letter behind.
