@@ -23,7 +23,18 @@ pub data Event { what: EventType, day: Day, row: Size }
 // A waiver with no issuer applies to them all.
 pub data Waiver { kind: Kind, issuer: Name?, period: Span, reason: Text }
 
-pub type Fact = arrival(Arrival) | event(Event) | waiver(Waiver)
+// From `day` on, this kind of paper comes from one issuer in place of another.
+pub data Switch { kind: Kind, from: Name, to: Name, day: Day, row: Size }
+
+pub fn Switch.stops(self, kind: Kind, issuer: Name) -> Bool {
+  @kind == kind and @from.key == issuer.key
+}
+
+pub fn Switch.starts(self, kind: Kind, issuer: Name) -> Bool {
+  @kind == kind and @to.key == issuer.key
+}
+
+pub type Fact = arrival(Arrival) | event(Event) | waiver(Waiver) | switch(Switch)
 
 // These lists are in the order of the log, which needn't be the order of their dates.
 pub data Account {
@@ -31,6 +42,7 @@ pub data Account {
   arrivals: List<Arrival> = [],
   events: List<Event> = [],
   waivers: List<Waiver> = [],
+  switches: List<Switch> = [],
 }
 
 pub spec fn Account.has(self, fact: Fact) -> Bool {
@@ -38,6 +50,7 @@ pub spec fn Account.has(self, fact: Fact) -> Bool {
     :arrival(arrival) => @arrivals.has(arrival)
     :event(event) => @events.has(event)
     :waiver(waiver) => @waivers.has(waiver)
+    :switch(switch) => @switches.has(switch)
   }
 }
 
@@ -49,7 +62,12 @@ pub fn Account.add(edit self, take fact: Fact) {
     :arrival(arrival) => @arrivals.push(arrival)
     :event(event) => @events.push(event)
     :waiver(waiver) => @waivers.push(waiver)
+    :switch(switch) => @switches.push(switch)
   }
+}
+
+pub fn Account.row_count(self) -> Int {
+  @arrivals.size + @events.size + @waivers.size + @switches.size
 }
 
 // A closing is in force from the next day, until an opening that's dated after it.

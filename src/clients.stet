@@ -100,6 +100,10 @@ pub fn Client.rows_in_doubt(self, items: [Item], year: periods.Year) -> List<Siz
   @accounts.flat_map(account => checklists.rows_that_help(account.arrivals, owed, span)).sorted()
 }
 
+pub fn Client.account(self, name: Name) -> read Account? {
+  @accounts.first_where(one => one.name.key == name.key)
+}
+
 // Adds the fact to the account with this name, which is added if it's new.
 pub fn Client.add(edit self, name: Name, take fact: Fact) {
   claim @id == old @id and @name == old @name and @last_year == old @last_year

@@ -47,8 +47,7 @@ fn check_earlier_rows(book: Log, all: [Numbered], added: Numbered) {
   if fact is :waiver(_) { return }
 
   client = book.client(added.row.client)
-  account =
-    client.accounts.first_where(one => one.name.key == name.key) else panic("the row is in the log")
+  account = client.account(name) else panic("the row is in the log")
 
   if fact is :event(event) and clashes.first_with(account, event) is some(other) {
     fail refusal(clashes.describe(account, event, other))

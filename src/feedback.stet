@@ -72,7 +72,7 @@ fn waives_anything(waiver: Waiver, account: Account, firm: Rules) -> Bool {
 
 // A misspelled name starts a new account, so this shows the names that may have been meant.
 fn new_account_note(client: Client, account: Account) -> Text {
-  is_new = account.arrivals.size + account.events.size + account.waivers.size == 1
+  is_new = account.row_count() == 1
   others = client.accounts.filter(one => one.name.key != account.name.key).map(one => one.name.text)
   if not is_new or others.is_empty() { return "" }
   "{account.name.text} is a new account. The others are: {others.join("; ")}\n"
@@ -81,6 +81,7 @@ fn new_account_note(client: Client, account: Account) -> Text {
 fn years_to_show(fact: Fact) -> List<Year> {
   match fact {
     :event(event) => [year_of(event.day)]
+    :switch(switch) => [year_of(switch.day)]
     :waiver(waiver) => [year_of(waiver.period.first)]
     :arrival(arrival) => arrival.end_years()
   }

@@ -1,5 +1,5 @@
 // Builds accounts for tests, from the words that staff would type.
-import ./accounts { Account, Arrival, Event, Waiver }
+import ./accounts { Account, Arrival, Event, Switch, Waiver }
 import ./days { Span }
 import ./names { Name }
 import ./periods
@@ -23,4 +23,8 @@ pub fn arrival(what: Str, issuer: Str, covered: Str) -> Arrival {
 
 pub fn waiver(what: Str, issuer: Str?, covered: Str) -> Waiver {
   Waiver { kind: kind(what), issuer: issuer.map(name), period: period(covered), reason: "agreed" }
+}
+
+pub fn switch(what: Str, from: Str, to: Str, day: Str, row: Size = 2) -> Switch {
+  Switch { kind: kind(what), from: name(from), to: name(to), day: period(day).first, row }
 }

@@ -1,13 +1,15 @@
 // Turns the log's rows into clients and their accounts, and refuses any row that makes no sense.
-import ./accounts { Arrival, Event, Fact, Waiver }
+import ./accounts { Account, Arrival, Event, Fact, Switch, Waiver }
 import ./clients { Client }
+import ./days { Day }
 import ./names { Name }
 import ./periods { Year }
 import ./rows { BadRow, Numbered, Row }
 import ./rules { Kind, Rules }
+import ./switches
 
 // The words that can be in the column `entry`.
-pub type Entry = client | departure | arrival | event | waiver
+pub type Entry = client | departure | arrival | event | waiver | switch
 
 pub data Refusal { message: Text }
 
@@ -113,12 +115,24 @@ pub fn Log.add(edit self, added: Numbered) {
   match entry {
     :client => @add_client(row)
     :departure => @add_departure(row)
-    :arrival | :event | :waiver => {
+    :arrival | :event | :waiver | :switch => {
       (account, fact) = fact_in(@rules, added) else panic("these entries are facts")
       edit client = @clients[@client(row.client).id]
+      if fact is :switch(switch) and client.account(account) is some(logged) {
+        check_same_day(logged, switch)
+      }
+
       client.add(account, fact)
     }
   }
+}
+
+fn check_same_day(account: Account, switch: Switch) {
+  other = switches.first_same_day_clash(account, switch) else return
+  issuer = if other.starts(switch.kind, switch.from) { switch.from } else { switch.to }
+  fail refusal(
+    "that clashes with row {other.row}. {issuer.text} would both start and stop on one day"
+  )
 }
 
 fn Log.add_client(edit self, row: Row) {
@@ -151,6 +165,7 @@ pub fn fact_in(firm: Rules, one: Numbered) -> (Name, Fact)? {
     :arrival => :arrival(arrival_in(firm, row))
     :event => :event(event_in(firm, row, number))
     :waiver => :waiver(waiver_in(firm, row))
+    :switch => :switch(switch_in(firm, row, number))
   }
 
   (name_in("account", row.account), fact)
@@ -170,9 +185,22 @@ fn event_in(firm: Rules, row: Row, number: Size) -> Event {
     fail refusal("rules.txt has no event \"{row.what}\". It has {known}")
   }
 
-  day = periods.parse_day(row.period)
-    else fail refusal("\"{row.period}\" isn't a date such as 2026-03-15")
-  Event { what, day, row: number }
+  Event { what, day: day_in(row.period), row: number }
+}
+
+fn switch_in(firm: Rules, row: Row, number: Size) -> Switch {
+  kind = kind_in(firm, row.what)
+  from = name_in("old issuer", row.note)
+  to = name_in("new issuer", row.issuer)
+  if kind.cadence is :once {
+    fail refusal("{kind.name} comes only once, so it can't be switched")
+  }
+
+  if from.key == to.key {
+    fail refusal("the old and the new issuer are both {to.text}")
+  }
+
+  Switch { kind, from, to, day: day_in(row.period), row: number }
 }
 
 fn waiver_in(firm: Rules, row: Row) -> Waiver {
@@ -197,6 +225,10 @@ fn kind_in(firm: Rules, typed: Str) -> Kind {
     known = firm.kinds.map((_, one) => one.name).join(", ")
     fail refusal("rules.txt has no paper \"{typed}\". It has {known}")
   }
+}
+
+fn day_in(typed: Str) -> Day {
+  periods.parse_day(typed) else fail refusal("\"{typed}\" isn't a date such as 2026-03-15")
 }
 
 pub fn name_in(column: Str, typed: Str) -> Name {

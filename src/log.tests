@@ -1,4 +1,4 @@
-import ./helpers { arrival, event, sample_rules, waiver }
+import ./helpers { arrival, event, sample_rules, switch, waiver }
 
 const header = "client,entry,what,account,issuer,period,note\n"
 
@@ -12,6 +12,7 @@ test "rows in any order are gathered by client and account" {
     lee,client,Ann Lee,,,,
     lee,waiver,W-2,acme,,2026..,agreed
     lee,arrival,1098,Elm St,Acme,2025,
+    lee,switch,1098,elm st,Rocket,2026-05-10,Acme
     """)
 
   client = log.client("Lee")
@@ -22,6 +23,7 @@ test "rows in any order are gathered by client and account" {
   expect client.accounts[1].arrivals == [arrival("1098", "Acme", "2025")]
   expect client.accounts[0].events == [event("left-job", "2026-03-31", row: 3)]
   expect client.accounts[0].waivers == [waiver("W-2", none, "2026..")]
+  expect client.accounts[1].switches == [switch("1098", "Acme", "Rocket", "2026-05-10", row: 8)]
 }
 
 test "a spreadsheet's file is read, with its columns in any order" {
@@ -55,4 +57,30 @@ test "a row that makes no sense is refused, and never skipped" {
   expect is_refused("lee,waiver,W-2,Acme,,2026,", "the reason is blank")
   expect is_refused("lee,waiver,W-2,Acme,,..2026,lost", "\"..2026\" isn't a period")
   expect is_refused("lee,departure,,,,26,", "\"26\" isn't a year")
+}
+
+test "so is a switch that makes no sense" {
+  expect is_refused("lee,switch,1099-S,Home,Oak,2026-05-10,Ash", "1099-S comes only once")
+  expect is_refused(
+    "lee,switch,1098,Home,Oak,2026-05-10,OAK",
+    "the old and the new issuer are both",
+  )
+  expect is_refused("lee,switch,1098,Home,Oak,2026-05-10,", "the old issuer is blank")
+  expect is_refused("lee,switch,1098,Home,,2026-05-10,Ash", "the new issuer is blank")
+  expect is_refused("lee,switch,1098,,Oak,2026-05-10,Ash", "the account is blank")
+  expect is_refused("lee,switch,1098,Home,Oak,2026-05,Ash", "\"2026-05\" isn't a date")
+}
+
+test "of two switches that start and stop an issuer on one day, the later row is bad" {
+  (first, second) =
+    each(("Oak,2026-05-10,Ash", "Elm,2026-05-10,Oak"), ("Elm,2026-05-10,Oak", "Oak,2026-05-10,Ash"))
+  start = "lee,client,Ann Lee,,,,\nlee,switch,1098,Home,{first}\nlee,switch,1098,Home,{first}\n"
+  expect load("{start}lee,switch,1098,HOME,{second}") fails BadRow {
+    number: 5,
+    message: "that clashes with row 3. Oak would both start and stop on one day",
+  }
+
+  _ = load(
+    "{start}lee,{each("switch,1098,Flat", "switch,K-1,Home", "undone switch,1098,Home")},{second}"
+  )
 }
