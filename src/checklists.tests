@@ -1,4 +1,4 @@
-import ./helpers { arrival, event, name, period, waiver }
+import ./helpers { arrival, event, name, period, switch, waiver }
 
 fn statuses(account: Account, year: Str) -> List<Status> {
   items_of(account, [], period(year)).map(item => copy item.status)
@@ -55,4 +55,13 @@ test "a file is ready once all of its accounts are settled, but not when nothing
   expect standing(checklist(all, [], period("2026")), []) == :waiting
   all[1].arrivals.push(arrival("W-2", "Acme", "2026"))
   expect standing(checklist(all, [], period("2026")), []) == :ready
+}
+
+test "a yearly paper that covers its issuer's share settles it, and not the other issuer's" {
+  var account = account_with([arrival("insurance", "Geico", "2026-07..2027-06")])
+  account.switches = [switch("insurance", "Allstate", "Geico", "2026-07-01")]
+  expect statuses(account, "2026") == [:missing([period("2026-01..2026-06")]), :received]
+
+  account.waivers = [waiver("insurance", "Allstate", "2026")]
+  expect statuses(account, "2026") == [:waived, :received]
 }

@@ -3,11 +3,14 @@ import ./accounts { Account, Arrival, Event }
 import ./days { Day, Span, covers }
 import ./names { Name }
 import ./rules { Implication, Kind }
+import ./switches { bears_on, calls_on }
 
-// Why a kind of paper is expected. If there are several reasons, this is the first that applies.
-pub type Reason = supplied | event(Event) | implied_by(Kind)
+// Why a paper is expected. If there are several reasons, this is the first that applies. Events and
+// rules are never the reason for one issuer's paper, since they name none.
+pub type Reason = supplied | event(Event) | switch(Day) | implied_by(Kind)
 
-// If there's no issuer, none is known yet, and a paper from any will do.
+// If there's no issuer, none is known yet, and a paper from any will do. Otherwise `needed` is that
+// issuer's share of the days.
 pub data Expected { kind: Kind, issuer: Name?, reason: Reason, needed: List<Span> }
 
 // Whether one paper for `period` is the one for `year`. A fiscal year counts where it ends.
@@ -98,6 +101,9 @@ spec fn is_true_reason(
   match reason {
     :supplied => any arrival in account.arrivals {
       arrival.kind == kind and carries_into(arrival, year)
+    }
+    :switch(day) => any switch in account.switches {
+      switch.kind == kind and switch.day == day and bears_on(switch, year)
     }
     :event(event) =>
       account.events.has(event) and event.what.needs.has(kind) and calls_for(event.day, kind, year)
@@ -290,32 +296,41 @@ pub fn expected(account: Account, implications: [Implication], year: Span) -> Li
   found
 }
 
-// Returns `paper` once for each issuer that has sent it, or as it is if none has.
+// Returns `paper` once for each issuer that has a share of its days, or as it is if none has.
 fn for_each_issuer(account: Account, paper: Expected, year: Span) -> List<Expected> {
-  require paper.issuer is none
-  claim result.size > 0 and has_no_repeats(result)
-  claim every one in result {
-    one.kind == paper.kind and one.needed == paper.needed and one.reason == paper.reason
-  }
-
-  claim every one in result { has_true_issuer(one, account, year) }
-  claim every arrival in account.arrivals {
-    if arrival.kind == paper.kind and carries_into(arrival, year) { lists_arrival(result, arrival) }
-  }
-
   var found = List<Expected>()
-  for arrival in account.arrivals {
-    invariant every one in found {
-      one.issuer is not none and has_true_issuer(one, account, year)
+  for (issuer, reason) in issuers_due(account, paper.kind, year) {
+    needed = days.gaps(paper.needed, switches.days_taken(account, paper.kind, issuer, year))
+    if not needed.is_empty() {
+      found.push(Expected { kind: paper.kind, issuer, reason, needed })
     }
-
-    if arrival.kind != paper.kind or not carries_into(arrival, year) { continue }
-    is_listed = found.any(one => one.issuer is some(issuer) and issuer.key == arrival.issuer.key)
-    if not is_listed { found.push(Expected { ..paper, issuer: arrival.issuer }) }
   }
 
   if found.is_empty() { found.push(paper) }
   found
+}
+
+// Returns the issuers that have sent this kind, and then those that only a switch calls on.
+fn issuers_due(account: Account, kind: Kind, year: Span) -> List<(Name, Reason)> {
+  var found = List<(Name, Reason)>()
+  for arrival in account.arrivals {
+    if arrival.kind != kind or not carries_into(arrival, year) { continue }
+    if not is_among(found, arrival.issuer) { found.push((arrival.issuer, :supplied)) }
+  }
+
+  for switch in account.switches {
+    for issuer in [switch.from, switch.to] {
+      if not calls_on(switch, kind, issuer, year) or is_among(found, issuer) { continue }
+      day = switches.first_call(account, kind, issuer, year) else panic("this switch calls on it")
+      found.push((issuer, :switch(day)))
+    }
+  }
+
+  found
+}
+
+fn is_among(found: [(Name, Reason)], issuer: Name) -> Bool {
+  found.any(((name, _)) => name.key == issuer.key)
 }
 
 fn logged_before(account: Account, day: Day) -> Account {
@@ -331,10 +346,11 @@ fn logged_before(account: Account, day: Day) -> Account {
     name: account.name,
     arrivals: account.arrivals.filter(arrival => arrival.period.last < day),
     events: account.events.filter(event => event.day < day),
+    switches: account.switches.filter(switch => switch.day < day),
   }
 }
 
-// Returns the kinds that papers, events and rules call for, whether or not the account is open.
+// Returns the kinds that the log and the rules call for, whether or not the account is open.
 fn kinds_due(account: Account, implications: [Implication], year: Span) -> Map<Kind, Reason> {
   claim every arrival in account.arrivals {
     if carries_into(arrival, year) { result.has(arrival.kind) }
@@ -365,6 +381,12 @@ fn kinds_due(account: Account, implications: [Implication], year: Span) -> Map<K
   for event in account.events {
     for kind in event.what.needs {
       if calls_for(event.day, kind, year) and not kinds.has(kind) { kinds[kind] = :event(event) }
+    }
+  }
+
+  for switch in account.switches {
+    if bears_on(switch, year) and not kinds.has(switch.kind) {
+      kinds[switch.kind] = :switch(switch.day)
     }
   }
 

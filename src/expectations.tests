@@ -1,5 +1,5 @@
-import ./accounts { Event }
-import ./helpers { arrival, event, kind, name, period, sample_rules }
+import ./accounts { Event, Switch }
+import ./helpers { arrival, event, kind, name, period, sample_rules, switch }
 
 fn account(take arrivals: List<Arrival>, take events: List<Event> = []) -> Account {
   Account { name: name("Elm St"), arrivals, events }
@@ -119,4 +119,94 @@ test "an account that closes again after reopening is expected for that year too
   expect needed(history, "2025") == [[period("2025-09..2025")]]
   expect needed(history, "2026") == [[period("2026-Q1")]]
   expect papers(history, each("2024", "2027")).is_empty()
+}
+
+fn switched(take history: Account, take changes: List<Switch>) -> Account {
+  history.switches = changes
+  history
+}
+
+// Returns each line's issuer and days.
+fn shares(history: Account, year: Str) -> List<(Text, List<Span>)> {
+  expected(history, [], period(year))
+    .map(one => (copy one.issuer?.text else "anyone", copy one.needed))
+}
+
+test "a switch divides its year, and calls for both issuers though neither has sent anything" {
+  history = switched(account([]), [switch("1098", "Wells", "Rocket", "2026-05-10")])
+  expect papers(history, "2025").is_empty()
+  expect papers(history, "2026")
+    == ["1098 from Wells", "1098 from Rocket", "property-tax from anyone"]
+  expect shares(history, "2026")
+    == [("Wells", [period("2026..2026-05-09")]), ("Rocket", [period("2026-05-10..2026")])]
+  expect papers(history, each("2027", "9999")) == ["1098 from Rocket", "property-tax from anyone"]
+}
+
+test "a switch on January 1 leaves each issuer a year of its own" {
+  history = switched(account([]), [switch("1098", "Wells", "Rocket", "2026-01-01")])
+  expect papers(history, "2025") == ["1098 from Wells", "property-tax from anyone"]
+  expect papers(history, "2026") == ["1098 from Rocket", "property-tax from anyone"]
+}
+
+test "a switch on the first or the last day that can be written is followed" {
+  first = switched(account([]), [switch("K-1", "Oak", "Ash", "0001-01-01")])
+  expect papers(first, each("0001", "2026")) == ["K-1 from Ash"]
+
+  last = switched(account([]), [switch("K-1", "Oak", "Ash", "9999-12-31")])
+  expect shares(last, "9999")
+    == [("Oak", [period("9999..9999-12-30")]), ("Ash", [period("9999-12-31")])]
+}
+
+test "no late paper or reopening brings the old issuer back, and other issuers are unaffected" {
+  history = switched(
+    account(
+      [arrival("K-1", "Oak", "2027"), arrival("K-1", "Elm", "2025")],
+      [event("closed-account", "2026-08-01"), event("new-job", "2027-03-01")],
+    ),
+    [switch("K-1", "Oak", "Ash", "2026-05-10")],
+  )
+
+  expect papers(history, "2027") == ["K-1 from Elm", "K-1 from Ash", "W-2 from anyone"]
+  expect shares(history, "2026")[0] == ("Elm", [period("2026..2026-08-01")])
+}
+
+test "the new issuer has the earlier days only if a paper of theirs ended before the switch" {
+  (last_day, first_needed) = each(("2026-06-30", "2026-01-01"), ("2026-07-01", "2026-07-01"))
+  history = switched(account([arrival("rent-statement", "Ash", "2026-06..{last_day}")]), [
+    switch("rent-statement", "Oak", "Ash", "2026-07-01"),
+  ])
+
+  expect shares(history, "2026")
+    == [("Ash", [period("{first_needed}..2026")]), ("Oak", [period("2026-01..2026-06")])]
+}
+
+test "any issuer will do in a year that leaves none" {
+  history = switched(account([arrival("rent-statement", "Ash", "2025-12..2026-07")]), [
+    switch("rent-statement", "Oak", "Ash", "2026-07-01"),
+  ])
+
+  expect shares(history, "2025") == [("anyone", [period("2025")])]
+}
+
+test "days before the opening are needed from the old issuer only if the switch is before it too" {
+  bought = account([], [event("new-job", "2026-03-01")])
+  expect shares(switched(bought, [switch("W-2", "Oak", "Ash", "2026-03-01")]), "2026")
+    == [("Ash", [period("2026-03..2026")])]
+  expect shares(switched(bought, [switch("W-2", "Oak", "Ash", "2026-02-01")]), "2026")
+    == [("Oak", [period("2026-01")]), ("Ash", [period("2026-02..2026")])]
+}
+
+test "issuers that have sent nothing follow in the log's order, with their earliest switch" {
+  history = switched(account([arrival("K-1", "Yew", "2025")], []), [
+    switch("K-1", "Elm", "Ash", "2026-09-01"),
+    switch("K-1", "Oak", "Elm", "2026-03-01"),
+    switch("K-1", "Ash", "Yew", "2026-11-01"),
+  ])
+
+  expect expected(history, [], period("2026")).map(one => (copy one.issuer, copy one.reason)) == [
+    (name("Yew"), :supplied),
+    (name("Elm"), :switch(period("2026-03").first)),
+    (name("Ash"), :switch(period("2026-09").first)),
+    (name("Oak"), :switch(period("2026-03").first)),
+  ]
 }

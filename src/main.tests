@@ -888,6 +888,101 @@ test "a paper or a waiver that runs from the account's opening settles its first
   })
 }
 
+// Runs the scene in a folder that has the rules of a firm that deals in property, and these rows.
+fn with_property_rows(lines: Str, scene: fn()) {
+  firm = """
+    firm Your accountants
+    paper 1098 yearly Form 1098 (mortgage interest)
+    paper property-tax yearly Property tax bill
+    paper insurance yearly Insurance bill
+    paper rent-statement day-for-day Rent statements
+    paper sale-statement once Closing statement for the sale
+    event bought opens
+    event sold closes
+    rule 1098 implies property-tax
+    """
+
+  text = "{header}{lines}"
+  scenarios.run(main, autostart: false, files: [("rules.txt", firm), ("log.csv", text)], scene)
+}
+
+test "each issuer is asked for just its own days, whatever the order of the rows" with scenarios {
+  history = """
+    al,client,Al Ames,,,,
+    al,switch,rent-statement,Flat,OldMgr,2026-09-01,NewMgr
+    al,arrival,rent-statement,Flat,OldMgr,2025,
+    al,arrival,rent-statement,Flat,OldMgr,2026-01..2026-02,
+    al,arrival,rent-statement,Flat,OldMgr,2026-03-15..2026-04-14,
+    al,arrival,rent-statement,Flat,NewMgr,2026-05..2026-07,
+    al,switch,rent-statement,Flat,NewMgr,2026-04-01,OLDMGR
+    al,undone switch,rent-statement,Flat,Third,2026-10-01,OldMgr
+    al,waiver,rent-statement,Flat,,2026-08-16..2026-09-15,vacant
+    al,event,sold,Flat,,2026-11-15,
+
+    """
+
+  with_property_rows(history, () => {
+    expect papers("checklist al 2026") == """
+      Al Ames (al), 2026: waiting for 2 items
+        STATUS   ACCOUNT  PAPER           ISSUER  NOTE
+        MISSING  Flat     rent-statement  OldMgr  March 1 to March 14, 2026; September 16 to November 15, 2026
+        MISSING  Flat     rent-statement  NewMgr  April 1 to April 30, 2026; August 1 to August 15, 2026
+
+      """
+  })
+}
+
+test "a file is ready once each issuer's share is in, and a paper in doubt still holds a letter"
+    with scenarios {
+  history = """
+    al,client,Al Ames,,,,
+    al,arrival,insurance,Home,Allstate,2025,
+    al,switch,insurance,Home,Geico,2026-01-01,Allstate
+    al,arrival,insurance,Home,Geico,2026,
+    bo,client,Bo Bell,,,,
+    bo,arrival,rent-statement,Flats,OldMgr,2025-01..2026-06,
+    bo,arrival,rent-statement,Flats,NewMgr,2025,
+    bo,switch,rent-statement,Flats,NewMgr,2026-07-01,OldMgr
+    bo,arrival,rent-statement,Flats,NewMgr,2026-07..2026-12,
+    cy,client,Cy Cole,,,,
+    cy,event,bought,Home,,2026-03-01,
+    cy,switch,1098,Home,Rocket,2026-05-01,Wells
+    di,client,Di Dunn,,,,
+    di,arrival,insurance,Home,Allstate,2026,
+    di,switch,insurance,Home,Geico,2026-07-01,Allstate
+    di,arrival,insurance,,Geico,2026,
+    ed,client,Ed Ely,,,,
+    ed,arrival,rent-statement,Flat,OldMgr,2025-01..2026-06,
+    ed,switch,rent-statement,Flat,NewMgr,2026-07-01,OldMgr
+    ed,arrival,rent-statement,Flat,NewMgr,2026-07..2026-12,
+
+    """
+
+  with_property_rows(history, () => {
+    expect papers("requests 2026") == """
+      Wrote 2 requests in requests/2026.
+      Ready to start (2):
+        al  Al Ames
+        ed  Ed Ely
+      Waiting (2):
+        bo  Bo Bell  1 item
+        cy  Cy Cole  3 items
+      To check (1):
+        di  Di Dunn  row 17
+      Name each row's account with `papers assign`.
+
+      """
+
+    expect read_file("requests/2026/cy.request.txt") is some(letter) and letter.contains("""
+      Home
+        - Form 1098 (mortgage interest) from Wells
+        - Form 1098 (mortgage interest) from Rocket
+        - Property tax bill
+
+      """)
+  })
+}
+
 // These follow README.md's advice on its limits.
 
 test "a paper that went to its usual account too soon is moved by logging it again" with scenarios {

@@ -61,6 +61,7 @@ fn why_expected(item: Item) -> Text {
   match item.paper.reason {
     :supplied => "supplied in an earlier year"
     :event(event) => "{event.what.name} on {Date.from_day_number(event.day)}"
+    :switch(day) => "switch on {Date.from_day_number(day)}"
     :implied_by(kind) => "implied by {kind.name}"
   }
 }
