@@ -983,6 +983,53 @@ test "a file is ready once each issuer's share is in, and a paper in doubt still
   })
 }
 
+test "a paper from an issuer that was switched is extra, and covers for nobody" with scenarios {
+  history = """
+    al,client,Al Ames,,,,
+    al,arrival,1098,Home,Wells,2025,
+    al,arrival,1098,Home,Rocket,2026,
+    al,arrival,property-tax,Home,County,2025,
+    al,switch,1098,Home,Rocket,2026-05-10,Wells
+    al,arrival,1098,Home,Wells,2027,
+
+    """
+
+  with_property_rows(history, () => {
+    expect papers("checklist al 2027") == """
+      Al Ames (al), 2027: waiting for 2 items
+        STATUS   ACCOUNT  PAPER         ISSUER  NOTE
+        MISSING  Home     1098          Rocket  supplied in an earlier year
+        MISSING  Home     property-tax  County  supplied in an earlier year
+        extra    Home     1098          Wells   the issuer was switched
+
+      """
+
+    _ = papers("event al sold Home 2026-12-31")
+    expect papers("checklist al 2027").ends_with("Wells   the account is closed\n")
+  })
+}
+
+test "a paper isn't extra if it's of use, or if the account hadn't opened" with scenarios {
+  history = """
+    al,client,Al Ames,,,,
+    al,arrival,rent-statement,Flat,NewMgr,2025-12..2026-07,
+    al,switch,rent-statement,Flat,NewMgr,2026-07-01,OldMgr
+    al,event,bought,Shop,,2026-01-01,
+    al,arrival,rent-statement,Shop,NewMgr,2025-12..2026-07,
+    al,switch,rent-statement,Shop,NewMgr,2026-07-01,OldMgr
+
+    """
+
+  with_property_rows(history, () => {
+    expect papers("checklist al 2025") == """
+      Al Ames (al), 2025: waiting for 1 item
+        STATUS   ACCOUNT  PAPER           ISSUER  NOTE
+        MISSING  Flat     rent-statement  (any)   January 1 to November 30, 2025
+
+      """
+  })
+}
+
 // These follow README.md's advice on its limits.
 
 test "a paper that went to its usual account too soon is moved by logging it again" with scenarios {

@@ -34,11 +34,9 @@ pub fn table_of(all: [Account], firm: Rules, year: Year) -> Text {
   span = periods.days_of(year)
   var lines = List<List<Text>>()
   for account in all {
-    for item in checklists.items_of(account, firm.implications, span) {
-      lines.push(item_line(account, item, span))
-    }
-
-    lines.append(late_lines(account, span))
+    items = checklists.items_of(account, firm.implications, span)
+    for item in items { lines.push(item_line(account, item, span)) }
+    lines.append(extra_lines(account, items, span))
   }
 
   if lines.is_empty() { return "" }
@@ -78,19 +76,23 @@ fn waiver_reasons(account: Account, item: Item, year: Span) -> Text {
   reasons.join("; ")
 }
 
-// A closed account expects nothing, but whoever prepares the return should know what came for it.
-fn late_lines(account: Account, year: Span) -> List<List<Text>> {
-  if not account.unclosed_days(year).is_empty() { return [] }
-  account.arrivals.filter(arrival => is_for(arrival, year)).map(arrival => {
-    line: List<Text> = [
-      "extra",
-      account.name.text,
-      arrival.kind.name,
-      arrival.issuer.text,
-      "the account is closed",
-    ]
-    line
-  })
+// Nothing is expected of a closed account, or of an issuer that a switch has left with no days. But
+// whoever prepares the return should know what came.
+fn extra_lines(account: Account, items: [Item], year: Span) -> List<List<Text>> {
+  is_closed = account.unclosed_days(year).is_empty()
+  note = if is_closed { "the account is closed" } else { "the issuer was switched" }
+  account.arrivals
+    .filter(arrival => is_for(arrival, year) and (is_closed or is_switched_out(arrival, items)))
+    .map(arrival => {
+      line: List<Text> = ["extra", account.name.text, arrival.kind.name, arrival.issuer.text, note]
+      line
+    })
+}
+
+// Whether this kind of paper is expected, but only from other issuers.
+fn is_switched_out(arrival: Arrival, items: [Item]) -> Bool {
+  items.any(item => item.paper.kind == arrival.kind)
+    and not items.any(item => checklists.is_arrival_of(arrival, item.paper))
 }
 
 // A last statement that only runs on into the year doesn't count.
