@@ -34,6 +34,10 @@ pub fn Switch.starts(self, kind: Kind, issuer: Name) -> Bool {
   @kind == kind and @to.key == issuer.key
 }
 
+pub fn Switch.names(self, kind: Kind, issuer: Name) -> Bool {
+  @stops(kind, issuer) or @starts(kind, issuer)
+}
+
 pub type Fact = arrival(Arrival) | event(Event) | waiver(Waiver) | switch(Switch)
 
 // These lists are in the order of the log, which needn't be the order of their dates.

@@ -86,13 +86,20 @@ fn could_own(account: Account, firm: Rules, arrival: Arrival) -> Bool {
   is_usual(account, arrival) or expects(account, firm, arrival)
 }
 
-// Whether the account has had this kind of paper from this issuer.
+// Whether the account has had this kind of paper from this issuer, or a switch says that it has.
 fn is_usual(account: Account, arrival: Arrival) -> Bool {
-  claim result == any one in account.arrivals {
-    one.kind == arrival.kind and one.issuer.key == arrival.issuer.key
-  }
+  claim result
+    == ((any one in account.arrivals {
+      one.kind == arrival.kind and one.issuer.key == arrival.issuer.key
+    })
+      or any one in account.switches {
+        one.kind == arrival.kind
+          and (one.from.key == arrival.issuer.key or one.to.key == arrival.issuer.key)
+      })
 
-  account.arrivals.any(one => one.kind == arrival.kind and one.issuer.key == arrival.issuer.key)
+  Arrival { kind, issuer, .. } = arrival
+  account.arrivals.any(one => one.kind == kind and one.issuer.key == issuer.key)
+    or account.switches.any(one => one.names(kind, issuer))
 }
 
 // Whether the paper matches one on the account's checklist, in any year that it's good for.

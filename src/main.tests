@@ -1030,6 +1030,21 @@ test "a paper isn't extra if it's of use, or if the account hadn't opened" with 
   })
 }
 
+test "a paper from either issuer of a switch goes to its account, if it's expected there"
+    with scenarios {
+  with_log("lee,switch,1098,Home,Rocket,2026-05-10,Wells\n", () => {
+    issuer = each("Wells", "Rocket")
+    year = if issuer == "Wells" { 2027 } else { 2025 }
+    expect refusal("receive lee 1098 {issuer} {year}")
+      == "which account is this 1098 for? Add --account \"Home\" or --account \"{issuer}\""
+
+    _ = papers("receive lee 1098 {issuer} 2026")
+    expect last_row() == "lee,arrival,1098,Home,{issuer},2026,"
+    _ = papers("receive lee 1099-INT {issuer} 2026")
+    expect last_row() == "lee,arrival,1099-INT,,{issuer},2026,"
+  })
+}
+
 // These follow README.md's advice on its limits.
 
 test "a paper that went to its usual account too soon is moved by logging it again" with scenarios {
