@@ -1,13 +1,17 @@
 // Adds what staff type to the log, and undoes their mistakes.
+import time { Date }
 import unicode
+import ./accounts { Account, Switch }
 import ./clashes
-import ./clients
+import ./clients { Client }
+import ./days { Span }
 import ./feedback
 import ./filing
 import ./log { Log, refusal }
 import ./reports
 import ./rows { Numbered, Row }
 import ./rules { Rules }
+import ./switches
 
 // The log's new text, and what to tell the person who changed it.
 pub data Outcome { text: Text, message: Text }
@@ -40,8 +44,8 @@ fn account_cell(book: Log, row: Row) -> Text {
   if account.key == arrival.issuer.key { "" } else { account.text }
 }
 
-// Refuses an event that clashes with another, and an event or a paper that gives its account a use
-// for an unassigned one. `added` has to be in `book` already.
+// Refuses an event or a switch that doesn't fit what's logged, and any row but a waiver that gives
+// its account a use for an unassigned paper. `added` has to be in `book` already.
 fn check_earlier_rows(book: Log, all: [Numbered], added: Numbered) {
   (name, fact) = log.fact_in(book.rules, added) else return
   if fact is :waiver(_) { return }
@@ -53,9 +57,34 @@ fn check_earlier_rows(book: Log, all: [Numbered], added: Numbered) {
     fail refusal(clashes.describe(account, event, other))
   }
 
+  if fact is :switch(switch) { check_switch(client, account, switch) }
+
   unassigned =
     all.filter(one => clients.parse_id(one.row.client) == client.id and log.is_unassigned(one.row))
   filing.check_earlier_papers(client, book.rules, account, unassigned)
+}
+
+// Rows that are added by hand skip these checks. `switch` has to be in `account` already.
+fn check_switch(client: Client, account: Account, switch: Switch) {
+  Switch { kind, from, to, day, .. } = switch
+  name = account.name.text
+  if account.row_count() == 1 { fail refusal("{client.id} has no account \"{name}\"") }
+  if account.unclosed_days(Span { first: day, last: day }).is_empty() {
+    fail refusal("{name} is closed on {Date.from_day_number(day)}")
+  }
+
+  known = switches.known_issuers(account, switch)
+  if not known.has(from.key) and known.any((key, _) => key != to.key) {
+    listed = known.map((_, issuer) => issuer.text).join("; ")
+    fail refusal("{name} has had no {kind.name} from {from.text}. Its issuers are: {listed}")
+  }
+
+  if switches.first_double_stop(account, switch) is some(other) {
+    fail refusal(
+      "that clashes with row {other.row}, switch on {Date.from_day_number(other.day)}. "
+        + "{from.text} would stop twice, so log the switch back first or undo that row"
+    )
+  }
 }
 
 // Cells are trimmed when they're read, so this makes the row that's checked the one that's read

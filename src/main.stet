@@ -27,6 +27,8 @@ type Command =
   | end_client(client: Text, last_year: Year)  // stop asking a client who has left
   | receive(client: Text, kind: Text, issuer: Text, period: Text, Receive)  // log a paper's arrival
   | event(client: Text, event: Text, account: Text, date: Text)  // log a change, such as a new job
+  // log a change of issuer
+  | switch(client: Text, kind: Text, account: Text, old: Text, new: Text, date: Text)
   | waive(client: Text, kind: Text, account: Text, period: Text, Waive)  // do without a paper
   | history(client: Text)  // list what's logged for a client, by row
   | assign(client: Text, account: Text, rows: RowNumbers)  // name the account of logged papers
@@ -70,6 +72,8 @@ fn run(place: Path, command: Command) -> Text {
     })
     :event(client, what, account, period) =>
       add(place, Row { client, entry: "event", what, account, period })
+    :switch(client, what, account, note, issuer, period) =>
+      add(place, Row { client, entry: "switch", what, account, issuer, period, note })
     :waive(client, what, account, period, options) => add(place, Row {
       client,
       entry: "waiver",

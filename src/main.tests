@@ -85,6 +85,7 @@ table Writer | arguments: Str {
   client     | "add-client bo Bo"
   arrival    | "receive lee W-2 Acme 2026"
   event      | "event lee left-job Acme 2026-05-01"
+  switch     | "switch lee W-2 Acme Acme ADP 2026-06-01"
   assign     | "assign lee Globex 3"
   undo       | "undo lee 3"
   letters    | "requests 2026"
@@ -101,7 +102,12 @@ test "whatever fails, the log is the old one or the new one" with scenarios {
   with_log(
     last_year,
     () => check_all_or_nothing(
-      each("receive lee W-2 Acme 2026", "assign lee Globex 3", "undo lee 3")
+      each(
+        "receive lee W-2 Acme 2026",
+        "switch lee W-2 Acme Acme ADP 2026-06-01",
+        "assign lee Globex 3",
+        "undo lee 3",
+      )
     ),
   )
 }
@@ -1043,6 +1049,144 @@ test "a paper from either issuer of a switch goes to its account, if it's expect
     _ = papers("receive lee 1099-INT {issuer} 2026")
     expect last_row() == "lee,arrival,1099-INT,,{issuer},2026,"
   })
+}
+
+const mortgage = """
+  al,client,Al Ames,,,,
+  al,arrival,1098,Home,Wells,2025,
+  al,arrival,property-tax,Home,County,2025,
+  al,arrival,1098,Home,Wells,2026,
+  al,arrival,property-tax,Home,County,2026,
+
+  """
+
+test "after a refinancing, a file waits for the new lender's paper" with scenarios {
+  with_property_rows(mortgage, () => {
+    expect papers("switch al 1098 Home Wells Rocket 2026-05-10") == """
+      Logged in row 7.
+      For 2026:
+        STATUS    ACCOUNT  PAPER         ISSUER  NOTE
+        received  Home     1098          Wells
+        MISSING   Home     1098          Rocket  switch on 2026-05-10
+        received  Home     property-tax  County
+
+      """
+
+    expect last_row() == "al,switch,1098,Home,Rocket,2026-05-10,Wells"
+    expect papers("status 2026").starts_with("No file is ready")
+    expect papers("receive al 1098 Rocket 2026") == """
+      Logged in row 8.
+      For 2026:
+        STATUS    ACCOUNT  PAPER         ISSUER  NOTE
+        received  Home     1098          Wells
+        received  Home     1098          Rocket
+        received  Home     property-tax  County
+
+      """
+
+    expect papers("status 2026").starts_with("Ready to start")
+  })
+}
+
+test "a switch is repeated, listed and undone like any row" with scenarios {
+  with_property_rows(mortgage, () => {
+    before = papers("checklist al 2027")
+    _ = papers("switch al 1098 Home Wells Rocket 2026-05-10")
+    expect papers("switch AL 1098 Home ' Wells' Rocket 2026-05-10")
+      == "That's already logged, in row 7.\n"
+    expect papers("history al")
+      .ends_with("7    switch   1098          Home     Rocket  2026-05-10  Wells\n")
+    expect papers("checklist al 2027") != before
+
+    _ = papers("undo al 7")
+    expect papers("checklist al 2027") == before
+  })
+}
+
+test "a switch needs a recurring paper, two issuers and an account that's open" with scenarios {
+  with_property_rows("{mortgage}al,event,sold,Home,,2026-08-20,\n", () => {
+    expect refusal("switch al sale-statement Home Oak Ash 2026-05-10")
+      == "sale-statement comes only once, so it can't be switched"
+    expect refusal("switch al 1098 Home Wells wells 2026-05-10")
+      == "the old and the new issuer are both wells"
+    expect refusal("switch al 1098 Hom Wells Rocket 2026-05-10") == "al has no account \"Hom\""
+    expect refusal("switch al 1098 Home Wells Rocket 2026-08-21") == "Home is closed on 2026-08-21"
+    _ = papers("switch al 1098 Home Wells Rocket 2026-08-20")
+  })
+}
+
+test "an old issuer that the account has never had is refused, if it has had another"
+    with scenarios {
+  with_property_rows(mortgage, () => {
+    expect refusal("switch al 1098 Home Wels Rocket 2026-05-10")
+      == "Home has had no 1098 from Wels. Its issuers are: Wells"
+
+    _ = papers("switch al 1098 Home Chase Wells 2025-03-01")
+    expect refusal("switch al 1098 Home Wels Rocket 2026-05-10")
+      == "Home has had no 1098 from Wels. Its issuers are: Wells; Chase"
+    _ = papers("switch al insurance Home Allstate Geico 2026-05-10")
+  })
+}
+
+const refinanced = """
+  al,client,Al Ames,,,,
+  al,arrival,1098,Home,Wells,2025,
+  al,switch,1098,Home,Rocket,2026-05-10,Wells
+
+  """
+
+test "an issuer can't stop twice with no switch back between, whichever is logged second"
+    with scenarios {
+  with_property_rows(refinanced, () => {
+    expect refusal("switch al 1098 Home Wells Chase {each("2026-02-01", "2026-09-01")}")
+      == "that clashes with row 4, switch on 2026-05-10. "
+        + "Wells would stop twice, so log the switch back first or undo that row"
+
+    _ = papers("switch al 1098 Home Wells Chase 2026-05-10")
+    expect refusal("switch al 1098 Home Wells Chase 2026-09-01").contains("row 4,")
+    _ = papers("switch al 1098 Home Rocket Wells 2026-07-01")
+    _ = papers("switch al 1098 Home Wells Chase 2026-09-01")
+  })
+}
+
+test "nor can one both start and stop on one day" with scenarios {
+  with_property_rows(refinanced, () => {
+    expect refusal("switch al 1098 Home Rocket Chase 2026-05-10")
+      == "that clashes with row 4. Rocket would both start and stop on one day"
+    expect refusal("switch al 1098 Home Chase Wells 2026-05-10")
+      == "that clashes with row 4. Wells would both start and stop on one day"
+  })
+}
+
+test "a switch asks about an earlier paper with no account, unless it's refused anyway"
+    with scenarios {
+  history = """
+    al,client,Al Ames,,,,
+    al,arrival,1098,Home,Wells,2025,
+    al,arrival,1098,,Rocket,2026,
+
+    """
+
+  with_property_rows(history, () => {
+    expect refusal("switch al 1098 Home Wels Rocket 2026-05-10").starts_with("Home has had no ")
+    expect refusal("switch al 1098 Home Wells Rocket 2026-05-10")
+      == "which account is the 1098 from Rocket in row 4 for? "
+        + "Run `papers assign al \"Home\" 4` or `papers assign al \"Rocket\" 4`, and then log this again"
+
+    _ = papers("assign al Rocket 4")
+    expect papers("switch al 1098 Home Wells Rocket 2026-05-10")
+      .starts_with("Logged in row 5.\nFor 2026:")
+  })
+}
+
+test "of two clashing switches that are logged at once, only one gets in" with scenarios {
+  with_property_rows(
+    mortgage,
+    () => check_concurrent(
+      "switch al 1098 Home Wells Rocket 2026-05-10",
+      "switch al 1098 Home Wells Chase 2026-02-01",
+    ),
+  )
 }
 
 // These follow README.md's advice on its limits.
