@@ -127,6 +127,14 @@ fn home_row(step: model.Step) -> Row? {
     }
     :event(change, when) => Row { ..row, what: change.name, period: when.text }
     :waiver(_, _, _) => none
+    :switch(one) => Row {
+      ..row,
+      entry: "switch",
+      what: one.paper.name,
+      issuer: one.to.name,
+      period: one.when.text,
+      note: one.from.name,
+    }
   }
 }
 
@@ -149,8 +157,14 @@ test "an entry is queried exactly when its account could own a paper that was lo
   var text =
     "{rows.empty_file()}ann,client,ANN,,,,\nann,arrival,{paper.name},,ash,{period.cell()},\n"
   var books = model.Books {}, events = Map<Int, (model.Change, model.When)>()
+  var logged = Map<Int, model.Step>()
   for step in steps {
     row = home_row(step) else continue
+    if step is :switch(switch) and model.why_refused(logged, switch) is some(reason) {
+      expect refusal_of(firm, text, row).contains(reason)
+      continue
+    }
+
     if step is :event(change, when) and model.new_clash(events, (change, when)) is not none {
       expect refusal_of(firm, text, row).starts_with("that clashes")
       continue
@@ -162,6 +176,7 @@ test "an entry is queried exactly when its account could own a paper that was lo
       _ = books.steps.pop()
     } else {
       text = add(firm, text, row).text
+      _ = logged.get_or_insert(rows.last_number(text), step)
       if step is :event(change, when) { events[events.size] = (change, when) }
     }
   }
@@ -227,5 +242,30 @@ test "an event is refused exactly when it makes a new clash, whatever clashes th
     expect refusal_of(firm, text, row).starts_with("that clashes with row {other},")
   } else {
     expect add(firm, text, row).text == rows.with_row(text, row)
+  }
+}
+
+test "a switch is refused exactly when the model says, whatever the order of its account's dates" (
+  steps: List<model.Step>,
+  switches: List<model.Switch>,
+) {
+  set_time_limit(120s)
+  firm = rules.parse(model.firm)
+  var text = "{rows.empty_file()}ann,client,ANN,,,,\n", logged = Map<Int, model.Step>()
+  for drawn in steps + switches.map(one => model.Step.switch(one)) {
+    step = drawn.about(:rent)
+    row = home_row(step) else continue
+    if logged.values().has(step) { continue }
+    if step is :switch(switch) {
+      if model.why_refused(logged, switch) is some(reason) {
+        expect refusal_of(firm, text, row).contains(reason)
+        continue
+      }
+
+      expect add(firm, text, row).text == rows.with_row(text, row)
+    }
+
+    text = rows.with_row(text, row)
+    logged[rows.last_number(text)] = step
   }
 }

@@ -19,7 +19,7 @@ pub const firm = """
 
 pub type Paper = wage | loan | rent | deed
 pub type Change = start | stop | sell | hire
-pub type Issuer = ash | oak
+pub type Issuer = ash | oak | elm
 pub type Who = ann | bo
 
 // Both clients have an account called home, and one account is named after an issuer.
@@ -61,7 +61,23 @@ pub data Period { a: When, b: When }
 // A waiver's period, which may run on for good.
 pub data Term { period: Period, has_end: Bool = true }
 
-pub type Step = arrival(Paper, Issuer, Period) | event(Change, When) | waiver(Paper, Issuer?, Term)
+pub data Switch { paper: Paper, from: Issuer, to: Issuer, when: When }
+
+pub type Step =
+  | arrival(Paper, Issuer, Period)
+  | event(Change, When)
+  | waiver(Paper, Issuer?, Term)
+  | switch(Switch)
+
+// Returns the same step for this kind of paper.
+pub fn Step.about(self, paper: Paper) -> Step {
+  match self {
+    :arrival(_, issuer, period) => :arrival(paper, issuer, period)
+    :event(_, _) => self
+    :waiver(_, issuer, term) => :waiver(paper, issuer, term)
+    :switch(one) => :switch(Switch { ..one, paper })
+  }
+}
 
 pub fn When.date(self) -> Date { Date.parse(@text) else panic("that's a date") }
 fn Period.first(self) -> Date { min(@a.date(), @b.date()) }
@@ -98,6 +114,44 @@ fn shows_expected(paper: Paper, period: Period, year: Int) -> Bool {
   }
 }
 
+fn switches_of(steps: [Step], paper: Paper) -> List<Switch> {
+  steps.filter_map(step => if step is :switch(one) and one.paper == paper { one } else { none })
+}
+
+// Returns the issuers that a switch expects in `year` even if they've sent nothing, the old first.
+fn Switch.calls_on(self, year: Int) -> List<Issuer> {
+  var found = List<Issuer>()
+  if Date.from_day_number(@when.date().day_number() - 1).year == year { found.push(@from) }
+  if @when.date().year <= year { found.push(@to) }
+  found
+}
+
+// Returns those of the days that are this issuer's, by playing the switches that name it in order.
+fn share_of(steps: [Step], paper: Paper, issuer: Issuer, days: [Date]) -> List<Date> {
+  turns = switches_of(steps, paper)
+    .filter(one => one.from == issuer or one.to == issuer)
+    .map(one => (one.when.date(), one.to == issuer))
+    .sorted_by(turn => turn.0)
+
+  (first_day, is_new) = turns.first() else return copy days
+  has_days_before = not is_new
+    or steps.any(
+      step => step is :arrival(what, from, period)
+        and what == paper
+        and from == issuer
+        and period.last() < first_day
+    )
+
+  days.filter(day => {
+    var is_theirs = has_days_before
+    for (date, starts) in turns {
+      if date <= day { is_theirs = starts }
+    }
+
+    is_theirs
+  })
+}
+
 fn is_due(steps: [Step], paper: Paper, year: Int) -> Bool {
   causes: List<Paper> = if paper is :loan | :rent { [:loan, :rent, :deed] } else { [paper] }
   causes.any(cause => steps.any(step => match step {
@@ -109,6 +163,7 @@ fn is_due(steps: [Step], paper: Paper, year: Int) -> Bool {
       :loan => false
     }
     :waiver(_, _, _) => false
+    :switch(one) => one.paper == cause and not one.calls_on(year).is_empty()
   }))
 }
 
@@ -126,6 +181,7 @@ fn needed_days(steps: [Step], paper: Paper, year: Int) -> List<Date> {
         :arrival(_, _, period) => period.last() < opened
         :event(_, when) => when.date() < opened
         :waiver(_, _, _) => false
+        :switch(one) => one.when.date() < opened
       }),
       paper,
       year,
@@ -156,8 +212,8 @@ fn checklist(steps: [Step], year: Int) -> List<Wanted> {
   var found = List<Wanted>()
   for paper in Paper.all {
     if not is_due(steps, paper, year) { continue }
-    needed = needed_days(steps, paper, year)
-    if needed.is_empty() { continue }
+    required = needed_days(steps, paper, year)
+    if required.is_empty() { continue }
 
     var issuers = List<Issuer?>()
     for step in steps {
@@ -168,8 +224,21 @@ fn checklist(steps: [Step], year: Int) -> List<Wanted> {
       }
     }
 
+    for one in switches_of(steps, paper) {
+      for issuer in one.calls_on(year) { _ = issuers.push_unique(issuer) }
+    }
+
+    issuers.retain(
+      one => one is some(issuer) and not share_of(steps, paper, issuer, required).is_empty()
+    )
     if issuers.is_empty() { issuers.push(none) }
     for issuer in issuers {
+      needed = if issuer is some(from) {
+        share_of(steps, paper, from, required)
+      } else {
+        copy required
+      }
+
       var received = List<Term>(), waived = List<Term>()
       for step in steps {
         match step {
@@ -190,6 +259,24 @@ fn checklist(steps: [Step], year: Int) -> List<Wanted> {
         is_received: lacking(paper, needed, received, year).is_empty(),
         missing: lacking(paper, needed, received + waived, year).map(part => "{title}{part}"),
       })
+    }
+  }
+
+  found
+}
+
+// Returns the kind and the issuer of each of the year's papers that a switch leaves unexpected.
+fn switched_out(steps: [Step], year: Int) -> List<Text> {
+  wanted = checklist(steps, year)
+  var found = List<Text>()
+  for step in steps {
+    :arrival(paper, issuer, period) = step else continue
+    required = needed_days(steps, paper, year)
+    if (if paper is :rent { period.first().year == year } else { period.is_for(year) })
+        and not required.is_empty()
+        and share_of(steps, paper, issuer, required).is_empty()
+        and not wanted.any(one => one.paper == paper and one.issuer is none) {
+      found.push("{paper.name} {issuer.name}")
     }
   }
 
@@ -269,7 +356,7 @@ pub data Output { letter: Text?, checklist: Text, status: Text }
 
 pub fn Books.expect_agreement(self, who: Who, year: Int, output: Output) {
   has_left = @last_years.get(who) is some(last) and year > last
-  var missing = List<Text>(), lines = List<Text>()
+  var missing = List<Text>(), lines = List<Text>(), extras = List<Text>()
   for place in Place.all.filter(one => one.who == who and not has_left) {
     for wanted in checklist(@steps_of(place), year) {
       missing.append(wanted.missing.map(line => "{place.account}: {line}"))
@@ -283,6 +370,8 @@ pub fn Books.expect_agreement(self, who: Who, year: Int, output: Output) {
 
       lines.push("{word} {place.account} {wanted.paper.name} {wanted.issuer?.name else "(any)"}")
     }
+
+    extras.append(switched_out(@steps_of(place), year).map(line => "extra {place.account} {line}"))
   }
 
   owed = lines.count(line => line.starts_with("missing")).with_noun("item", "items")
@@ -307,16 +396,18 @@ pub fn Books.expect_agreement(self, who: Who, year: Int, output: Output) {
   }
 
   expect output.checklist.starts_with("{who.name.upper_ascii()} ({who.name}), {year}: {summary}\n")
-  expect items_in(output.checklist) == lines.sorted()
+  expect items_in(output.checklist) == (lines + extras).sorted()
   expect listings_in(output.status, who) == if has_left { [] } else { ["{heading} {detail}"] }
 }
 
-// Returns the status, account, kind and issuer of each expected paper in a checklist.
+// Returns the status, account, kind and issuer of each line of a checklist, but a closed account's.
 fn items_in(text: Str) -> List<Text> {
   text.lower_ascii()
     .lines()[1..]
+    .filter(
+      line => not line.starts_with("  status ") and not line.ends_with("the account is closed")
+    )
     .map(line => line.words().list().first_items(4).join(" "))
-    .filter(line => not line.starts_with("status ") and not line.starts_with("extra "))
     .sorted()
 }
 
@@ -361,6 +452,7 @@ fn date_in(words: Str, year: Str) -> Date {
 
 fn Books.has_had(self, place: Place, paper: Paper, issuer: Issuer) -> Bool {
   @steps_of(place).any(step => step is :arrival(what, from, _) and what == paper and from == issuer)
+    or switches_of(@steps_of(place), paper).any(one => one.from == issuer or one.to == issuer)
 }
 
 fn Books.expects(self, place: Place, paper: Paper, issuer: Issuer, period: Period) -> Bool {
@@ -448,4 +540,56 @@ pub fn new_clash(events: Map<Int, (Change, When)>, event: (Change, When)) -> Int
   after[Int.max_value()] = event
   before = clashes(events)
   (try clashes(after).first_where(pair => not before.has(pair))).0
+}
+
+// Returns part of the message for a switch that's bad even if it's added by hand. `logged` has the
+// account's earlier steps, by row.
+pub fn why_bad(logged: Map<Int, Step>, switch: Switch) -> Text? {
+  if switch.paper is :deed { return "comes only once" }
+  if switch.from == switch.to { return "are both" }
+  for row, step in logged {
+    :switch(other) = step else continue
+    if other.paper != switch.paper or other.when != switch.when { continue }
+    if [other.from, switch.from].any(issuer => [other.to, switch.to].has(issuer)) {
+      return "clashes with row {row}. "
+    }
+  }
+
+  none
+}
+
+// The same, for a switch that the command refuses.
+pub fn why_refused(logged: Map<Int, Step>, switch: Switch) -> Text? {
+  if why_bad(logged, switch) is some(reason) { return reason }
+  if logged.is_empty() { return "has no account" }
+
+  var events = Map<Int, (Change, When)>(), named = Set<Issuer>()
+  for row, step in logged {
+    match step {
+      :event(change, when) => events[row] = (change, when)
+      :arrival(paper, issuer, _) if paper == switch.paper => named.add(issuer)
+      :switch(other) if other.paper == switch.paper => named.extend([other.from, other.to])
+      else => {}
+    }
+  }
+
+  if not closings_in_force(events, switch.when.date()).is_empty() { return "is closed on" }
+  if named.any(issuer => issuer != switch.to) and not named.has(switch.from) {
+    return "Its issuers are"
+  }
+
+  all = switches_of(logged.values(), switch.paper)
+  for row, step in logged {
+    :switch(other) = step else continue
+    if other.paper != switch.paper or other.from != switch.from or other.when == switch.when {
+      continue
+    }
+
+    between = Period { a: other.when, b: switch.when }
+    if not all.any(one => one.to == switch.from and between.has(one.when.date())) {
+      return "clashes with row {row},"
+    }
+  }
+
+  none
 }

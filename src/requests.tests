@@ -31,6 +31,14 @@ fn row_for(place: Place, step: Step, style: Style) -> Text {
       term.cell(),
       "ok",
     ]
+    :switch(one) => [
+      "switch",
+      one.paper.name,
+      place.account,
+      one.to.name,
+      one.when.text,
+      one.from.name,
+    ]
   }
 
   line_of(place.who, cells, style)
@@ -42,15 +50,44 @@ fn line_of(who: Who, take cells: List<Text>, style: Style) -> Text {
   "{cells.map(cell => style.spelling.write(cell)).join(",")}\n"
 }
 
-fn agrees_with_model(lines: Str, books: Books, year: Year) {
-  book = Log(
+fn load(lines: Str) -> Log {
+  Log(
     rules.parse(firm),
     rows.parse("{rows.empty_file()}{lines}ann,client,ANN,,,,\nbo,client,BO,,,,\n"),
   )
+}
 
+// A log that's being written by hand, and what it says.
+type Draft { lines: Text = "", books: Books = Books {}, logged: Map<Place, Map<Int, Step>> = Map() }
+
+// A switch that the model calls a bad row has to stop the log from loading, and is left out.
+fn Draft.add(edit self, place: Place, step: Step, style: Style = Style {}) {
+  line = row_for(place, step, style)
+  number = @lines.count("\n") + 2
+  edit logged = @logged.get_or_insert(place, Map())
+  if not style.is_undone
+      and step is :switch(switch)
+      and model.why_bad(logged, switch) is some(reason) {
+    _ = load(@lines + line) catch rows.BadRow(e) {
+      expect e.number == number and e.message.contains(reason)
+      return
+    }
+
+    panic("a bad switch was read")
+  }
+
+  @lines.add(line)
+  if style.is_undone { return }
+  logged[number] = step
+  @books.steps.push((place, step))
+  if is_blank(place, step, style) { @books.unassigned[number] = (place, step) }
+}
+
+fn Draft.expect_agreement(self, year: Year) {
+  book = load(@lines)
   written = letters(book, year)
   for who in Who.all {
-    books.expect_agreement(who, year, Output {
+    @books.expect_agreement(who, year, Output {
       letter: written.get(who.name),
       checklist: reports.checklist(book.client(who.name), book.rules, year),
       status: reports.status(book, year),
@@ -58,14 +95,24 @@ fn agrees_with_model(lines: Str, books: Books, year: Year) {
   }
 }
 
-fn plain_log_agrees(take steps: List<(Place, Step)>, year: Year) {
-  lines = steps.map(((place, step)) => row_for(place, step, Style {})).join("")
-  agrees_with_model(lines, Books { steps }, year)
+fn plain_log_agrees(steps: [(Place, Step)], year: Year) {
+  var draft = Draft {}
+  for (place, step) in steps { draft.add(place, step) }
+  draft.expect_agreement(year)
 }
 
 test "one account's request matches the model" (steps: List<Step>, year: TestYear) {
   set_time_limit(120s)
   plain_log_agrees(steps.map(step => (Place.ann_home, step)), year)
+}
+
+test "so does one whose rows are all about one paper, so that its switches meet" (
+  steps: List<Step>,
+  is_yearly: Bool,
+) {
+  set_time_limit(120s)
+  paper = if is_yearly { Paper.loan } else { Paper.rent }
+  plain_log_agrees(steps.map(step => (Place.ann_home, step.about(paper))), each(2023..=2026))
 }
 
 test "clients and accounts don't affect each other" (history: List<(Place, Step)>, year: TestYear) {
@@ -80,17 +127,11 @@ test "nor do spellings, blank accounts, undone rows or another client's leaving"
 ) {
   set_time_limit(120s)
   (who, last_year, style) = departure
-  var books = Books {}, lines = line_of(who, ["departure", "", "", "", "{last_year}", ""], style)
-  if not style.is_undone { books.last_years[who] = last_year }
+  var draft = Draft { lines: line_of(who, ["departure", "", "", "", "{last_year}", ""], style) }
+  if not style.is_undone { draft.books.last_years[who] = last_year }
 
-  for (place, step, how) in history {
-    lines.add(row_for(place, step, how))
-    if how.is_undone { continue }
-    books.steps.push((place, step))
-    if is_blank(place, step, how) { books.unassigned[lines.count("\n") + 1] = (place, step) }
-  }
-
-  agrees_with_model(lines, books, year)
+  for (place, step, how) in history { draft.add(place, step, how) }
+  draft.expect_agreement(year)
 }
 
 test "a letter is held exactly when a paper with no account would answer some of it" (
@@ -99,21 +140,15 @@ test "a letter is held exactly when a paper with no account would answer some of
   year: TestYear,
 ) {
   set_time_limit(120s)
-  var books = Books {}, lines = ""
-  for at, (paper, period) in unassigned {
-    step = Step.arrival(paper, :ash, period)
-    lines.add(row_for(:ann_ash, step, Style { omits_account: true }))
-    books.steps.push((:ann_ash, step))
-    books.unassigned[at + 2] = (:ann_ash, step)
+  var draft = Draft {}
+  for (paper, period) in unassigned {
+    draft.add(:ann_ash, :arrival(paper, :ash, period), Style { omits_account: true })
   }
 
   // Bo lacks the same papers, but Ann's can't be his.
   for place in [Place.ann_home, Place.bo_home] {
-    for step in steps {
-      lines.add(row_for(place, step, Style {}))
-      books.steps.push((place, step))
-    }
+    for step in steps { draft.add(place, step) }
   }
 
-  agrees_with_model(lines, books, year)
+  draft.expect_agreement(year)
 }

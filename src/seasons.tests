@@ -86,8 +86,21 @@ fn Season.new_clash(self, entered: Entered) -> Int? {
   model.new_clash(events, (change, when))
 }
 
-// Runs a command that has to be accepted unless it clashes, once staff have said whose the papers
-// in doubt are. Then runs it again, which has to change nothing.
+// Returns part of the message that this entry has to be refused with, if it's a switch.
+fn Season.why_refused(self, entered: Entered) -> Text? {
+  :step(place, :switch(switch)) = entered else return none
+  var logged = Map<Int, Step>()
+  for at, row in @rows {
+    if not row.is_undone and row.entered is :step(home, step) and home == place {
+      logged[first_row + at] = step
+    }
+  }
+
+  model.why_refused(logged, switch)
+}
+
+// Runs a command that has to be accepted unless the model refuses it, once staff have said whose
+// the papers in doubt are. Then runs it again, which has to change nothing.
 fn Season.enter(edit self, arguments: Str, row: Row) {
   before = read_file("log.csv") else panic("there's a log")
   result = run_command(arguments)
@@ -104,6 +117,12 @@ fn Season.enter(edit self, arguments: Str, row: Row) {
   if @new_clash(row.entered) is some(other) {
     expect (result.exit_code, message, after) == (1, "", before)
     expect result.stderr.contains("clashes with row {other},")
+    return
+  }
+
+  if @why_refused(row.entered) is some(reason) {
+    expect (result.exit_code, message, after) == (1, "", before)
+    expect result.stderr.contains(reason)
     return
   }
 
@@ -143,6 +162,10 @@ fn command_for(place: Place, step: Step, spelling: Spelling) -> Text {
   match step {
     :arrival(paper, issuer, period) => "receive {who} {quoted(paper.name, spelling)} {quoted(issuer.name, spelling)} {period.cell()} -a {account}"
     :event(change, when) => "event {who} {quoted(change.name, spelling)} {account} {when.text}"
+    :switch(one) => {
+      issuers = "{quoted(one.from.name, spelling)} {quoted(one.to.name, spelling)}"
+      "switch {who} {quoted(one.paper.name, spelling)} {account} {issuers} {one.when.text}"
+    }
     :waiver(paper, issuer, term) => {
       option = if issuer is some(from) { " -i {quoted(from.name, spelling)}" } else { "" }
       "waive {who} {quoted(paper.name, spelling)} {account} {term.cell()} -r ok{option}"
