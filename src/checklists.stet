@@ -1,5 +1,5 @@
 // Sets what's expected against what has been received or waived.
-import ./accounts { Account, Arrival, Waiver }
+import ./accounts { Account, Arrival, Switch, Waiver }
 import ./days { Span, covers }
 import ./expectations { Expected, counts_for }
 import ./periods { Year, days_of, year_of }
@@ -290,6 +290,30 @@ pub proof fn a_ready_file_lacks_nothing(
       and standing(checklist(all, implications, year), rows_in_doubt) is :ready {
     every paper in expectations.expected(account, implications, year) {
       is_settled(account, paper, year)
+    }
+  }
+}
+
+// After a switch, the old issuer's paper is never enough, as long as the new one has an open day.
+pub proof fn a_ready_file_has_the_new_issuers_paper(
+  account: Account,
+  implications: [Implication],
+  year: Span,
+  switch: Switch,
+  day: Int,
+) {
+  require account.switches.has(switch), switch.day <= day
+  require year.has(day), expectations.is_open_on(account, day)
+  require every other in account.switches {
+    not (other.stops(switch.kind, switch.to) and switch.day <= other.day <= day)
+  }
+
+  claim if standing(items_of(account, implications, year), []) is :ready {
+    any paper in expectations.expected(account, implications, year) {
+      paper.kind == switch.kind
+        and paper.issuer?.key == switch.to.key
+        and covers(paper.needed, day)
+        and is_settled(account, paper, year)
     }
   }
 }

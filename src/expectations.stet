@@ -1,9 +1,9 @@
 // Which papers an account calls for in a year.
-import ./accounts { Account, Arrival, Event }
+import ./accounts { Account, Arrival, Event, Switch }
 import ./days { Day, Span, covers }
 import ./names { Name }
 import ./rules { Implication, Kind }
-import ./switches { bears_on, calls_on }
+import ./switches { bears_on, calls_on, is_taken }
 
 // Why a paper is expected. If there are several reasons, this is the first that applies. Events and
 // rules are never the reason for one issuer's paper, since they name none.
@@ -64,13 +64,32 @@ pub spec fn lists(papers: [Expected], kind: Kind) -> Bool {
   any paper in papers { paper.kind == kind }
 }
 
-pub spec fn lists_arrival(papers: [Expected], arrival: Arrival) -> Bool {
-  any paper in papers {
-    paper.kind == arrival.kind and paper.issuer?.key == arrival.issuer.key
-  }
+pub spec fn lists_issuer(papers: [Expected], kind: Kind, issuer: Name) -> Bool {
+  any paper in papers { paper.kind == kind and paper.issuer?.key == issuer.key }
 }
 
-// Whether `kinds` has all that the account's papers and events call for, and all that those imply.
+// Whether this day of this kind of paper is needed from someone.
+pub spec fn lists_day(papers: [Expected], kind: Kind, day: Int) -> Bool {
+  any paper in papers { paper.kind == kind and covers(paper.needed, day) }
+}
+
+// Whether no switch takes this day from the paper's issuer.
+pub spec fn is_in_share(paper: Expected, account: Account, day: Int) -> Bool {
+  not (paper.issuer is some(issuer) and is_taken(account, paper.kind, issuer.key, day))
+}
+
+// Whether the issuer has sent this kind of paper, or a switch calls on it.
+spec fn is_due_from(issuer: Name, kind: Kind, account: Account, year: Span) -> Bool {
+  (any arrival in account.arrivals {
+    arrival.kind == kind and carries_into(arrival, year) and arrival.issuer == issuer
+  })
+    or any switch in account.switches {
+      (switch.from == issuer or switch.to == issuer) and calls_on(switch, kind, issuer, year)
+    }
+}
+
+// Whether `kinds` has all that the account's papers, events and switches call for, and all that
+// those imply.
 pub spec fn has_all_due(
   kinds: [Kind],
   account: Account,
@@ -84,6 +103,9 @@ pub spec fn has_all_due(
       every kind in event.what.needs {
         if calls_for(event.day, kind, year) { kinds.has(kind) }
       }
+    })
+    and (every switch in account.switches {
+      if bears_on(switch, year) { kinds.has(switch.kind) }
     })
     and every rule in implications {
       if kinds.has(rule.premise) { kinds.has(rule.conclusion) }
@@ -113,16 +135,17 @@ spec fn is_true_reason(
   }
 }
 
-// Whether the paper names an issuer that has sent it, or names none because nobody has.
+// Whether the paper names an issuer that it's due from, or names none because no such issuer has
+// any of its days.
 spec fn has_true_issuer(paper: Expected, account: Account, year: Span) -> Bool {
-  if paper.issuer is some(issuer) {
-    return any arrival in account.arrivals {
-      arrival.kind == paper.kind and carries_into(arrival, year) and arrival.issuer == issuer
-    }
-  }
+  if paper.issuer is some(issuer) { return is_due_from(issuer, paper.kind, account, year) }
 
-  every arrival in account.arrivals {
-    not (arrival.kind == paper.kind and carries_into(arrival, year))
+  every issuer: Name {
+    every day: Int {
+      if is_due_from(issuer, paper.kind, account, year) and covers(paper.needed, day) {
+        is_taken(account, paper.kind, issuer.key, day)
+      }
+    }
   }
 }
 
@@ -137,6 +160,31 @@ spec fn has_no_repeats(papers: [Expected]) -> Bool {
   }
 }
 
+// Whether this day is needed from someone, and each issuer that's due and has the day is listed.
+spec fn is_shared_out(
+  papers: [Expected],
+  kind: Kind,
+  day: Int,
+  account: Account,
+  year: Span,
+) -> Bool {
+  lists_day(papers, kind, day) and every issuer: Name {
+    if is_due_from(issuer, kind, account, year) and not is_taken(account, kind, issuer.key, day) {
+      lists_issuer(papers, kind, issuer)
+    }
+  }
+}
+
+spec fn is_required(
+  kind: Kind,
+  day: Int,
+  unclosed: [Span],
+  opening: Day?,
+  older: Map<Kind, Reason>,
+) -> Bool {
+  covers(unclosed, day) and (older.has(kind) or not (opening is some(opened) and day < opened))
+}
+
 pub fn expected(account: Account, implications: [Implication], year: Span) -> List<Expected> {
   // Nothing is expected for a year, or a day, in which the account is closed.
   claim every paper in result {
@@ -145,18 +193,45 @@ pub fn expected(account: Account, implications: [Implication], year: Span) -> Li
     }
   }
 
-  // Every day on which it's open is needed.
+  // No issuer is asked for a day that a switch took from it, or so for a year that has no other.
   claim every paper in result {
     every day: Int {
-      if year.has(day) and is_open_on(account, day) { covers(paper.needed, day) }
+      if covers(paper.needed, day) { is_in_share(paper, account, day) }
     }
   }
 
-  // If it's open at all in the year, nothing that a paper, an event or a rule calls for is left
-  // out.
+  // Every day on which it's open is needed from someone, and from each issuer whose day it is.
+  claim every paper in result {
+    every day: Int {
+      if year.has(day) and is_open_on(account, day) {
+        lists_day(result, paper.kind, day)
+          and (covers(paper.needed, day) or not is_in_share(paper, account, day))
+      }
+    }
+  }
+
+  // Each issuer that has sent a paper, or that a switch calls on, is listed if it has an open day.
+  claim every kind: Kind {
+    every issuer: Name {
+      every day: Int {
+        if is_due_from(issuer, kind, account, year)
+            and year.has(day)
+            and is_open_on(account, day)
+            and not is_taken(account, kind, issuer.key, day) {
+          lists_issuer(result, kind, issuer)
+        }
+      }
+    }
+  }
+
+  // If it's open at all in the year, no kind that the log or a rule calls for is left out.
   spec is_open = any day: Int { year.has(day) and is_open_on(account, day) }
   claim every arrival in account.arrivals {
-    if is_open and carries_into(arrival, year) { lists_arrival(result, arrival) }
+    if is_open and carries_into(arrival, year) { lists(result, arrival.kind) }
+  }
+
+  claim every switch in account.switches {
+    if is_open and bears_on(switch, year) { lists(result, switch.kind) }
   }
 
   claim every event in account.events {
@@ -174,9 +249,14 @@ pub fn expected(account: Account, implications: [Implication], year: Span) -> Li
     if carries_into(arrival, year) and predates_opening(arrival, account) {
       every day: Int {
         if year.has(day) and not account.is_closed_on(day) {
-          lists_arrival(result, arrival) and every paper in result {
-            if paper.kind == arrival.kind { covers(paper.needed, day) }
-          }
+          lists_day(result, arrival.kind, day)
+            and (lists_issuer(result, arrival.kind, arrival.issuer)
+              or is_taken(account, arrival.kind, arrival.issuer.key, day))
+            and every paper in result {
+              if paper.kind == arrival.kind and is_in_share(paper, account, day) {
+                covers(paper.needed, day)
+              }
+            }
         }
       }
     }
@@ -205,7 +285,8 @@ pub fn expected(account: Account, implications: [Implication], year: Span) -> Li
     }
   }
 
-  // No paper is listed twice, under an issuer that never sent it, or for a reason that's made up.
+  // No paper is listed twice, under an issuer that it isn't due from, or for a reason that's made
+  // up.
   claim has_no_repeats(result)
   claim every paper in result { has_true_issuer(paper, account, year) }
   claim every paper in result {
@@ -244,30 +325,19 @@ pub fn expected(account: Account, implications: [Implication], year: Span) -> Li
       if is_open and not _rest.has(done) { lists(found, done) }
     }
 
-    invariant every arrival in account.arrivals {
-      if is_open and carries_into(arrival, year) and not _rest.has(arrival.kind) {
-        lists_arrival(found, arrival)
-      }
-    }
-
     invariant every paper in found {
-      every day: Int {
-        if older.has(paper.kind) {
-          covers(paper.needed, day) == covers(unclosed, day)
-        } else if opening is some(opened) and day < opened {
-          not covers(paper.needed, day)
-        } else {
-          true
-        }
+      paper.needed.size > 0 and every day: Int {
+        covers(paper.needed, day)
+          == (is_required(paper.kind, day, unclosed, opening, older)
+            and is_in_share(paper, account, day))
       }
     }
 
-    invariant every arrival in account.arrivals {
-      if not unclosed.is_empty()
-          and older.has(arrival.kind)
-          and carries_into(arrival, year)
-          and not _rest.has(arrival.kind) {
-        lists_arrival(found, arrival)
+    invariant every done, _ in due {
+      every day: Int {
+        if not _rest.has(done) and is_required(done, day, unclosed, opening, older) {
+          is_shared_out(found, done, day, account, year)
+        }
       }
     }
 
@@ -278,7 +348,7 @@ pub fn expected(account: Account, implications: [Implication], year: Span) -> Li
     }
 
     prove every day: Int {
-      if year.has(day) and is_open_on(account, day) { covers(needed, day) }
+      covers(needed, day) == is_required(kind, day, unclosed, opening, older)
     }
 
     if needed.is_empty() { continue }
@@ -298,20 +368,87 @@ pub fn expected(account: Account, implications: [Implication], year: Span) -> Li
 
 // Returns `paper` once for each issuer that has a share of its days, or as it is if none has.
 fn for_each_issuer(account: Account, paper: Expected, year: Span) -> List<Expected> {
+  require paper.issuer is none
+  proved require paper.needed.size > 0
+  proved require every day: Int {
+    if covers(paper.needed, day) { year.has(day) }
+  }
+
+  claim result.size > 0 and has_no_repeats(result)
+  claim every one in result {
+    one.kind == paper.kind and one.needed.size > 0 and every day: Int {
+      covers(one.needed, day) == (covers(paper.needed, day) and is_in_share(one, account, day))
+    }
+  }
+
+  claim every one in result { has_true_issuer(one, account, year) }
+  claim every one in result {
+    one == paper or is_true_reason(one.reason, one.kind, account, [], year)
+  }
+
+  claim every day: Int {
+    if covers(paper.needed, day) { is_shared_out(result, paper.kind, day, account, year) }
+  }
+
+  issuers = issuers_due(account, paper.kind, year)
   var found = List<Expected>()
-  for (issuer, reason) in issuers_due(account, paper.kind, year) {
+  for at, (issuer, reason) in issuers {
+    invariant has_no_repeats(found)
+    invariant every one in found {
+      any done in issuers[..at] { one.issuer == done.0 and one.reason == done.1 }
+    }
+
+    invariant every done in issuers[..at] {
+      every day: Int {
+        if covers(paper.needed, day) and not is_taken(account, paper.kind, done.0.key, day) {
+          lists_issuer(found, paper.kind, done.0)
+        }
+      }
+    }
+
     needed = days.gaps(paper.needed, switches.days_taken(account, paper.kind, issuer, year))
     if not needed.is_empty() {
       found.push(Expected { kind: paper.kind, issuer, reason, needed })
     }
   }
 
-  if found.is_empty() { found.push(paper) }
+  if found.is_empty() { return [copy paper] }
+
+  prove every day: Int {
+    if covers(paper.needed, day) { lists_day(found, paper.kind, day) }
+  } by {
+    if account.switches.first_where(one => one.kind == paper.kind and bears_on(one, year))
+        is some(switch) {
+      if year.has(day) { switches.some_issuer_has_the_day(account, switch, year, day) }
+    } else if year.has(day) {
+      prove covers(found[0].needed, found[0].needed[0].first)
+      switches.only_a_switch_divides_a_year(
+        account,
+        paper.kind,
+        year,
+        day,
+        found[0].needed[0].first,
+      )
+    }
+  }
+
   found
 }
 
 // Returns the issuers that have sent this kind, and then those that only a switch calls on.
 fn issuers_due(account: Account, kind: Kind, year: Span) -> List<(Name, Reason)> {
+  claim every one in result {
+    is_due_from(one.0, kind, account, year) and is_true_reason(one.1, kind, account, [], year)
+  }
+
+  claim every issuer: Name {
+    if is_due_from(issuer, kind, account, year) { is_among(result, issuer) }
+  }
+
+  claim every later in 0..result.size {
+    every earlier in 0..later { result[earlier].0.key != result[later].0.key }
+  }
+
   var found = List<(Name, Reason)>()
   for arrival in account.arrivals {
     if arrival.kind != kind or not carries_into(arrival, year) { continue }
@@ -342,6 +479,10 @@ fn logged_before(account: Account, day: Day) -> Account {
     result.events.has(event) == (account.events.has(event) and event.day < day)
   }
 
+  claim every switch: Switch {
+    result.switches.has(switch) == (account.switches.has(switch) and switch.day < day)
+  }
+
   Account {
     name: account.name,
     arrivals: account.arrivals.filter(arrival => arrival.period.last < day),
@@ -360,6 +501,10 @@ fn kinds_due(account: Account, implications: [Implication], year: Span) -> Map<K
     every kind in event.what.needs {
       if calls_for(event.day, kind, year) { result.has(kind) }
     }
+  }
+
+  claim every switch in account.switches {
+    if bears_on(switch, year) { result.has(switch.kind) }
   }
 
   claim every rule in implications {
@@ -435,7 +580,7 @@ pub proof fn later_years_expect_nothing(
 }
 
 // Whatever else is logged, a recurring paper from an earlier year is listed until its account
-// closes.
+// closes, and under its own issuer until a switch takes the days from it.
 pub proof fn a_recurring_paper_never_drops_off(
   account: Account,
   arrival: Arrival,
@@ -446,5 +591,27 @@ pub proof fn a_recurring_paper_never_drops_off(
   require account.arrivals.has(arrival), arrival.kind.cadence is not :once
   require arrival.period.last < year.first, year.has(day), not account.is_closed_on(day)
 
-  claim lists_arrival(expected(account, implications, year), arrival)
+  claim lists_day(expected(account, implications, year), arrival.kind, day)
+  claim is_taken(account, arrival.kind, arrival.issuer.key, day)
+    or lists_issuer(expected(account, implications, year), arrival.kind, arrival.issuer)
+}
+
+// Whatever arrives late or reopens, a client is never chased for an issuer that they left before
+// this year, and hadn't gone back to by the end of it.
+pub proof fn an_old_issuer_is_never_asked_again(
+  account: Account,
+  stop: Switch,
+  implications: [Implication],
+  year: Span,
+) {
+  require account.switches.has(stop), stop.day <= year.first
+  require every switch in account.switches {
+    if switch.starts(stop.kind, stop.from) { switch.day < stop.day or switch.day > year.last }
+  }
+
+  claim not lists_issuer(expected(account, implications, year), stop.kind, stop.from)
+
+  if expected(account, implications, year) returns papers {
+    prove every paper in papers { covers(paper.needed, paper.needed[0].first) }
+  }
 }

@@ -1,4 +1,4 @@
-import ./accounts { Event, Switch }
+import ./accounts { Event }
 import ./helpers { arrival, event, kind, name, period, sample_rules, switch }
 
 fn account(take arrivals: List<Arrival>, take events: List<Event> = []) -> Account {
