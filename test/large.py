@@ -50,3 +50,14 @@ with open("log.csv", "a") as log:
         log.write(f"c{number},event,new-job,Globex,,2026-09-01,\n")
 assert f"To check ({CLIENTS}):" in papers("requests", "2026")
 assert os.listdir("requests/2026") == []
+
+# Every mortgage changes hands, so next year's letters ask the new lender and not the old.
+with open("log.csv", "a") as log:
+    for number in range(1, CLIENTS):
+        log.write(f"c{number},switch,1098,Home,Rocket,2026-05-10,Chase\n")
+assert "switch on 2026-05-10" in papers("switch", "c0", "1098", "Home", "Chase", "Rocket", "2026-05-10")
+assert f"Waiting ({CLIENTS}):" in papers("requests", "2027")
+for name in os.listdir("requests/2027"):
+    with open(f"requests/2027/{name}") as letter:
+        text = letter.read()
+    assert "from Rocket" in text and "from Chase" not in text
