@@ -1189,7 +1189,23 @@ test "of two clashing switches that are logged at once, only one gets in" with s
   )
 }
 
-// These follow README.md's advice on its limits.
+test "when an issuer changes with no switch, both are expected until they're waived"
+    with scenarios {
+  merged = """
+    lee,arrival,bank-statement,Savings,Oak,2026-01..2026-06,
+    lee,arrival,bank-statement,Savings,Ash,2026-07..2027,
+
+    """
+
+  with_log(merged, () => {
+    expect papers("status 2026").ends_with("2 items\n")
+    _ = papers("waive lee bank-statement Savings 2026-07.. -i Oak -r merged")
+    _ = papers("waive lee bank-statement Savings 2026-01..2026-06 -i Ash -r merged")
+    expect papers("status {each(2026, 2027)}").starts_with("Ready to start")
+  })
+}
+
+// These follow README.md's advice.
 
 test "a paper that went to its usual account too soon is moved by logging it again" with scenarios {
   with_log("lee,arrival,W-2,Acme,ADP,2025,\n", () => {
@@ -1202,18 +1218,23 @@ test "a paper that went to its usual account too soon is moved by logging it aga
   })
 }
 
-test "when an issuer changes, both are expected until they're waived" with scenarios {
-  merged = """
-    lee,arrival,bank-statement,Savings,Oak,2026-01..2026-06,
-    lee,arrival,bank-statement,Savings,Ash,2026-07..2027,
+test "a refinancing goes as README.md shows" with scenarios {
+  with_log("", () => {
+    _ = papers("receive lee 1098 Wells 2025 --account Home")
+    _ = papers("event lee refinanced Home 2026-05-10")
+    expect papers("switch lee 1098 Home Wells Rocket 2026-05-10") == """
+      Logged in row 5.
+      For 2026:
+        STATUS   ACCOUNT  PAPER                ISSUER  NOTE
+        MISSING  Home     1098                 Wells   supplied in an earlier year
+        MISSING  Home     1098                 Rocket  switch on 2026-05-10
+        MISSING  Home     refinance-statement  (any)   refinanced on 2026-05-10
+        MISSING  Home     property-tax         (any)   implied by 1098
 
-    """
+      """
 
-  with_log(merged, () => {
-    expect papers("status 2026").ends_with("2 items\n")
-    _ = papers("waive lee bank-statement Savings 2026-07.. -i Oak -r merged")
-    _ = papers("waive lee bank-statement Savings 2026-01..2026-06 -i Ash -r merged")
-    expect papers("status {each(2026, 2027)}").starts_with("Ready to start")
+    expect papers("receive lee 1098 Rocket 2026").contains("received  Home     1098")
+    expect not papers("checklist lee 2027").contains("Wells")
   })
 }
 
