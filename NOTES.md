@@ -1,7 +1,7 @@
 # Notes
 
 ## Open questions
-None.
+- **Should `rename` refuse to join two accounts whose rows clash?** The ticket doesn't list that refusal, but we make it, because of rule 12: `event` or `switch` would have refused the row if staff had typed NEW. Joining them could drop papers from a checklist, or leave a bad row that stops every client's letters, and `undo` can't part them again. The alternative is to join them and leave the clash to staff, as for rows added by hand.
 
 ## Rules that must always hold
 1. A file is ready only when every expected paper is received or waived, and every required day is covered.
@@ -11,10 +11,12 @@ None.
 5. A client's request names everything that they still owe, and nothing of anyone else's.
 6. Nothing that staff have logged is lost, even in a crash or when two of them log at once.
 7. Each client who hasn't left and owes something either gets a letter or is listed under To check, never both, and is never ready.
-8. `event` never adds a clash to the log.
+8. Neither `event` nor `rename` ever adds a clash to the log.
 9. A switch never leaves a required day required of nobody, and no file is ready until each issuer's share is received or waived.
 10. No issuer is asked for a day, or a year, that a switch took from it.
 11. A switch changes nothing that other accounts expect, and nothing changes for a log that has none.
+12. After a rename, the log reads as if staff had typed NEW in the first place, and nothing is left under OLD unless it was only respelled.
+13. A rename changes all of the account's rows or none, and no row of another account or client.
 
 ## Other rules
 - Tax years are calendar years, and the command never looks at today's date.
@@ -36,5 +38,8 @@ None.
 - A paper for a year in which its account is closed is shown as "extra", and isn't requested. So is one from an issuer that a switch has left with no required day in that year. A statement is extra only in the year in which it starts.
 - A waiver without `--issuer` applies to every issuer. It covers only its own period, which counts for a year just as a paper's would, and `waive` refuses one that counts for no expected paper.
 - Logging an identical row again changes nothing. An undone row stays in the log, marked as undone. `undo` only refuses the row that adds a client, while they have others.
+- `rename` trims NEW, and keeps the spaces inside it. A tab or a line break inside it counts as a control character.
+- `rename` fills the empty cell of each paper that's under OLD by its issuer's name, even if it only respells OLD. That ends any doubt about the paper, as `assign` does. It asks about no other paper, but one that it leaves in doubt holds the letter.
+- `rename` refuses to join two accounts only if a row of one would clash with a row of the other: two events, or two switches that start and stop an issuer on one day or stop it twice. A clash that either account has already doesn't stop it.
 - `requests` only removes `ID.request.txt` where ID is a client's, or is on an undone row. So a client who's deleted or renamed by hand in log.csv leaves their old letter behind.
 - A change to rules.txt applies to past years too.
