@@ -101,6 +101,8 @@ pub fn Client.rows_in_doubt(self, items: [Item], year: periods.Year) -> List<Siz
 }
 
 pub fn Client.account(self, name: Name) -> read Account? {
+  from self
+
   @accounts.first_where(one => one.name.key == name.key)
 }
 

@@ -8,6 +8,7 @@ import ./days { Span }
 import ./feedback
 import ./filing
 import ./log { Log, refusal }
+import ./names { Name }
 import ./reports
 import ./rows { Numbered, Row }
 import ./rules { Rules }
@@ -131,6 +132,31 @@ pub fn assign(text: Str, client: Str, typed: Str, numbers: [Int]) -> Outcome {
   changed = rows.with_cells(text, blank, "account", account)
   assigned = rows_of(changed, client).filter(one => numbers.has(one.number))
   Outcome { text: changed, message: "Assigned to {account}:\n{reports.history(assigned)}" }
+}
+
+// Writes `to` as the account of each of the client's rows that's in the account `from`.
+pub fn rename(firm: Rules, text: Str, id: Str, from: Str, to: Str) -> Outcome {
+  all = rows.parse(text)
+  book = Log(firm, all)
+  client = book.client(id)
+
+  // A Name reads a tab or a line break as a space, but this cell is written as it was typed.
+  cell = unicode.trim(to)
+  if cell.is_empty() or cell.chars.any(c => c.is_unsafe_to_print()) {
+    fail refusal("the new name is blank, or has a control character")
+  }
+
+  account = account_named(client, from)
+  renamed = log.renamed_rows(firm, all, client.id, account.name, cell)
+  Outcome {
+    text: rows.with_cells(text, renamed.map(one => one.number), "account", cell),
+    message: "Renamed to {cell}:\n{reports.history(renamed)}",
+  }
+}
+
+fn account_named(client: Client, typed: Str) -> read Account {
+  if Name.of(typed) is some(name) and client.account(name) is some(account) { return account }
+  fail refusal("{client.id} has no account \"{typed}\"")
 }
 
 // It doesn't load the log, so that bad rows can be undone one at a time.

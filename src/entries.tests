@@ -75,6 +75,38 @@ test "assigning a paper fills its account's cell, and changes nothing else" (
   expect assigned.trim_end().ends_with(",Acme,2026,,x")
 }
 
+fn renames_acme(layout: Layout, to: Str) {
+  text = layout.text()
+  account = unicode.trim(to)
+  if account.is_empty() or account.chars.any(c => c.is_unsafe_to_print()) {
+    expect rename(sample_rules(), text, "lee", "acme", to) fails log.Refusal { .. }
+    return
+  }
+
+  renamed = rename(sample_rules(), text, "lee", "acme", to)
+  var all = rows.parse(text)
+  for edit one in all {
+    if one.row.entry is "arrival" | "Arrival" { one.row.account = account }
+  }
+
+  after = rows.parse(renamed.text)
+  expect after == all
+  expect renamed.text.trim_end().ends_with(",Acme,2026,,x")
+  expect renamed.message
+    == "Renamed to {account}:\n{reports.history(after.filter(one => one.row.account == account))}"
+}
+
+test "a rename writes its account's cells as they'll be read, and changes nothing else" (
+  layout: Layout,
+  to: Text,
+) {
+  renames_acme(layout, to)
+}
+
+test "so does one to a name that a spreadsheet would run or split" (layout: Layout) {
+  renames_acme(layout, each("=1+1", "'=1", "-x", "'", "\"a\", b", "a;=b", "007", " \u{a0}+1  2 "))
+}
+
 test "an undo marks one row, and changes nothing else" (layout: Layout, choice: u8) {
   text = layout.text()
   var all = rows.parse(text)

@@ -171,6 +171,19 @@ pub fn fact_in(firm: Rules, one: Numbered) -> (Name, Fact)? {
   (name_in("account", row.account), fact)
 }
 
+// Returns the rows of one of a client's accounts, each with `to` as its account.
+pub fn renamed_rows(firm: Rules, all: [Numbered], id: Str, from: Name, to: Str) -> List<Numbered> {
+  var found = List<Numbered>()
+  for one in all {
+    if one.row.is_undone() or clients.parse_id(one.row.client) != id { continue }
+    if fact_in(firm, one) is some((name, _)) and name.key == from.key {
+      found.push(one.with_account(to))
+    }
+  }
+
+  found
+}
+
 pub fn arrival_in(firm: Rules, row: Row) -> Arrival {
   Arrival {
     kind: kind_in(firm, row.what),

@@ -32,6 +32,7 @@ type Command =
   | waive(client: Text, kind: Text, account: Text, period: Text, Waive)  // do without a paper
   | history(client: Text)  // list what's logged for a client, by row
   | assign(client: Text, account: Text, rows: RowNumbers)  // name the account of logged papers
+  | rename(client: Text, old: Text, new: Text)  // rename an account, or join it to another
   | undo(client: Text, row: Int)  // take back a row that was logged by mistake
   | checklist(client: Text, year: Year)  // show all that's expected of one client
   | status(year: Year)  // list the files that are ready, and those that aren't
@@ -86,6 +87,8 @@ fn run(place: Path, command: Command) -> Text {
     :history(client) => reports.history(entries.rows_of(folder.log_text(place), client))
     :assign(client, account, numbers) =>
       folder.change_log(place, (_, text) => entries.assign(text, client, account, numbers))
+    :rename(client, from, to) =>
+      folder.change_log(place, (firm, text) => entries.rename(firm, text, client, from, to))
     :undo(client, row) => folder.change_log(place, (_, text) => entries.undo(text, client, row))
     :checklist(client, year) => {
       book = folder.read(place)

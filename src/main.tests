@@ -87,6 +87,7 @@ table Writer | arguments: Str {
   event      | "event lee left-job Acme 2026-05-01"
   switch     | "switch lee W-2 Acme Acme ADP 2026-06-01"
   assign     | "assign lee Globex 3"
+  rename     | "rename lee Acme Initech"
   undo       | "undo lee 3"
   letters    | "requests 2026"
 }
@@ -1202,6 +1203,171 @@ test "when an issuer changes with no switch, both are expected until they're wai
     _ = papers("waive lee bank-statement Savings 2026-07.. -i Oak -r merged")
     _ = papers("waive lee bank-statement Savings 2026-01..2026-06 -i Ash -r merged")
     expect papers("status {each(2026, 2027)}").starts_with("Ready to start")
+  })
+}
+
+// Runs the scene in a folder that has the rules of the ticket on renaming, the client al, and then
+// these rows.
+fn with_als_rows(lines: Str, scene: fn()) {
+  firm = """
+    firm Your accountants
+    paper W-2 yearly Form W-2 (wages)
+    paper 1098 yearly Form 1098 (mortgage interest)
+    paper property-tax yearly Property tax bill
+    paper insurance yearly Insurance bill
+    paper bank-statement day-for-day Bank statements
+    event opened opens
+    event closed closes
+    rule 1098 implies property-tax
+    """
+
+  text = "{header}al,client,Al Ames,,,,\n{lines}"
+  scenarios.run(main, autostart: false, files: [("rules.txt", firm), ("log.csv", text)], scene)
+}
+
+const misspelled = """
+  bo,client,Bo Bell,,,,
+  al,arrival,1098,12 Elm St,Wells,2025,
+  al,arrival,property-tax,12 Elm St,County,2025,
+  al,arrival,1098,12 Elm Street,Wells,2026,
+  bo,arrival,1098,12 Elm Street,Wells,2026,
+  al,undone arrival,insurance,12 Elm Street,Geico,2026,
+  al,waiver,property-tax,12 ELM STREET,,2026,paid by the lender
+
+  """
+
+test "a misspelled account is joined to the one that was meant" with scenarios {
+  with_als_rows(misspelled, () => {
+    expect papers("rename al '12 elm street' '12 Elm St'") == """
+      Renamed to 12 Elm St:
+        ROW  ENTRY    WHAT          ACCOUNT    ISSUER  PERIOD  NOTE
+        6    arrival  1098          12 Elm St  Wells   2026
+        9    waiver   property-tax  12 Elm St          2026    paid by the lender
+
+      """
+
+    expect papers("history al").lines() == [
+      "  ROW  ENTRY           WHAT          ACCOUNT        ISSUER  PERIOD  NOTE",
+      "  2    client          Al Ames",
+      "  4    arrival         1098          12 Elm St      Wells   2025",
+      "  5    arrival         property-tax  12 Elm St      County  2025",
+      "  6    arrival         1098          12 Elm St      Wells   2026",
+      "  8    undone arrival  insurance     12 Elm Street  Geico   2026",
+      "  9    waiver          property-tax  12 Elm St              2026    paid by the lender",
+    ]
+
+    expect papers("history bo").contains("12 Elm Street")
+    expect papers("status 2026")
+      == "Ready to start (1):\n  al  Al Ames\nWaiting (1):\n  bo  Bo Bell  1 item\n"
+  })
+}
+
+test "whatever fails, all of an account's rows are renamed or none is" with scenarios {
+  with_als_rows(misspelled, () => check_all_or_nothing("rename al '12 Elm Street' '12 Elm St'"))
+}
+
+test "two accounts that are joined are shown as their first row spells it" with scenarios {
+  (from, to, heading) = each(
+    ("12 Elm Street", "12 ELM ST", "12 Elm St"),
+    ("12 Elm St", "12 ELM STREET", "12 ELM STREET"),
+  )
+  with_als_rows(misspelled, () => {
+    expect papers("rename al '{from}' '{to}'").starts_with("Renamed to {to}:\n")
+    _ = papers("requests 2027")
+    expect read_file("requests/2027/al.request.txt") is some(letter)
+      and letter.contains("\n\n{heading}\n")
+      and letter.count("\n\n12 ") == 1
+  })
+}
+
+test "a rename takes the papers that are under their issuer's name, and renames no issuer"
+    with scenarios {
+  logged = """
+    al,arrival,bank-statement,,Chase,2025,
+    al,arrival,1098,Home,Chase,2025,
+    al,switch,bank-statement,chase,Ally,2026-04-01,Chase
+    al,event,closed,Chase,,2026-08-31,
+
+    """
+
+  with_als_rows(logged, () => {
+    expect papers("rename al Chase ' Joint checking '") == """
+      Renamed to Joint checking:
+        ROW  ENTRY    WHAT            ACCOUNT         ISSUER  PERIOD      NOTE
+        3    arrival  bank-statement  Joint checking  Chase   2025
+        5    switch   bank-statement  Joint checking  Ally    2026-04-01  Chase
+        6    event    closed          Joint checking          2026-08-31
+
+      """
+
+    expect papers("receive al bank-statement Chase 2026-Q1") == """
+      Logged in row 7.
+      For 2026:
+        STATUS    ACCOUNT         PAPER           ISSUER  NOTE
+        received  Joint checking  bank-statement  Chase
+        MISSING   Joint checking  bank-statement  Ally    April 1 to August 31, 2026
+
+      """
+  })
+}
+
+test "a rename needs one of the client's accounts and a name, which may only respell it"
+    with scenarios {
+  logged = """
+    bo,client,Bo Bell,,,,
+    al,arrival,W-2,acme  corp,Acme,2025,
+    al,undone arrival,insurance,Oak St,Geico,2025,
+    bo,arrival,insurance,Oak St,Geico,2025,
+    al,departure,,Acme Corp,,2030,
+
+    """
+
+  with_als_rows(logged, () => {
+    expect refusal("rename cy 'Acme Corp' Acme") == "no client has the id \"cy\""
+    for from in ["Oak St", "Acme", ""] {
+      expect refusal("rename AL '{from}' '14 Oak St'") == "al has no account \"{from}\""
+    }
+
+    for to in ["", " ", "\u{a0}", "a\tb", "a\nb", "a\u{1b}[2J"] {
+      expect refusal("rename al 'Acme Corp' '{to}'")
+        == "the new name is blank, or has a control character"
+    }
+
+    for _ in 0..2 {
+      expect papers("rename al 'Acme Corp' 'Acme Corp'") == """
+        Renamed to Acme Corp:
+          ROW  ENTRY    WHAT  ACCOUNT    ISSUER  PERIOD  NOTE
+          4    arrival  W-2   Acme Corp  Acme    2025
+
+        """
+    }
+  })
+}
+
+test "a log with a bad row isn't renamed, whoever's row it is" with scenarios {
+  with_als_rows("{misspelled}bo,arrival,W-2,,Acme,Mar-26,\n", () => {
+    expect refusal("rename al '12 Elm Street' Home").starts_with("log.csv, row 10: ")
+  })
+}
+
+test "a rename ends the doubt about a paper that it joins to the account that lacked it"
+    with scenarios {
+  logged = """
+    al,arrival,W-2,Job,Acme,2025,
+    al,arrival,W-2,,Acme,2026,
+    al,arrival,insurance,Car,Geico,2025,
+
+    """
+
+  with_als_rows(logged, () => {
+    expect papers("checklist al 2026").starts_with("Al Ames (al), 2026: to check, row 4\n")
+    if each(true, false) {
+      _ = papers("rename al Acme Job")
+    } else {
+      _ = papers("rename al Job Acme")
+    }
+
+    expect papers("checklist al 2026").starts_with("Al Ames (al), 2026: waiting for 1 item\n")
   })
 }
 

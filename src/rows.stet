@@ -21,6 +21,10 @@ pub fn Row.is_undone(self) -> Bool { @entry.cut(' ').0.equals_no_case_ascii(undo
 // Rows are numbered as in a spreadsheet, where the header is row 1.
 pub data Numbered { number: Size, row: Row }
 
+pub fn Numbered.with_account(self, account: Str) -> Numbered {
+  Numbered { number: @number, row: Row { ..@row, account } }
+}
+
 // Returns "row 4" or "rows 4, 6".
 pub fn describe(numbers: [Size]) -> Text {
   noun = if numbers.size == 1 { "row" } else { "rows" }

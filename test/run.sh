@@ -23,3 +23,4 @@ expect_text rules.txt 'paper W-2'
 
 expect_exit 0 "$PROGRAM" --help
 expect_text out usage
+expect_text out 'rename an account'
