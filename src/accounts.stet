@@ -70,6 +70,17 @@ pub fn Account.add(edit self, take fact: Fact) {
   }
 }
 
+// Returns this account as it would be with the other's rows too, which it lists after its own.
+pub fn Account.joined_with(self, other: Account) -> Account {
+  Account {
+    name: @name,
+    arrivals: @arrivals + other.arrivals,
+    events: @events + other.events,
+    waivers: @waivers + other.waivers,
+    switches: @switches + other.switches,
+  }
+}
+
 pub fn Account.row_count(self) -> Int {
   @arrivals.size + @events.size + @waivers.size + @switches.size
 }

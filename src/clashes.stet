@@ -49,6 +49,20 @@ pub fn first_with(account: Account, event: Event) -> Event? {
     .min_by(other => other.row)
 }
 
+// Returns an event of each account, if the two would clash once the accounts were joined.
+pub fn first_between(moved: Account, target: Account) -> (Event, Event)? {
+  joined = target.joined_with(moved)
+  for event in moved.events {
+    for other in target.events {
+      if overrides(joined, other, event) or overrides(joined, event, other) {
+        return (event, other)
+      }
+    }
+  }
+
+  none
+}
+
 // What's wrong, and what to do, when a closing clashes with an event that has this effect.
 table advice(effect: Effect) -> Str {
   :closes => "close when it's already closed, so log the reopening first or undo that row"

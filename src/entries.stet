@@ -80,12 +80,15 @@ fn check_switch(client: Client, account: Account, switch: Switch) {
     fail refusal("{name} has had no {kind.name} from {from.text}. Its issuers are: {listed}")
   }
 
-  if switches.first_double_stop(account, switch) is some(other) {
-    fail refusal(
-      "that clashes with row {other.row}, switch on {Date.from_day_number(other.day)}. "
-        + "{from.text} would stop twice, so log the switch back first or undo that row"
-    )
-  }
+  check_double_stop(account, account.switches, switch)
+}
+
+fn check_double_stop(account: Account, others: [Switch], switch: Switch) {
+  other = switches.first_double_stop(account, others, switch) else return
+  fail refusal(
+    "that clashes with row {other.row}, switch on {Date.from_day_number(other.day)}. "
+      + "{switch.from.text} would stop twice, so log the switch back first or undo that row"
+  )
 }
 
 // Cells are trimmed when they're read, so this makes the row that's checked the one that's read
@@ -147,6 +150,11 @@ pub fn rename(firm: Rules, text: Str, id: Str, from: Str, to: Str) -> Outcome {
   }
 
   account = account_named(client, from)
+  if client.account(log.name_in("new name", cell)) is some(target)
+      and target.name.key != account.name.key {
+    check_join(account, target)
+  }
+
   renamed = log.renamed_rows(firm, all, client.id, account.name, cell)
   Outcome {
     text: rows.with_cells(text, renamed.map(one => one.number), "account", cell),
@@ -157,6 +165,28 @@ pub fn rename(firm: Rules, text: Str, id: Str, from: Str, to: Str) -> Outcome {
 fn account_named(client: Client, typed: Str) -> read Account {
   if Name.of(typed) is some(name) and client.account(name) is some(account) { return account }
   fail refusal("{client.id} has no account \"{typed}\"")
+}
+
+// Refuses to join two accounts if a row of one would clash with a row of the other. Neither could
+// have been logged under one name, and no command can part them afterward.
+fn check_join(moved: Account, target: Account) {
+  if clashes.first_between(moved, target) is some((event, other)) {
+    fail cannot_move(event.row, target, clashes.describe(target, event, other))
+  }
+
+  joined = target.joined_with(moved)
+  for switch in moved.switches {
+    {
+      log.check_same_day(target, switch)
+      check_double_stop(joined, target.switches, switch)
+    } catch e {
+      fail cannot_move(switch.row, target, e.message)
+    }
+  }
+}
+
+fn cannot_move(row: Size, target: Account, reason: Str) -> log.Refusal {
+  refusal("row {row} can't move to {target.name.text}: {reason}")
 }
 
 // It doesn't load the log, so that bad rows can be undone one at a time.

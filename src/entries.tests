@@ -301,3 +301,36 @@ test "a switch is refused exactly when the model says, whatever the order of its
     logged[rows.last_number(text)] = step
   }
 }
+
+test "a join is refused exactly when it makes a new clash, and is otherwise as if it were typed" (
+  steps: List<(Bool, model.Step)>,
+) {
+  set_time_limit(120s)
+  firm = rules.parse(model.firm)
+  var text = "{rows.empty_file()}ann,client,ANN,,,,\n", as_if_typed = copy text
+  var moved = Map<Int, model.Step>(), staying = Map<Int, model.Step>()
+  for (is_slip, drawn) in steps {
+    step = drawn.about(:rent)
+    row = home_row(step) else continue
+    edit logged = if is_slip { moved } else { staying }
+    if step is :switch(switch) and model.why_bad(logged, switch) is not none { continue }
+    text = rows.with_row(text, Row { ..row, account: if is_slip { "hom" } else { "home" } })
+    as_if_typed = rows.with_row(as_if_typed, row)
+    logged[rows.last_number(text)] = step
+
+    // Each length of the log is tried, since a long one nearly always has a clash.
+    renamed = rename(firm, text, "ann", "hom", "home") catch log.Refusal(e) {
+      expect if moved.is_empty() {
+        e.message == "ann has no account \"hom\""
+      } else {
+        e.message.contains("can't move to home") and model.join_makes_clash(moved, staying)
+      }
+
+      continue
+    }
+
+    expect not moved.is_empty() and not model.join_makes_clash(moved, staying)
+    expect renamed.text == as_if_typed
+    _ = Log(firm, rows.parse(renamed.text))
+  }
+}

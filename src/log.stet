@@ -127,7 +127,7 @@ pub fn Log.add(edit self, added: Numbered) {
   }
 }
 
-fn check_same_day(account: Account, switch: Switch) {
+pub fn check_same_day(account: Account, switch: Switch) {
   other = switches.first_same_day_clash(account, switch) else return
   issuer = if other.starts(switch.kind, switch.from) { switch.from } else { switch.to }
   fail refusal(

@@ -1371,6 +1371,72 @@ test "a rename ends the doubt about a paper that it joins to the account that la
   })
 }
 
+test "two accounts aren't joined while their events would clash" with scenarios {
+  logged = """
+    al,arrival,W-2,Acme,Acme,2023,
+    al,event,closed,Acme,,2024-08-31,
+    al,arrival,W-2,Acme Corp,Acme,2025,
+    al,event,closed,Acme Corp,,2026-08-31,
+
+    """
+
+  with_als_rows(logged, () => {
+    expect refusal("rename al 'Acme Corp' acme")
+      == "row 6 can't move to Acme: that clashes with row 4, closed on 2024-08-31. Acme would "
+        + "close when it's already closed, so log the reopening first or undo that row"
+    expect refusal("rename al Acme 'Acme Corp'")
+      .starts_with("row 4 can't move to Acme Corp: that clashes with row 6,")
+
+    _ = papers(
+      each("event al opened Acme 2025-01-01", "event al opened 'Acme Corp' 2025-01-01", "undo al 4")
+    )
+    _ = papers("rename al 'Acme Corp' Acme")
+    expect papers("checklist al 2026").contains("MISSING  Acme     W-2")
+  })
+}
+
+test "nor while their switches would" with scenarios {
+  logged = """
+    al,switch,1098,Home,Rocket,2026-05-10,Wells
+    al,switch,1098,House,Chase,2026-05-10,Rocket
+    al,switch,1098,Hom,Chase,2026-08-01,Wells
+
+    """
+
+  with_als_rows(logged, () => {
+    expect refusal("rename al House Home")
+      == "row 4 can't move to Home: that clashes with row 3. "
+        + "Rocket would both start and stop on one day"
+    expect refusal("rename al Hom Home")
+      == "row 5 can't move to Home: that clashes with row 3, switch on 2026-05-10. "
+        + "Wells would stop twice, so log the switch back first or undo that row"
+
+    _ = papers("switch al 1098 Home Rocket Wells 2026-07-01")
+    _ = papers("rename al Hom Home")
+  })
+}
+
+test "a clash that an account has already doesn't stop a rename" with scenarios {
+  logged = """
+    al,event,closed,Home,,2027-01-31,
+    al,event,closed,Home,,2028-01-31,
+    al,switch,1098,Home,Rocket,2026-05-10,Wells
+    al,switch,1098,Home,Chase,2026-08-01,Wells
+    al,event,opened,House,,2020-01-01,
+
+    """
+
+  with_als_rows(logged, () => {
+    _ = papers("rename al {each("Home HOME", "Home Flat", "Home House", "House Home")}")
+  })
+}
+
+test "a rename and an event at once never leave a clash" with scenarios {
+  with_als_rows("al,event,closed,Home,,2024-01-31,\nal,event,opened,House,,2020-01-01,\n", () => {
+    check_concurrent("rename al Home House", "event al closed House 2026-01-31")
+  })
+}
+
 // These follow README.md's advice.
 
 test "a paper that went to its usual account too soon is moved by logging it again" with scenarios {

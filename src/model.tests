@@ -542,6 +542,41 @@ pub fn new_clash(events: Map<Int, (Change, When)>, event: (Change, When)) -> Int
   (try clashes(after).first_where(pair => not before.has(pair))).0
 }
 
+// Returns the rows of each two of an account's events or switches that clash, with the lower first.
+fn clashing_rows(logged: Map<Int, Step>) -> List<(Int, Int)> {
+  var events = Map<Int, (Change, When)>(), found = List<(Int, Int)>()
+  for row, step in logged {
+    if step is :event(change, when) { events[row] = (change, when) }
+    :switch(one) = step else continue
+    all = switches_of(logged.values(), one.paper)
+    for other_row, other_step in logged {
+      :switch(other) = other_step else continue
+      if other.paper != one.paper { continue }
+      between = Period { a: other.when, b: one.when }
+      is_clash = if other.when == one.when {
+        other.to == one.from
+      } else {
+        other.from == one.from
+          and not all.any(
+            back => back.to == one.from and between.first() < back.when.date() < between.last()
+          )
+      }
+
+      if is_clash { found.push((min(row, other_row), max(row, other_row))) }
+    }
+  }
+
+  found + clashes(events)
+}
+
+// Whether the steps of two accounts would have a clash as one account that neither has by itself.
+pub fn join_makes_clash(a: Map<Int, Step>, b: Map<Int, Step>) -> Bool {
+  var joined = copy a
+  for row, step in b { joined[row] = step }
+  before = clashing_rows(a) + clashing_rows(b)
+  clashing_rows(joined).any(pair => not before.has(pair))
+}
+
 // Returns part of the message for a switch that's bad even if it's added by hand. `logged` has the
 // account's earlier steps, by row.
 pub fn why_bad(logged: Map<Int, Step>, switch: Switch) -> Text? {

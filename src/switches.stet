@@ -185,11 +185,9 @@ fn is_double_stop(account: Account, a: Switch, b: Switch) -> Bool {
     )
 }
 
-// Returns the lowest in row of the switches that would stop this one's old issuer a second time.
-pub fn first_double_stop(account: Account, switch: Switch) -> Switch? {
-  account.switches
-    .filter(other => is_double_stop(account, other, switch))
-    .min_by(other => other.row)
+// Returns the lowest in row of `others` that would stop this switch's old issuer a second time.
+pub fn first_double_stop(account: Account, others: [Switch], switch: Switch) -> Switch? {
+  others.filter(other => is_double_stop(account, other, switch)).min_by(other => other.row)
 }
 
 // Returns each issuer that the account's papers and other switches name for this switch's kind.
