@@ -11,6 +11,7 @@ pub type Action =
   | add_by_hand(Paper, Period)
   | end_client(Who, TestYear)
   | undo(Who, rows_back: u8)
+  | rename(from: Place, to: Place)
   | review(TestYear)
 
 type Entered = step(Place, Step) | departure(Who, TestYear)
@@ -19,6 +20,7 @@ type Entered = step(Place, Step) | departure(Who, TestYear)
 data Row {
   entered: Entered,
   spelling: Spelling,
+  renamed_as: Spelling? = none,  // How the latest rename spelled its account.
   is_undone: Bool = false,
   is_unassigned: Bool = false,
 }
@@ -86,9 +88,8 @@ fn Season.new_clash(self, entered: Entered) -> Int? {
   model.new_clash(events, (change, when))
 }
 
-// Returns part of the message that this entry has to be refused with, if it's a switch.
-fn Season.why_refused(self, entered: Entered) -> Text? {
-  :step(place, :switch(switch)) = entered else return none
+// Returns the account's steps that aren't undone, by row.
+fn Season.steps_of(self, place: Place) -> Map<Int, Step> {
   var logged = Map<Int, Step>()
   for at, row in @rows {
     if not row.is_undone and row.entered is :step(home, step) and home == place {
@@ -96,7 +97,13 @@ fn Season.why_refused(self, entered: Entered) -> Text? {
     }
   }
 
-  model.why_refused(logged, switch)
+  logged
+}
+
+// Returns part of the message that this entry has to be refused with, if it's a switch.
+fn Season.why_refused(self, entered: Entered) -> Text? {
+  :step(place, :switch(switch)) = entered else return none
+  model.why_refused(@steps_of(place), switch)
 }
 
 // Runs a command that has to be accepted unless the model refuses it, once staff have said whose
@@ -149,6 +156,11 @@ fn Row.logs(self, entered: Entered) -> Bool {
   not @is_undone and plain_command(@entered) == plain_command(entered)
 }
 
+// Whether all of the row's names are in the case that this spelling gives them.
+fn Row.has_case_of(self, spelling: Spelling) -> Bool {
+  [@spelling, @renamed_as else @spelling].all(one => (one is :upper) == (spelling is :upper))
+}
+
 fn plain_command(entered: Entered) -> Text {
   match entered {
     :step(place, step) => command_for(place, step, :lower)
@@ -181,8 +193,7 @@ fn Season.act(edit self, action: Action, spelling: Spelling) {
     :log(place, step) => {
       arguments = command_for(place, step, spelling)
       row = Row { entered: :step(place, step), spelling }
-      is_repeat =
-        @rows.any(one => one.logs(row.entered) and (one.spelling is :upper) == (spelling is :upper))
+      is_repeat = @rows.any(one => one.logs(row.entered) and one.has_case_of(spelling))
       if step is :waiver(paper, issuer, term)
           and not is_repeat
           and not books.accepts_waiver(place, paper, issuer, term) {
@@ -224,6 +235,8 @@ fn Season.act(edit self, action: Action, spelling: Spelling) {
     :undo(who, rows_back) => if not @rows.is_empty() {
       @undo(who, @rows.size - 1 - rows_back % @rows.size)
     }
+    // Bo has only one account, so a rename to or from it is a respelling.
+    :rename(from, to) => @rename(from, if to.who == from.who { to } else { from }, spelling)
     :review(year) => review(books, year)
   }
 }
@@ -242,6 +255,42 @@ fn Season.undo(edit self, who: Who, at: Int) {
 
   expect papers(arguments).starts_with("Undid this row") == not @rows[at].is_undone
   @rows[at].is_undone = true
+}
+
+fn Season.rename(edit self, from: Place, to: Place, spelling: Spelling) {
+  arguments = "rename {from.who.name} {from.account} {quoted(to.account, spelling)}"
+  moved = @steps_of(from)
+  if moved.is_empty() {
+    expect refusal(arguments) == "{from.who.name} has no account \"{from.account}\""
+    return
+  }
+
+  if from != to and model.join_makes_clash(moved, @steps_of(to)) {
+    expect refusal(arguments).contains("that clashes with row")
+    return
+  }
+
+  name = copy spelling.write(to.account).trim()
+  before = read_file("log.csv") else panic("there's a log")
+  printed = papers(arguments).lines().map(line => copy line)
+  expect printed[0] == "Renamed to {name}:"
+  expect printed[2..].map(line => copy line.trim().cut(' ').0) == moved.keys().map(row => "{row}")
+
+  var expected = ""
+  for at, line in before.lines() {
+    var cells = line.split(',').list()
+    if moved.has(at + 1) { cells[3] = name }
+    expected.add("{cells.join(",")}\n")
+  }
+
+  expect read_file("log.csv") == expected
+  for row, step in moved {
+    @rows[row - first_row] = Row {
+      entered: :step(to, step),
+      spelling: @rows[row - first_row].spelling,
+      renamed_as: spelling,
+    }
+  }
 }
 
 fn review(books: Books, year: TestYear) {
