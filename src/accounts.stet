@@ -72,6 +72,8 @@ pub fn Account.add(edit self, take fact: Fact) {
 
 // Returns this account as it would be with the other's rows too, which it lists after its own.
 pub fn Account.joined_with(self, other: Account) -> Account {
+  claim every fact: Fact { result.has(fact) == (@has(fact) or other.has(fact)) }
+
   Account {
     name: @name,
     arrivals: @arrivals + other.arrivals,

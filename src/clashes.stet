@@ -51,8 +51,46 @@ pub fn first_with(account: Account, event: Event) -> Event? {
 
 // Returns an event of each account, if the two would clash once the accounts were joined.
 pub fn first_between(moved: Account, target: Account) -> (Event, Event)? {
+  spec both = target.joined_with(moved)
+
+  // Two accounts that pass have no clash together that neither had by itself.
+  claim if result is none {
+    every closing: Event {
+      every other: Event {
+        if has_clash(both, closing, other) {
+          has_clash(moved, closing, other) or has_clash(target, closing, other)
+        }
+      }
+    }
+  }
+
+  claim if result is some((event, other)) {
+    moved.events.has(event)
+      and target.events.has(other)
+      and (is_clash(both, event, other) or is_clash(both, other, event))
+  }
+
   joined = target.joined_with(moved)
-  for event in moved.events {
+  prove every one: Event {
+    joined.events.has(one) == (moved.events.has(one) or target.events.has(one))
+  }
+
+  // More events can only end a closing sooner.
+  prove every closing: Event {
+    every other: Event {
+      if is_clash(joined, closing, other) {
+        is_clash(moved, closing, other) and is_clash(target, closing, other)
+      }
+    }
+  }
+
+  for at, event in moved.events {
+    invariant every done in moved.events[..at] {
+      every other in target.events {
+        not is_clash(joined, other, done) and not is_clash(joined, done, other)
+      }
+    }
+
     for other in target.events {
       if overrides(joined, other, event) or overrides(joined, event, other) {
         return (event, other)

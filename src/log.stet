@@ -171,8 +171,24 @@ pub fn fact_in(firm: Rules, one: Numbered) -> (Name, Fact)? {
   (name_in("account", row.account), fact)
 }
 
+// Whether the log has this row's fact under the client's account whose name has this key.
+spec fn is_under(firm: Rules, one: Numbered, id: Text, key: Text) -> Bool {
+  not one.row.is_undone() and any fact: Fact { says(firm, one, :fact(id, key, fact)) }
+}
+
 // Returns the rows of one of a client's accounts, each with `to` as its account.
-pub fn renamed_rows(firm: Rules, all: [Numbered], id: Str, from: Name, to: Str) -> List<Numbered> {
+pub fn renamed_rows(firm: Rules, all: [Numbered], id: Text, from: Name, to: Str) -> List<Numbered> {
+  // It has every row of the account, and none of another account or client, or that's undone.
+  claim if succeeds {
+    every row: Numbered {
+      result.has(row) == any one in all {
+        is_under(firm, one, id, from.key)
+          and row.number == one.number
+          and row.row == Row { ..one.row, account: to }
+      }
+    }
+  }
+
   var found = List<Numbered>()
   for one in all {
     if one.row.is_undone() or clients.parse_id(one.row.client) != id { continue }
@@ -182,6 +198,22 @@ pub fn renamed_rows(firm: Rules, all: [Numbered], id: Str, from: Name, to: Str) 
   }
 
   found
+}
+
+// A renamed row says just what it did, and only of the new account. A paper then counts as
+// assigned.
+pub proof fn a_renamed_row_keeps_its_fact(firm: Rules, one: Numbered, to: Str) {
+  require not to.is_empty()
+
+  claim if Name.of(to) is some(name) and fact_in(firm, one) returns some((_, fact)) {
+    fact_in(firm, one.with_account(to)) returns some((new_name, new_fact))
+      and new_name == name
+      and if fact is :arrival(paper) {
+        new_fact == :arrival(Arrival { ..paper, unassigned_row: none })
+      } else {
+        new_fact == fact
+      }
+  }
 }
 
 pub fn arrival_in(firm: Rules, row: Row) -> Arrival {
