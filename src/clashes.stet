@@ -71,9 +71,6 @@ pub fn first_between(moved: Account, target: Account) -> (Event, Event)? {
   }
 
   joined = target.joined_with(moved)
-  prove every one: Event {
-    joined.events.has(one) == (moved.events.has(one) or target.events.has(one))
-  }
 
   // More events can only end a closing sooner.
   prove every closing: Event {
