@@ -61,3 +61,16 @@ for name in os.listdir("requests/2027"):
     with open(f"requests/2027/{name}") as letter:
         text = letter.read()
     assert "from Rocket" in text and "from Chase" not in text
+
+# Several staff rename at once, and each takes all of one client's statements and nobody else's.
+staff = [
+    subprocess.Popen([PROGRAM, "rename", client, "bank", "Joint checking"], stdout=subprocess.DEVNULL)
+    for client in ["c0", "c2", "c4", "c6"]
+]
+assert [run.wait() for run in staff] == [0, 0, 0, 0]
+with open("log.csv") as log:
+    assert log.read().count(",bank-statement,Joint checking,Bank,") == 4 * 60
+papers("requests", "2027")
+for client, heading in [("c0", "Joint checking"), ("c1", "Bank")]:
+    with open(f"requests/2027/{client}.request.txt") as letter:
+        assert f"\n{heading}\n  - Bank statements from Bank" in letter.read()
