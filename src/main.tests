@@ -1478,3 +1478,35 @@ test "a closing ends every paper under its name, but not one that's assigned els
     expect papers("checklist lee 2026").contains("MISSING  Home     1098")
   })
 }
+
+test "a slip is mended as README.md shows" with scenarios {
+  with_log("", () => {
+    _ = papers("receive lee 1098 Wells 2025 --account '12 Elm St'")
+    _ = papers("receive lee 1098 Wells 2026 --account '12 Elm Street'")
+    expect papers("rename lee '12 Elm Street' '12 Elm St'") == """
+      Renamed to 12 Elm St:
+        ROW  ENTRY    WHAT  ACCOUNT    ISSUER  PERIOD  NOTE
+        4    arrival  1098  12 Elm St  Wells   2026
+
+      """
+
+    expect papers("checklist lee 2026").contains("received  12 Elm St  1098")
+  })
+}
+
+test "two accounts under one name are parted by renaming it, and logging the smaller again"
+    with scenarios {
+  logged = """
+    lee,arrival,1098,Chase,Chase,2024,
+    lee,arrival,1098,Chase,Chase,2025,
+    lee,event,closed-account,Chase,,2025-06-30,
+
+    """
+
+  with_log(logged, () => {
+    _ = papers("rename lee Chase Home")
+    _ = papers("undo lee 5")
+    _ = papers("event lee closed-account Chase 2025-06-30")
+    expect papers("checklist lee 2026").contains("MISSING  Home     1098")
+  })
+}
