@@ -1437,6 +1437,80 @@ test "a rename and an event at once never leave a clash" with scenarios {
   })
 }
 
+// Runs the scene in a folder whose rules imply nothing, with the client al and then these rows.
+fn with_plain_rules(lines: Str, scene: fn()) {
+  firm = """
+    firm Your accountants
+    paper W-2 yearly Form W-2 (wages)
+    paper 1098 yearly Form 1098 (mortgage interest)
+    paper bank-statement day-for-day Bank statements
+    event new-job opens W-2
+    event closed closes
+    """
+
+  text = "{header}al,client,Al Ames,,,,\n{lines}"
+  scenarios.run(main, autostart: false, files: [("rules.txt", firm), ("log.csv", text)], scene)
+}
+
+const closed_in_march = """
+  al,arrival,bank-statement,Checking,Chase,2025..2026-03,
+  al,event,closed,Checking,,2026-03-31,
+
+  """
+
+test "a statement goes unasked only to an account that needs one of its days" with scenarios {
+  with_plain_rules(closed_in_march, () => {
+    expect refusal("receive al bank-statement Chase {each("2026-09", "2026-04-01", "2027-01")}")
+      == `which account is this bank-statement for? Add --account "Checking" or --account "Chase"`
+
+    _ = papers("receive al bank-statement Chase 2026-03-31..2026-09")
+    expect last_row() == "al,arrival,bank-statement,Checking,Chase,2026-03-31..2026-09,"
+  })
+}
+
+test "and needs it from that issuer" with scenarios {
+  switched = """
+    al,arrival,bank-statement,Checking,Chase,2025,
+    al,switch,bank-statement,Checking,Ally,2026-07-01,Chase
+
+    """
+
+  with_plain_rules(switched, () => {
+    (issuer, period) = each(("Chase", "2026-07"), ("Ally", "2026-06"))
+    expect refusal("receive al bank-statement {issuer} {period}").starts_with("which account")
+    expect refusal("waive al bank-statement Checking {period} -i {issuer} -r none")
+      .starts_with("no such paper")
+    _ = papers("waive al bank-statement Checking {period} -r none")
+  })
+}
+
+test "a waiver of days that aren't required is refused" with scenarios {
+  with_plain_rules(closed_in_march, () => {
+    period = each("2026-09", "2026-04..")
+    expect refusal("waive al bank-statement Checking {period} --reason 'no activity'")
+      == "no such paper is expected then. See `papers checklist al 2026`"
+
+    _ = papers("waive al bank-statement Checking 2026-03-31.. --reason 'no activity'")
+  })
+}
+
+test "a statement from after a closing is extra, even in the closing's year" with scenarios {
+  with_plain_rules(closed_in_march, () => {
+    expect papers("receive al bank-statement Chase 2026-09 --account Checking") == """
+      Logged in row 5.
+      For 2026:
+        STATUS    ACCOUNT   PAPER           ISSUER  NOTE
+        received  Checking  bank-statement  Chase
+        extra     Checking  bank-statement  Chase   the account is closed
+
+      """
+
+    _ = papers("receive al bank-statement Chase 2026-12..2027-01 --account Checking")
+    expect papers("checklist al 2026").count("extra") == 2
+    expect papers("checklist al 2027") == "Al Ames (al), 2027: nothing is expected\n"
+  })
+}
+
 // These follow README.md's advice.
 
 test "a paper that went to its usual account too soon is moved by logging it again" with scenarios {
