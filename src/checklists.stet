@@ -123,6 +123,10 @@ fn status_of(account: Account, paper: Expected, year: Span) -> Status {
   }
 }
 
+pub spec fn needs_a_day_of(paper: Expected, period: Span) -> Bool {
+  any day: Int { covers(paper.needed, day) and period.has(day) }
+}
+
 // Whether a paper or a waiver for `period` is of any use for this year's `paper`.
 pub fn is_good_for(period: Span, paper: Expected, year: Span) -> Bool {
   claim result

@@ -58,7 +58,11 @@ fn waives_anything(waiver: Waiver, account: Account, firm: Rules) -> Bool {
   claim result == any year: Year {
     any paper in expectations.expected(account, firm.implications, periods.days_of(year)) {
       checklists.is_waiver_of(waiver, paper)
-        and checklists.is_good_for(waiver.period, paper, periods.days_of(year))
+        and if waiver.kind.cadence is :day_for_day {
+          checklists.needs_a_day_of(paper, waiver.period)
+        } else {
+          checklists.is_good_for(waiver.period, paper, periods.days_of(year))
+        }
     }
   }
 

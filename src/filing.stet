@@ -27,6 +27,17 @@ pub fn account_for(client: Client, firm: Rules, arrival: Arrival) -> Name {
     }
   }
 
+  // A statement is never guessed into an account that needs none of its days from that issuer.
+  claim if succeeds and arrival.kind.cadence is :day_for_day {
+    result == arrival.issuer or any account in client.accounts {
+      account.name == result and any year: Year {
+        any paper in expectations.expected(account, firm.implications, days_of(year)) {
+          is_arrival_of(arrival, paper) and checklists.needs_a_day_of(paper, arrival.period)
+        }
+      }
+    }
+  }
+
   // Staff are only asked if there's a doubt: an account under another name has had the paper or
   // expects it, but not both, or it isn't the only candidate.
   claim if fails {

@@ -265,18 +265,35 @@ fn checklist(steps: [Step], year: Int) -> List<Wanted> {
   found
 }
 
-// Returns the kind and the issuer of each of the year's papers that a switch leaves unexpected.
-fn switched_out(steps: [Step], year: Int) -> List<Text> {
+// Whether the account is closed on each of these days.
+fn is_closed_on(steps: [Step], days: [Date]) -> Bool {
+  var events = Map<Int, (Change, When)>()
+  for at, step in steps {
+    if step is :event(change, when) { events[at] = (change, when) }
+  }
+
+  days.all(day => not closings_in_force(events, day).is_empty())
+}
+
+// Returns the kind and the issuer of each of the year's papers that's extra, and the reason.
+fn extra_papers(steps: [Step], year: Int) -> List<Text> {
   wanted = checklist(steps, year)
+  is_closed = is_closed_on(steps, dates_of(year))
   var found = List<Text>()
   for step in steps {
     :arrival(paper, issuer, period) = step else continue
+    if not (if paper is :rent { period.first().year == year } else { period.is_for(year) }) {
+      continue
+    }
+
     required = needed_days(steps, paper, year)
-    if (if paper is :rent { period.first().year == year } else { period.is_for(year) })
-        and not required.is_empty()
+    if is_closed
+        or (paper is :rent and is_closed_on(steps, period.first().through(period.last()))) {
+      found.push("{paper.name} {issuer.name} closed")
+    } else if not required.is_empty()
         and share_of(steps, paper, issuer, required).is_empty()
         and not wanted.any(one => one.paper == paper and one.issuer is none) {
-      found.push("{paper.name} {issuer.name}")
+      found.push("{paper.name} {issuer.name} switched")
     }
   }
 
@@ -292,8 +309,13 @@ fn lacking(paper: Paper, needed: [Date], held: [Term], year: Int) -> List<Text> 
 
 // Whether a paper or a waiver for this term would be of any use for this year's paper.
 fn Wanted.can_use(self, term: Term, year: Int) -> Bool {
-  if @paper is :rent { return dates_of(year).any(day => term.has(day)) }
+  if @paper is :rent { return @needed.any(day => term.has(day)) }
   lacking(@paper, @needed, [term], year).is_empty()
+}
+
+// The same, except that any statement from the year will do. That's enough for staff to be asked.
+fn Wanted.could_match(self, term: Term, year: Int) -> Bool {
+  if @paper is :rent { dates_of(year).any(day => term.has(day)) } else { @can_use(term, year) }
 }
 
 // Whether this step is a paper that would leave less to ask for.
@@ -371,7 +393,7 @@ pub fn Books.expect_agreement(self, who: Who, year: Int, output: Output) {
       lines.push("{word} {place.account} {wanted.paper.name} {wanted.issuer?.name else "(any)"}")
     }
 
-    extras.append(switched_out(@steps_of(place), year).map(line => "extra {place.account} {line}"))
+    extras.append(extra_papers(@steps_of(place), year).map(line => "extra {place.account} {line}"))
   }
 
   owed = lines.count(line => line.starts_with("missing")).with_noun("item", "items")
@@ -400,14 +422,17 @@ pub fn Books.expect_agreement(self, who: Who, year: Int, output: Output) {
   expect listings_in(output.status, who) == if has_left { [] } else { ["{heading} {detail}"] }
 }
 
-// Returns the status, account, kind and issuer of each line of a checklist, but a closed account's.
+// Returns the status, account, kind and issuer of each line of a checklist, and for an extra paper
+// the last word of its note.
 fn items_in(text: Str) -> List<Text> {
   text.lower_ascii()
     .lines()[1..]
-    .filter(
-      line => not line.starts_with("  status ") and not line.ends_with("the account is closed")
-    )
-    .map(line => line.words().list().first_items(4).join(" "))
+    .filter(line => not line.starts_with("  status "))
+    .map(line => {
+      words = line.words().list()
+      start = words.first_items(4).join(" ")
+      if words[0] == "extra" { "{start} {words[words.size - 1]}" } else { start }
+    })
     .sorted()
 }
 
@@ -455,14 +480,22 @@ fn Books.has_had(self, place: Place, paper: Paper, issuer: Issuer) -> Bool {
     or switches_of(@steps_of(place), paper).any(one => one.from == issuer or one.to == issuer)
 }
 
-fn Books.expects(self, place: Place, paper: Paper, issuer: Issuer, period: Period) -> Bool {
-  any year in 2023..=2025 {
-    checklist(@steps_of(place), year).any(
-      wanted => wanted.paper == paper
-        and (wanted.issuer is none or wanted.issuer == issuer)
-        and wanted.can_use(Term { period }, year)
-    )
+// Returns each line of the account's checklists that's for this kind and issuer, with its year.
+fn Books.lines_for(self, place: Place, paper: Paper, issuer: Issuer) -> List<(Wanted, Int)> {
+  var found = List<(Wanted, Int)>()
+  for year in 2023..=2025 {
+    for wanted in checklist(@steps_of(place), year) {
+      if wanted.paper == paper and (wanted.issuer is none or wanted.issuer == issuer) {
+        found.push((wanted, year))
+      }
+    }
   }
+
+  found
+}
+
+fn Books.expects(self, place: Place, paper: Paper, issuer: Issuer, period: Period) -> Bool {
+  @lines_for(place, paper, issuer).any(((one, year)) => one.could_match(Term { period }, year))
 }
 
 // Whether this step is a paper that may well belong to `place`.
@@ -486,7 +519,8 @@ pub fn Books.account_for(
 
   if (have_had + expecting).all(place => place == namesake) { return namesake }
   [only] = have_had else return none
-  if expecting == [only] { only } else { none }
+  can_use = @lines_for(only, paper, issuer).any(((one, year)) => one.can_use(Term { period }, year))
+  if expecting == [only] and can_use { only } else { none }
 }
 
 // Whether a waiver is of use for some paper that's expected, in any year.
