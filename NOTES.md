@@ -17,6 +17,7 @@
 11. A switch changes nothing that other accounts expect, and nothing changes for a log that has none.
 12. After a rename, the log reads as if staff had typed NEW in the first place, and nothing is left under OLD unless it was only respelled.
 13. A rename changes all of the account's rows or none, and no row of another account or client.
+14. `receive` never guesses an account that needs none of a statement's days. The account that's named after the issuer is the default, and not a guess.
 
 ## Other rules
 - Tax years are calendar years, and the command never looks at today's date.
@@ -33,10 +34,10 @@
 - A yearly paper or a waiver that covers all of an issuer's required days settles that issuer's year, even if it ends in a later one.
 - Issuers whose papers carry into the year are listed first. The others follow in the order of the rows of the switches that call for them that year, OLD before NEW. Their missing yearly papers are noted with the earliest such switch, even if an event or a rule calls for that kind too, and their lines in a letter name no event.
 - `switch` makes its refusals in the order that README.md gives, and then asks about earlier papers. Two switches may stop one issuer on the same day, or start one on any days.
-- `receive` never passes over an account that has had that kind of paper from that issuer, and a switch counts as a paper from both of its issuers. It asks if that account no longer expects it, unless it's named after the issuer, or if another account expects the paper in any year that it's good for. So it asks whenever two accounts expect it, even if one is named after the issuer.
+- `receive` never passes over an account that has had that kind of paper from that issuer, and a switch counts as a paper from both of its issuers. It asks if that account no longer expects it, unless it's named after the issuer, or if another account expects the paper in any year that it's good for. So it asks whenever two accounts expect it, even if one is named after the issuer. To be picked, an account has to need one of a statement's days from that issuer. To be asked about, it only has to expect such statements in that year.
 - An event, a switch or a paper is refused while its account expects, or has had the like of, a paper that was logged with no account and went to its issuer's name. `assign` answers that for good. `undo`, `assign` and edits by hand don't ask, but a paper that they leave in doubt holds the letter.
-- A paper for a year in which its account is closed is shown as "extra", and isn't requested. So is one from an issuer that a switch has left with no required day in that year. A statement is extra only in the year in which it starts.
-- A waiver without `--issuer` applies to every issuer. It covers only its own period, which counts for a year just as a paper's would, and `waive` refuses one that counts for no expected paper.
+- A paper for a year in which its account is closed is shown as "extra", and isn't requested. So is one from an issuer that a switch has left with no required day in that year. So is a statement whose account is closed on all of its days. A statement is extra only in the year in which it starts.
+- A waiver without `--issuer` applies to every issuer. It covers only its own period, which counts for a year just as a paper's would, and `waive` refuses one that counts for no expected paper, or a day-for-day one that covers no required day.
 - Logging an identical row again changes nothing. An undone row stays in the log, marked as undone. `undo` only refuses the row that adds a client, while they have others.
 - `rename` trims NEW, and keeps the spaces inside it. A tab or a line break inside it counts as a control character.
 - `rename` fills the empty cell of each paper that's under OLD by its issuer's name, even if it only respells OLD. That ends any doubt about the paper, as `assign` does. It asks about no other paper, but one that it leaves in doubt holds the letter.

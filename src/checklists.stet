@@ -127,7 +127,15 @@ pub spec fn needs_a_day_of(paper: Expected, period: Span) -> Bool {
   any day: Int { covers(paper.needed, day) and period.has(day) }
 }
 
-// Whether a paper or a waiver for `period` is of any use for this year's `paper`.
+// Whether `period` has a day that's needed of `paper`, if that kind is counted by the day.
+pub fn has_needed_day(period: Span, paper: Expected) -> Bool {
+  claim result == (paper.kind.cadence is not :day_for_day or needs_a_day_of(paper, period))
+
+  paper.kind.cadence is not :day_for_day or days.overlap(paper.needed, period)
+}
+
+// Whether a paper or a waiver for `period` goes with this year's `paper`. For a statement any day
+// of the year will do, so see `has_needed_day` too.
 pub fn is_good_for(period: Span, paper: Expected, year: Span) -> Bool {
   claim result
     == if paper.kind.cadence is :day_for_day {

@@ -70,7 +70,8 @@ fn waives_anything(waiver: Waiver, account: Account, firm: Rules) -> Bool {
     account,
     firm.implications,
     waiver.period,
-    paper => checklists.is_waiver_of(waiver, paper),
+    paper => checklists.is_waiver_of(waiver, paper)
+      and checklists.has_needed_day(waiver.period, paper),
   )
 }
 

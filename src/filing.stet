@@ -20,10 +20,10 @@ pub fn account_for(client: Client, firm: Rules, arrival: Arrival) -> Name {
     }
   }
 
-  // It goes to the issuer's namesake, or else to an account that has had it before and expects it.
+  // It goes to the issuer's namesake, or else to an account that has had it before and needs it.
   claim if succeeds {
     result == arrival.issuer or any account in client.accounts {
-      account.name == result and is_usual(account, arrival) and expects(account, firm, arrival)
+      account.name == result and is_usual(account, arrival) and needs(account, firm, arrival)
     }
   }
 
@@ -39,11 +39,11 @@ pub fn account_for(client: Client, firm: Rules, arrival: Arrival) -> Name {
   }
 
   // Staff are only asked if there's a doubt: an account under another name has had the paper or
-  // expects it, but not both, or it isn't the only candidate.
+  // expects it, and that account hasn't had it, doesn't need it or isn't the only candidate.
   claim if fails {
     any account in client.accounts {
       account.name.key != arrival.issuer.key
-        and if is_usual(account, arrival) and expects(account, firm, arrival) {
+        and if is_usual(account, arrival) and needs(account, firm, arrival) {
           any other in client.accounts {
             other.name.key != account.name.key
               and (is_usual(other, arrival) or expects(other, firm, arrival))
@@ -57,7 +57,7 @@ pub fn account_for(client: Client, firm: Rules, arrival: Arrival) -> Name {
   Arrival { kind, issuer, .. } = arrival
   candidates = client.accounts.filter(account => could_own(account, firm, arrival))
   if candidates.all(account => account.name.key == issuer.key) { return issuer }
-  if candidates is [only] and is_usual(only, arrival) and expects(only, firm, arrival) {
+  if candidates is [only] and is_usual(only, arrival) and needs(only, firm, arrival) {
     return only.name
   }
 
@@ -126,5 +126,23 @@ fn expects(account: Account, firm: Rules, arrival: Arrival) -> Bool {
     firm.implications,
     arrival.period,
     paper => is_arrival_of(arrival, paper),
+  )
+}
+
+// Whether the account expects the paper and, if it's a statement, one of its days from that issuer.
+fn needs(account: Account, firm: Rules, arrival: Arrival) -> Bool {
+  claim result == any year: Year {
+    any paper in expectations.expected(account, firm.implications, days_of(year)) {
+      is_arrival_of(arrival, paper)
+        and checklists.is_good_for(arrival.period, paper, days_of(year))
+        and checklists.has_needed_day(arrival.period, paper)
+    }
+  }
+
+  checklists.is_wanted(
+    account,
+    firm.implications,
+    arrival.period,
+    paper => is_arrival_of(arrival, paper) and checklists.has_needed_day(arrival.period, paper),
   )
 }

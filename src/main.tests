@@ -1468,7 +1468,7 @@ test "a statement goes unasked only to an account that needs one of its days" wi
   })
 }
 
-test "and needs it from that issuer" with scenarios {
+test "after a switch, a statement or a waiver needs one of its own issuer's days" with scenarios {
   switched = """
     al,arrival,bank-statement,Checking,Chase,2025,
     al,switch,bank-statement,Checking,Ally,2026-07-01,Chase
@@ -1481,6 +1481,14 @@ test "and needs it from that issuer" with scenarios {
     expect refusal("waive al bank-statement Checking {period} -i {issuer} -r none")
       .starts_with("no such paper")
     _ = papers("waive al bank-statement Checking {period} -r none")
+  })
+}
+
+test "staff are still asked if another account expects statements on other days of the year"
+    with scenarios {
+  with_log("lee,event,opened-bank,Savings,,2026-06-01,\n", () => {
+    expect refusal("receive lee bank-statement Chase 2026-02")
+      == `which account is this bank-statement for? Add --account "Savings" or --account "Chase"`
   })
 }
 

@@ -79,14 +79,22 @@ fn waiver_reasons(account: Account, item: Item, year: Span) -> Text {
 // Nothing is expected of a closed account, or of an issuer that a switch has left with no days. But
 // whoever prepares the return should know what came.
 fn extra_lines(account: Account, items: [Item], year: Span) -> List<List<Text>> {
-  is_closed = account.unclosed_days(year).is_empty()
-  note = if is_closed { "the account is closed" } else { "the issuer was switched" }
-  account.arrivals
-    .filter(arrival => is_for(arrival, year) and (is_closed or is_switched_out(arrival, items)))
-    .map(arrival => {
-      line: List<Text> = ["extra", account.name.text, arrival.kind.name, arrival.issuer.text, note]
-      line
-    })
+  is_closed_all_year = account.unclosed_days(year).is_empty()
+  var lines = List<List<Text>>()
+  for arrival in account.arrivals {
+    if not is_for(arrival, year) { continue }
+    is_closed = is_closed_all_year or is_for_closed_days(arrival, account)
+    if not is_closed and not is_switched_out(arrival, items) { continue }
+    note = if is_closed { "the account is closed" } else { "the issuer was switched" }
+    lines.push(["extra", account.name.text, arrival.kind.name, arrival.issuer.text, note])
+  }
+
+  lines
+}
+
+// Whether this is a statement, and the account is closed on all of its days.
+fn is_for_closed_days(arrival: Arrival, account: Account) -> Bool {
+  arrival.kind.cadence is :day_for_day and account.unclosed_days(arrival.period).is_empty()
 }
 
 // Whether this kind of paper is expected, but only from other issuers.
