@@ -1519,6 +1519,38 @@ test "a statement from after a closing is extra, even in the closing's year" wit
   })
 }
 
+test "advice quotes a name so that bash leaves it alone" with scenarios {
+  (name, word) = each(
+    ("Ca$h Mart", `'Ca$h Mart'`),
+    (`Joe "JJ" Diner`, `'Joe "JJ" Diner'`),
+    ("Yahoo!", "'Yahoo!'"),
+    ("A`B", "'A`B'"),
+    (`A\B`, `'A\B'`),
+    ("Joe's $5", `'Joe'\''s $5'`),
+    ("Joe's & Co", `"Joe's & Co"`),
+  )
+
+  with_plain_rules("al,arrival,W-2,,ADP,2026,\n", () => {
+    event = "event al new-job {word} 2026-03-01"
+    expect refusal(event).contains("Run `papers assign al {word} 3` or ")
+    expect papers("assign al {word} 3").starts_with("Assigned to {name}:\n")
+    _ = papers(event)
+    expect refusal("receive al W-2 ADP 2025")
+      == "which account is this W-2 for? Add --account {word} or --account \"ADP\""
+  })
+}
+
+test "advice keeps a name that starts with a dash from being read as an option" with scenarios {
+  with_plain_rules("al,arrival,W-2,,ADP,2026,\n", () => {
+    event = "event al new-job -- -Old- 2026-03-01"
+    expect refusal(event)
+      .contains("Run `papers assign al -- \"-Old-\" 3` or `papers assign al \"ADP\" 3`")
+    _ = papers("assign al -- -Old- 3")
+    _ = papers(event)
+    expect refusal("receive al W-2 ADP 2025").ends_with(`Add --account="-Old-" or --account "ADP"`)
+  })
+}
+
 // These follow README.md's advice.
 
 test "a paper that went to its usual account too soon is moved by logging it again" with scenarios {
