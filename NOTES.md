@@ -18,10 +18,12 @@
 12. After a rename, the log reads as if staff had typed NEW in the first place, and nothing is left under OLD unless it was only respelled.
 13. A rename changes all of the account's rows or none, and no row of another account or client.
 14. `receive` never guesses an account that needs none of a statement's days. The account that's named after the issuer is the default, and not a guess.
+15. Advice, pasted into bash as it's printed, acts on exactly the names that it shows.
 
 ## Other rules
 - Tax years are calendar years, and the command never looks at today's date.
 - Names match whatever their case and spacing, but "Acme" and "Acme Corp" are different.
+- Advice puts a name in double quotes, or in single quotes if it has `$`, `"`, `!`, a backquote or a backslash. A name that starts with a dash comes after `--`, or after `--account=`. Advice doesn't repeat `--folder`.
 - A file with an empty checklist isn't ready.
 - An account needs one paper of each kind from each issuer in a year, however many events call for it.
 - A new issuer takes over from an old one only by a switch, part of a year settles a yearly paper, and a closing ends all of its account's papers. A paper whose row names an account is never queried or in doubt.

@@ -1,6 +1,7 @@
 // Finds the account for a paper when staff don't name one. A paper that's filed under the wrong
 // account would be requested again, so this asks when it can't tell.
 import ./accounts { Account, Arrival }
+import ./advice
 import ./checklists { is_arrival_of }
 import ./clients { Client }
 import ./expectations
@@ -63,7 +64,7 @@ pub fn account_for(client: Client, firm: Rules, arrival: Arrival) -> Name {
 
   var choices = candidates.map(account => account.name)
   if not choices.any(name => name.key == issuer.key) { choices.push(issuer) }
-  options = choices.map(name => "--account \"{name.text}\"").join(" or ")
+  options = choices.map(advice.account_option).join(" or ")
   fail refusal("which account is this {kind.name} for? Add {options}")
 }
 
@@ -83,8 +84,8 @@ pub fn check_earlier_papers(client: Client, firm: Rules, account: Account, unass
 
   place = rows.describe(numbers)
   operands = numbers.map(number => "{number}").join(" ")
-  answers = [account.name.text, first.issuer.text].map(
-    name => "`papers assign {client.id} \"{name}\" {operands}`"
+  answers = [account.name, first.issuer].map(
+    name => "`papers assign {client.id} {advice.operands([name])} {operands}`"
   )
 
   fail refusal(
