@@ -1551,6 +1551,68 @@ test "advice keeps a name that starts with a dash from being read as an option" 
   })
 }
 
+test "assign shows the closing and the waiver that it leaves behind" with scenarios {
+  logged = """
+    al,arrival,bank-statement,,Chase,2025,
+    al,event,closed,Chase,,2026-03-31,
+    al,undone waiver,bank-statement,Chase,,2026-02,a slip
+    al,waiver,bank-statement,chase,,2026-03,no activity
+    al,arrival,1098,Home,Chase,2025,
+
+    """
+
+  with_plain_rules(logged, () => {
+    assigned = """
+      Assigned to Checking:
+        ROW  ENTRY    WHAT            ACCOUNT   ISSUER  PERIOD  NOTE
+        3    arrival  bank-statement  Checking  Chase   2025
+
+      """
+
+    expect papers("assign {each("al", "AL")} Checking 3") == assigned + """
+      Still under Chase:
+        ROW  ENTRY   WHAT            ACCOUNT  ISSUER  PERIOD      NOTE
+        4    event   closed          Chase            2026-03-31
+        6    waiver  bank-statement  chase            2026-03     no activity
+      If all of these belong to Checking too, run `papers rename al "Chase" "Checking"`.
+
+      """
+
+    expect papers("assign al Checking 3") == assigned
+    _ = papers(`rename al "Chase" "Checking"`)
+    expect not papers("checklist al 2027").contains("Checking")
+  })
+}
+
+test "it does so for each account in the order of the rows, even in a log with bad rows"
+    with scenarios {
+  logged = """
+    al,arrival,1098,,WELLS,2025,
+    al,arrival,W-2,,Ca$h Mart,Mar-26,
+    al,arrival,1098,,Wells,2024,
+    al,arrival,W-2,,,2025,
+    al,event,quit,Ca$h Mart,,2026-03-31,
+    al,switch,1098,Wells,Rocket,2026-05-10,Wells
+    al,arrival,1098,,wells,2023,
+    al,departure,,Wells,,2030,
+
+    """
+
+  with_plain_rules(logged, () => {
+    expect papers("assign al Home 6 5 4 3").lines()[6..] == [
+      "Still under WELLS:",
+      "  ROW  ENTRY    WHAT  ACCOUNT  ISSUER  PERIOD      NOTE",
+      "  8    switch   1098  Wells    Rocket  2026-05-10  Wells",
+      "  9    arrival  1098           wells   2023",
+      "If all of these belong to Home too, run `papers rename al \"WELLS\" \"Home\"`.",
+      "Still under Ca$h Mart:",
+      "  ROW  ENTRY  WHAT  ACCOUNT    ISSUER  PERIOD      NOTE",
+      "  7    event  quit  Ca$h Mart          2026-03-31",
+      "If all of these belong to Home too, run `papers rename al 'Ca$h Mart' \"Home\"`.",
+    ]
+  })
+}
+
 // These follow README.md's advice.
 
 test "a paper that went to its usual account too soon is moved by logging it again" with scenarios {
