@@ -43,6 +43,13 @@ def check(name, other):
         last_row = papers("history", "al").splitlines()[-1]
         assert re.split("  +", last_row.strip())[3] == account, question
 
+    start_log("", other)
+    papers("event", "--", "al", "left-job", other, "2026-03-01")
+    offer = papers("assign", "--", "al", name, "3")
+    assert f"Still under {other}:" in offer, offer
+    command = re.search("run `(papers .*)`", offer).group(1)
+    assert paste(command).startswith(f"Renamed to {name}:\n"), offer
+
 
 papers("init")
 draw = random.Random(1)
