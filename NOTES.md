@@ -41,6 +41,7 @@
 - A paper for a year in which its account is closed is shown as "extra", and isn't requested. So is one from an issuer that a switch has left with no required day in that year. So is a statement whose account is closed on all of its days. A statement is extra only in the year in which it starts.
 - A waiver without `--issuer` applies to every issuer. It covers only its own period, which counts for a year just as a paper's would, and `waive` refuses one that counts for no expected paper, or a day-for-day one that covers no required day.
 - Logging an identical row again changes nothing. An undone row stays in the log, marked as undone. `undo` only refuses the row that adds a client, while they have others.
+- `assign` lists what's left in an account only if it has just moved a paper out of it, so running it again lists nothing. The list has bad rows, but not undone ones.
 - `rename` trims NEW, and keeps the spaces inside it. A tab or a line break inside it counts as a control character.
 - `rename` fills the empty cell of each paper that's under OLD by its issuer's name, even if it only respells OLD. That ends any doubt about the paper, as `assign` does. It asks about no other paper, but one that it leaves in doubt holds the letter.
 - `rename` refuses to join two accounts only if a row of one would clash with a row of the other: two events, or two switches that start and stop an issuer on one day or stop it twice. A clash that either account has already doesn't stop it.

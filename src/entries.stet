@@ -2,8 +2,9 @@
 import time { Date }
 import unicode
 import ./accounts { Account, Switch }
+import ./advice
 import ./clashes
-import ./clients { Client }
+import ./clients { Client, Id }
 import ./days { Span }
 import ./feedback
 import ./filing
@@ -108,7 +109,7 @@ fn trimmed(row: Row) -> Row {
 pub fn rows_of(text: Str, client: Str) -> List<Numbered> {
   id = clients.parse_id(client)
   found = rows.parse(text).filter(one => id is not none and clients.parse_id(one.row.client) == id)
-  if found.is_empty() { fail refusal("no client has the id \"{client}\"") }
+  if found.is_empty() { fail log.no_client(client) }
   found
 }
 
@@ -120,7 +121,9 @@ fn numbered(theirs: [Numbered], client: Str, number: Int) -> Numbered {
 
 // Names the account of papers that were logged without one. It only ever fills an empty cell.
 pub fn assign(text: Str, client: Str, typed: Str, numbers: [Int]) -> Outcome {
-  account = log.name_in("account", typed).text
+  name = log.name_in("account", typed)
+  account = name.text
+  id = clients.parse_id(client) else fail log.no_client(client)
   theirs = rows_of(text, client)
   var blank = List<Size>()
   for number in numbers {
@@ -133,8 +136,30 @@ pub fn assign(text: Str, client: Str, typed: Str, numbers: [Int]) -> Outcome {
   }
 
   changed = rows.with_cells(text, blank, "account", account)
-  assigned = rows_of(changed, client).filter(one => numbers.has(one.number))
-  Outcome { text: changed, message: "Assigned to {account}:\n{reports.history(assigned)}" }
+  after = rows_of(changed, client)
+  assigned = reports.history(after.filter(one => numbers.has(one.number)))
+  left = left_behind(id, theirs.filter(one => blank.has(one.number)), after, name)
+  Outcome { text: changed, message: "Assigned to {account}:\n{assigned}{left}" }
+}
+
+// An event, a waiver or a switch stays in the account that papers leave, and only staff can say
+// whose it is. `moved` has those papers as they were, and `after` has the client's rows now.
+fn left_behind(id: Id, moved: [Numbered], after: [Numbered], to: Name) -> Text {
+  by_account = after.group_by(one => log.account_of(one.row)?.key)
+  var text = "", seen = Set.of([copy to.key])
+  for paper in moved {
+    from = log.account_of(paper.row) else continue
+    if seen.has(from.key) { continue }
+    seen.add(from.key)
+    left = by_account.get(from.key) else continue
+    if left.all(one => log.entry_of(one.row) == log.Entry.arrival) { continue }
+
+    command = "papers rename {id} {advice.operands([from, to])}"
+    text.add("Still under {from.text}:\n{reports.history(left)}")
+    text.add("If all of these belong to {to.text} too, run `{command}`.\n")
+  }
+
+  text
 }
 
 // Writes `to` as the account of each of the client's rows that's in the account `from`.

@@ -98,6 +98,12 @@ pub fn entry_of(row: Row) -> Entry? { Entry.from_name(row.entry.lower_ascii()) }
 // Whether the row is a paper that nobody has named an account for, and that isn't undone.
 pub fn is_unassigned(row: Row) -> Bool { entry_of(row) == Entry.arrival and row.account.is_empty() }
 
+// Returns the account that the row is under, even if its other cells are bad.
+pub fn account_of(row: Row) -> Name? {
+  if (try entry_of(row)) is :client | :departure { return none }
+  Name.of(if is_unassigned(row) { row.issuer } else { row.account })
+}
+
 pub fn Log.add(edit self, added: Numbered) {
   claim identical(@rules, old @rules)
 
@@ -259,8 +265,10 @@ fn waiver_in(firm: Rules, row: Row) -> Waiver {
 
 pub fn Log.client(self, typed: Str) -> read Client {
   if clients.parse_id(typed) is some(id) and @clients.get(id) is some(client) { return client }
-  fail refusal("no client has the id \"{typed}\"")
+  fail no_client(typed)
 }
+
+pub fn no_client(typed: Str) -> Refusal { refusal("no client has the id \"{typed}\"") }
 
 // Whether this is a client's id, or was until they were undone.
 pub fn Log.has_used(self, id: Str) -> Bool { @clients.has(id) or @undone_ids.has(id) }
