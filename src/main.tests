@@ -1613,6 +1613,68 @@ test "it does so for each account in the order of the rows, even in a log with b
   })
 }
 
+const switch_is_closed = "would be closed on 2026-05-10, the day of the switch in row 6, so log the reopening first or undo the row that's wrong"
+
+test "two accounts aren't joined if one is closed on the day of the other's switch" with scenarios {
+  logged = """
+    al,arrival,1098,Home,Wells,2024,
+    al,event,closed,Home,,2024-06-01,
+    al,arrival,1098,House,Wells,2025,
+    al,switch,1098,House,Rocket,2026-05-10,Wells
+    al,arrival,W-2,Acme,Acme,2026,
+
+    """
+
+  with_plain_rules(logged, () => {
+    (from, to) = each(("House", "Home"), ("Home", "House"))
+    expect refusal("rename al {from} {to}") == "{to} {switch_is_closed}"
+
+    _ = papers("event al new-job {each(from, to)} 2026-05-10")
+    _ = papers("rename al {from} {to}")
+    expect papers("checklist al 2026").count("1098") == 2
+  })
+}
+
+const mortgage_only = """
+  al,arrival,1098,Home,Wells,2023,
+  al,arrival,1098,Home,Wells,2024,
+  al,arrival,1098,Home,Wells,2025,
+
+  """
+
+test "a closing is refused if it would leave a switch on a closed day" with scenarios {
+  with_plain_rules("{mortgage_only}al,switch,1098,Home,Rocket,2026-05-10,Wells\n", () => {
+    expect refusal("event al closed Home {each("2024-06-01", "2026-05-09")}")
+      == "Home {switch_is_closed}"
+    _ = papers("event al closed Home 2026-05-10")
+  })
+}
+
+test "a switch that's on a closed day already stops no event or rename" with scenarios {
+  logged = """
+    al,event,closed,Home,,2024-06-01,
+    al,switch,1098,Home,Rocket,2026-05-10,Wells
+    al,arrival,1098,House,Wells,2023,
+
+    """
+
+  with_plain_rules(logged, () => {
+    _ = papers(
+      each("event al new-job Home 2027-01-01", "rename al Home House", "rename al House Home")
+    )
+  })
+}
+
+test "of a switch and an earlier closing that are logged at once, only one gets in" with scenarios {
+  with_plain_rules(mortgage_only, () => {
+    check_concurrent(
+      "switch al 1098 Home Wells Rocket 2026-05-10",
+      "event al closed Home 2024-06-01",
+    )
+    expect papers("history al").lines().size == 6
+  })
+}
+
 // These follow README.md's advice.
 
 test "a paper that went to its usual account too soon is moved by logging it again" with scenarios {
