@@ -202,6 +202,12 @@ test "an entry is queried exactly when its account could own a paper that was lo
       continue
     }
 
+    if step is :event(change, when)
+        and model.why_event_loses_switch(logged, change, when) is some(reason) {
+      expect refusal_of(firm, text, row).contains(reason)
+      continue
+    }
+
     books.steps.push((:ann_home, step))
     if books.could_own(:ann_home, :arrival(paper, :ash, period)) {
       expect refusal_of(firm, text, row).starts_with("which account")
@@ -302,7 +308,7 @@ test "a switch is refused exactly when the model says, whatever the order of its
   }
 }
 
-test "a join is refused exactly when it makes a new clash, and is otherwise as if it were typed" (
+test "a join is refused exactly when the model says, and is otherwise as if it were typed" (
   steps: List<(Bool, model.Step)>,
 ) {
   set_time_limit(120s)
@@ -322,16 +328,34 @@ test "a join is refused exactly when it makes a new clash, and is otherwise as i
     renamed = rename(firm, text, "ann", "hom", "home") catch log.Refusal(e) {
       expect if moved.is_empty() {
         e.message == "ann has no account \"hom\""
+      } else if model.join_makes_clash(moved, staying) {
+        e.message.contains("can't move to home")
       } else {
-        e.message.contains("can't move to home") and model.join_makes_clash(moved, staying)
+        model.why_switch_is_lost(staying, moved) is some(reason) and e.message.contains(reason)
       }
 
       continue
     }
 
     expect not moved.is_empty() and not model.join_makes_clash(moved, staying)
+    expect model.why_switch_is_lost(staying, moved) is none
     expect renamed.text == as_if_typed
     _ = Log(firm, rows.parse(renamed.text))
+  }
+}
+
+test "no switch that's accepted ends up on a closed day, whatever is accepted after it" (
+  steps: List<model.Step>,
+) {
+  set_time_limit(120s)
+  firm = rules.parse(model.firm)
+  var text = "{rows.empty_file()}ann,client,ANN,,,,\nann,arrival,wage,home,ash,2023,\n"
+  var logged = Map<Int, model.Step>()
+  for step in steps {
+    row = home_row(step) else continue
+    text = add(firm, text, row).text catch log.Refusal(_) { continue }
+    _ = logged.get_or_insert(rows.last_number(text), step)
+    expect model.closed_switches(logged).is_empty()
   }
 }
 

@@ -611,6 +611,29 @@ pub fn join_makes_clash(a: Map<Int, Step>, b: Map<Int, Step>) -> Bool {
   clashing_rows(joined).any(pair => not before.has(pair))
 }
 
+// Returns the rows of an account's switches that are dated on a day when it's closed.
+pub fn closed_switches(logged: Map<Int, Step>) -> List<Int> {
+  steps = logged.values()
+  logged.keys()
+    .filter(row => logged[row] is :switch(one) and is_closed_on(steps, [one.when.date()]))
+}
+
+// Returns part of the message for putting `added` in the account that has `logged`, if that would
+// leave a switch on a closed day that wasn't on one.
+pub fn why_switch_is_lost(logged: Map<Int, Step>, added: Map<Int, Step>) -> Text? {
+  var joined = copy added
+  for row, step in logged { joined[row] = step }
+  before = closed_switches(logged) + closed_switches(added)
+  row = try closed_switches(joined).first_where(one => not before.has(one))
+  :switch(switch) = joined[row] else panic("that's a switch")
+  "closed on {switch.when.text}, the day of the switch in row {row},"
+}
+
+// The same, for one new event.
+pub fn why_event_loses_switch(logged: Map<Int, Step>, change: Change, when: When) -> Text? {
+  why_switch_is_lost(logged, Map.of_pairs([(Int.max_value(), Step.event(change, when))]))
+}
+
 // Returns part of the message for a switch that's bad even if it's added by hand. `logged` has the
 // account's earlier steps, by row.
 pub fn why_bad(logged: Map<Int, Step>, switch: Switch) -> Text? {

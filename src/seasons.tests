@@ -100,10 +100,15 @@ fn Season.steps_of(self, place: Place) -> Map<Int, Step> {
   logged
 }
 
-// Returns part of the message that this entry has to be refused with, if it's a switch.
+// Returns part of the message that this entry has to be refused with, if it's a switch or would
+// leave one on a closed day.
 fn Season.why_refused(self, entered: Entered) -> Text? {
-  :step(place, :switch(switch)) = entered else return none
-  model.why_refused(@steps_of(place), switch)
+  match entered {
+    :step(place, :switch(switch)) => model.why_refused(@steps_of(place), switch)
+    :step(place, :event(change, when)) =>
+      model.why_event_loses_switch(@steps_of(place), change, when)
+    else => none
+  }
 }
 
 // Runs a command that has to be accepted unless the model refuses it, once staff have said whose
@@ -267,6 +272,11 @@ fn Season.rename(edit self, from: Place, to: Place, spelling: Spelling) {
 
   if from != to and model.join_makes_clash(moved, @steps_of(to)) {
     expect refusal(arguments).contains("that clashes with row")
+    return
+  }
+
+  if model.why_switch_is_lost(@steps_of(to), moved) is some(reason) {
+    expect refusal(arguments).contains(reason)
     return
   }
 
