@@ -1,7 +1,7 @@
 # Notes
 
 ## Open questions
-- **Should `rename` refuse to join two accounts whose rows clash?** The ticket doesn't list that refusal, but we make it, because of rule 12: `event` or `switch` would have refused the row if staff had typed NEW. Joining them could drop papers from a checklist, or leave a bad row that stops every client's letters, and `undo` can't part them again. The alternative is to join them and leave the clash to staff, as for rows added by hand.
+None.
 
 ## Rules that must always hold
 1. A file is ready only when every expected paper is received or waived, and every required day is covered.
@@ -11,7 +11,7 @@
 5. A client's request names everything that they still owe, and nothing of anyone else's.
 6. Nothing that staff have logged is lost, even in a crash or when two of them log at once.
 7. Each client who hasn't left and owes something either gets a letter or is listed under To check, never both, and is never ready.
-8. Neither `event` nor `rename` ever adds a clash to the log.
+8. Neither `event` nor `rename` ever adds a clash to the log, or newly leaves a switch on a closed day.
 9. A switch never leaves a required day required of nobody, and no file is ready until each issuer's share is received or waived.
 10. No issuer is asked for a day, or a year, that a switch took from it.
 11. A switch changes nothing that other accounts expect, and nothing changes for a log that has none.
@@ -44,6 +44,6 @@
 - `assign` lists what's left in an account only if it has just moved a paper out of it, so running it again lists nothing. The list has bad rows, but not undone ones.
 - `rename` trims NEW, and keeps the spaces inside it. A tab or a line break inside it counts as a control character.
 - `rename` fills the empty cell of each paper that's under OLD by its issuer's name, even if it only respells OLD. That ends any doubt about the paper, as `assign` does. It asks about no other paper, but one that it leaves in doubt holds the letter.
-- `rename` refuses to join two accounts only if a row of one would clash with a row of the other: two events, or two switches that start and stop an issuer on one day or stop it twice. A clash that either account has already doesn't stop it.
+- `rename` refuses to join two accounts if a row of one would clash with a row of the other: two events, or two switches that start and stop an issuer on one day or stop it twice. It also refuses if one's closing would leave the other's switch on a closed day. A clash that either account has already stops neither `rename` nor `event`, and nor does a switch that's on a closed day already.
 - `requests` only removes `ID.request.txt` where ID is a client's, or is on an undone row. So a client who's deleted or renamed by hand in log.csv leaves their old letter behind.
 - A change to rules.txt applies to past years too.

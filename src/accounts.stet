@@ -116,6 +116,13 @@ pub fn Account.unclosed_days(self, year: Span) -> List<Span> {
   left
 }
 
+pub fn Account.is_unclosed_on(self, day: Day) -> Bool {
+  claim result == not @is_closed_on(day)
+
+  span = Span { first: day, last: day }
+  days.overlap(@unclosed_days(span), span)
+}
+
 // Whether this closing is in force on every day of `span`.
 pub fn Account.stays_closed(self, closing: Event, span: Span) -> Bool {
   require closing.what.effect is :closes

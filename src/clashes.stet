@@ -1,6 +1,6 @@
-// Finds events that contradict each other, so that one of the two would be ignored.
+// Finds events that contradict each other or a switch, so that one of the two would be ignored.
 import time { Date }
-import ./accounts { Account, Event }
+import ./accounts { Account, Event, Switch }
 import ./days { Span }
 import ./periods { days_of, year_of }
 import ./rules { Effect }
@@ -96,6 +96,26 @@ pub fn first_between(moved: Account, target: Account) -> (Event, Event)? {
   }
 
   none
+}
+
+// Returns the first of an account's switches whose day is open `before` a change and closed
+// `after`.
+pub fn first_closed_switch(before: Account, after: Account) -> Switch? {
+  claim if result is some(switch) {
+    before.switches.has(switch)
+      and after.is_closed_on(switch.day)
+      and not before.is_closed_on(switch.day)
+  }
+
+  claim if result is none {
+    every switch in before.switches {
+      if after.is_closed_on(switch.day) { before.is_closed_on(switch.day) }
+    }
+  }
+
+  before.switches.first_where(
+    one => before.is_unclosed_on(one.day) and not after.is_unclosed_on(one.day)
+  )
 }
 
 // What's wrong, and what to do, when a closing clashes with an event that has this effect.

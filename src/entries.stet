@@ -1,11 +1,10 @@
 // Adds what staff type to the log, and undoes their mistakes.
 import time { Date }
 import unicode
-import ./accounts { Account, Switch }
+import ./accounts { Account, Event, Switch }
 import ./advice
 import ./clashes
 import ./clients { Client, Id }
-import ./days { Span }
 import ./feedback
 import ./filing
 import ./log { Log, refusal }
@@ -55,10 +54,7 @@ fn check_earlier_rows(book: Log, all: [Numbered], added: Numbered) {
   client = book.client(added.row.client)
   account = client.account(name) else panic("the row is in the log")
 
-  if fact is :event(event) and clashes.first_with(account, event) is some(other) {
-    fail refusal(clashes.describe(account, event, other))
-  }
-
+  if fact is :event(event) { check_event(account, event) }
   if fact is :switch(switch) { check_switch(client, account, switch) }
 
   unassigned =
@@ -66,12 +62,31 @@ fn check_earlier_rows(book: Log, all: [Numbered], added: Numbered) {
   filing.check_earlier_papers(client, book.rules, account, unassigned)
 }
 
+// `event` has to be in `account` already.
+fn check_event(account: Account, event: Event) {
+  if clashes.first_with(account, event) is some(other) {
+    fail refusal(clashes.describe(account, event, other))
+  }
+
+  before = Account { ..account, events: account.events.filter(one => one != event) }
+  check_switch_days(before, account)
+}
+
+// Nothing is expected on a closed day, so a switch that's left on one would be ignored.
+fn check_switch_days(before: Account, after: Account) {
+  switch = clashes.first_closed_switch(before, after) else return
+  fail refusal(
+    "{after.name.text} would be closed on {Date.from_day_number(switch.day)}, the day of the "
+      + "switch in row {switch.row}, so log the reopening first or undo the row that's wrong"
+  )
+}
+
 // Rows that are added by hand skip these checks. `switch` has to be in `account` already.
 fn check_switch(client: Client, account: Account, switch: Switch) {
   Switch { kind, from, to, day, .. } = switch
   name = account.name.text
   if account.row_count() == 1 { fail refusal("{client.id} has no account \"{name}\"") }
-  if account.unclosed_days(Span { first: day, last: day }).is_empty() {
+  if not account.is_unclosed_on(day) {
     fail refusal("{name} is closed on {Date.from_day_number(day)}")
   }
 
@@ -208,6 +223,9 @@ fn check_join(moved: Account, target: Account) {
       fail cannot_move(switch.row, target, e.message)
     }
   }
+
+  check_switch_days(moved, joined)
+  check_switch_days(target, joined)
 }
 
 fn cannot_move(row: Size, target: Account, reason: Str) -> log.Refusal {

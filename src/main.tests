@@ -1629,7 +1629,7 @@ test "two accounts aren't joined if one is closed on the day of the other's swit
     (from, to) = each(("House", "Home"), ("Home", "House"))
     expect refusal("rename al {from} {to}") == "{to} {switch_is_closed}"
 
-    _ = papers("event al new-job {each(from, to)} 2026-05-10")
+    _ = papers("event al new-job {each(from, to)} 2026-01-01")
     _ = papers("rename al {from} {to}")
     expect papers("checklist al 2026").count("1098") == 2
   })
