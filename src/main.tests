@@ -1675,6 +1675,51 @@ test "of a switch and an earlier closing that are logged at once, only one gets 
   })
 }
 
+const doubtful_1098 = """
+  al,arrival,1098,Home,Chase,2025,
+  al,arrival,1098,,Chase,2026,
+  al,arrival,bank-statement,,Chase,2026,
+
+  """
+
+test "a rename is refused while it would move a paper that another account may own" with scenarios {
+  with_plain_rules(doubtful_1098, () => {
+    rename = "rename al Chase {each("Checking", "CHASE")}"
+    expect refusal(rename)
+      == "another account could own what's in row 4. First name each row's account with `papers assign`"
+
+    _ = papers("assign al {each("Home", "Chase")} 4")
+    _ = papers(rename)
+  })
+}
+
+test "a paper that only the new account lacks can move there" with scenarios {
+  with_plain_rules(doubtful_1098, () => {
+    _ = papers("rename al Chase HOME")
+    expect papers("status 2026").starts_with("Ready to start")
+  })
+}
+
+test "a rename gives each row that's in doubt once, for any year that the client hasn't left by"
+    with scenarios {
+  logged = """
+    al,arrival,bank-statement,,Chase,2030-12..2032-01,
+    al,arrival,1098,,Chase,2021,
+    al,arrival,1098,,Chase,2019,
+    al,arrival,1098,Home,Chase,2020,
+    al,arrival,1098,Flat,Chase,2020,
+    al,arrival,bank-statement,Savings,Chase,2030,
+
+    """
+
+  with_plain_rules(logged, () => {
+    expect refusal("rename al Chase Home").contains(" rows 3, 4. ")
+    expect refusal("rename al Chase Savings").contains(" row 4. ")
+    _ = papers("end-client al 2030")
+    expect refusal("rename al Chase Home").contains(" row 4. ")
+  })
+}
+
 // These follow README.md's advice.
 
 test "a paper that went to its usual account too soon is moved by logging it again" with scenarios {
