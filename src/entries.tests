@@ -359,6 +359,41 @@ test "no switch that's accepted ends up on a closed day, whatever is accepted af
   }
 }
 
+test "a rename is refused exactly when it would settle a doubt that's about another account" (
+  papers: List<(model.Paper, model.Period)>,
+  steps: List<(Bool, model.Step)>,
+) {
+  set_time_limit(120s)
+  firm = rules.parse(model.firm)
+  var text = "{rows.empty_file()}ann,client,ANN,,,,\n", books = model.Books {}
+  for (paper, period) in papers {
+    text.add("ann,arrival,{paper.name},,ash,{period.cell()},\n")
+    step: model.Step = :arrival(paper, :ash, period)
+    books.steps.push((:ann_ash, step))
+    books.unassigned[rows.last_number(text)] = (:ann_ash, step)
+  }
+
+  if papers.is_empty() { return }
+  for (is_home, step) in steps {
+    if step is :switch(_) { continue }
+    place: model.Place = if is_home { :ann_home } else { :ann_shop }
+    row = home_row(step) else continue
+    text = rows.with_row(text, Row { ..row, account: place.account })
+    books.steps.push((place, step))
+  }
+
+  for to in model.Place.all.filter(place => place.who is :ann) {
+    doubts = books.doubts_moved(:ann_ash, to)
+    _ = rename(firm, text, "ann", "ash", to.account) catch log.Refusal(e) {
+      expect not doubts.is_empty()
+        and e.message.contains(" {rows.describe(doubts.map(row => Size(row)))}. ")
+      continue
+    }
+
+    expect doubts.is_empty()
+  }
+}
+
 // A row of Ann's, in an account that's named after an issuer. A paper with no account is under its
 // own issuer's name, and any other row with none is under "home".
 data Filed {

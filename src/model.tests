@@ -358,9 +358,9 @@ pub fn Books.heeds(self, place: Place, change: Change, when: When) -> Bool {
   }
 }
 
-fn Books.rows_in_doubt(self, who: Who, year: Int) -> List<Int> {
+fn Books.rows_in_doubt(self, who: Who, year: Int, except: Place? = none) -> List<Int> {
   var found = List<Int>()
-  for place in Place.all.filter(one => one.who == who) {
+  for place in Place.all.filter(one => one.who == who and one != except) {
     for wanted in checklist(@steps_of(place), year) {
       for row, (namesake, step) in @unassigned {
         if namesake.who == who and namesake != place and wanted.is_helped_by(step, year) {
@@ -371,6 +371,15 @@ fn Books.rows_in_doubt(self, who: Who, year: Int) -> List<Int> {
   }
 
   found.sorted()
+}
+
+// Returns the rows that a rename would move while they're in doubt for some other account than
+// `to`.
+pub fn Books.doubts_moved(self, from: Place, to: Place) -> List<Int> {
+  last_year = @last_years.get(from.who) else 2026
+  var found = Set<Int>()
+  for year in 2023..=last_year { found.extend(@rows_in_doubt(from.who, year, except: to)) }
+  found.keys().filter(row => @unassigned[row].0 == from).sorted()
 }
 
 // What the program wrote about one client, and the list of all the files.

@@ -280,6 +280,12 @@ fn Season.rename(edit self, from: Place, to: Place, spelling: Spelling) {
     return
   }
 
+  doubts = @books().doubts_moved(from, to)
+  if not doubts.is_empty() {
+    expect refusal(arguments).contains(" {doubts.map(row => "{row}").join(", ")}. First name each")
+    return
+  }
+
   name = copy spelling.write(to.account).trim()
   before = read_file("log.csv") else panic("there's a log")
   printed = papers(arguments).lines().map(line => copy line)
