@@ -19,6 +19,7 @@ None.
 13. A rename changes all of the account's rows or none, and no row of another account or client.
 14. `receive` never guesses an account that needs none of a statement's days. The account that's named after the issuer is the default, and not a guess.
 15. Advice, pasted into bash as it's printed, acts on exactly the names that it shows.
+16. `rename` never settles a doubt by a guess.
 
 ## Other rules
 - Tax years are calendar years, and the command never looks at today's date.
@@ -43,7 +44,7 @@ None.
 - Logging an identical row again changes nothing. An undone row stays in the log, marked as undone. `undo` only refuses the row that adds a client, while they have others.
 - `assign` lists what's left in an account only if it has just moved a paper out of it, so running it again lists nothing. The list has bad rows, but not undone ones.
 - `rename` trims NEW, and keeps the spaces inside it. A tab or a line break inside it counts as a control character.
-- `rename` fills the empty cell of each paper that's under OLD by its issuer's name, even if it only respells OLD. That ends any doubt about the paper, as `assign` does. It asks about no other paper, but one that it leaves in doubt holds the letter.
+- `rename` fills the empty cell of each paper that's under OLD by its issuer's name, even if it only respells OLD. So it's refused while such a paper is in doubt for any account but NEW, in any year up to the client's last. That's its last check. It asks about no other paper, but one that it leaves in doubt holds the letter.
 - `rename` refuses to join two accounts if a row of one would clash with a row of the other: two events, or two switches that start and stop an issuer on one day or stop it twice. It also refuses if one's closing would leave the other's switch on a closed day. A clash that either account has already stops neither `rename` nor `event`, and nor does a switch that's on a closed day already.
 - `requests` only removes `ID.request.txt` where ID is a client's, or is on an undone row. So a client who's deleted or renamed by hand in log.csv leaves their old letter behind.
 - A change to rules.txt applies to past years too.

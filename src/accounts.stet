@@ -18,6 +18,22 @@ pub fn Arrival.end_years(self) -> List<Year> {
   if @kind.cadence is :day_for_day and first != last { [first, last] } else { [last] }
 }
 
+// Returns each year that has a day of one of these papers.
+pub fn years_of(papers: [Arrival]) -> Set<Year> {
+  claim every paper in papers {
+    every year: Year {
+      if year_of(paper.period.first) <= year <= year_of(paper.period.last) { result.has(year) }
+    }
+  }
+
+  var found = Set<Year>()
+  for paper in papers {
+    for year in year_of(paper.period.first)..=year_of(paper.period.last) { found.add(year) }
+  }
+
+  found
+}
+
 pub data Event { what: EventType, day: Day, row: Size }
 
 // A waiver with no issuer applies to them all.

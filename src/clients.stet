@@ -100,6 +100,80 @@ pub fn Client.rows_in_doubt(self, items: [Item], year: periods.Year) -> List<Siz
   @accounts.flat_map(account => checklists.rows_that_help(account.arrivals, owed, span)).sorted()
 }
 
+// Whether this row is one of `papers`, and is in doubt for an account that isn't named `except`.
+spec fn Client.is_in_doubt_elsewhere(
+  self,
+  row: Size,
+  papers: [Arrival],
+  except: Name,
+  firm: Rules,
+  year: periods.Year,
+) -> Bool {
+  opaque
+  not @has_left_by(year) and any account in @accounts {
+    account.name.key != except.key
+      and checklists.could_use_row(account, papers, row, firm.implications, periods.days_of(year))
+  }
+}
+
+fn Client.rows_in_doubt_elsewhere(
+  self,
+  papers: [Arrival],
+  except: Name,
+  firm: Rules,
+  year: periods.Year,
+) -> List<Size> {
+  claim every row: Size {
+    result.has(row) == @is_in_doubt_elsewhere(row, papers, except, firm, year)
+  }
+
+  if @has_left_by(year) { return [] }
+  span = periods.days_of(year)
+  var found = List<Size>()
+  for at, account in @accounts {
+    invariant every row: Size {
+      found.has(row) == any done in @accounts[..at] {
+        done.name.key != except.key
+          and checklists.could_use_row(done, papers, row, firm.implications, span)
+      }
+    }
+
+    if account.name.key == except.key { continue }
+    found.append(checklists.usable_rows(account, papers, firm.implications, span))
+  }
+
+  found
+}
+
+// Returns the rows of those of `papers` that are in doubt, in any year, for an account that isn't
+// named `except`.
+pub fn Client.rows_ever_in_doubt(self, papers: [Arrival], except: Name, firm: Rules) -> List<Size> {
+  claim every row: Size {
+    result.has(row)
+      == any year: periods.Year { @is_in_doubt_elsewhere(row, papers, except, firm, year) }
+  }
+
+  years = accounts.years_of(papers)
+  prove every row: Size {
+    every year: periods.Year {
+      if @is_in_doubt_elsewhere(row, papers, except, firm, year) { years.has(year) }
+    }
+  }
+
+  var found = Set<Size>()
+  for year in years {
+    invariant every row: Size {
+      found.has(row) == any done in years {
+        not _rest.has(done) and @is_in_doubt_elsewhere(row, papers, except, firm, done)
+      }
+    }
+
+    found.extend(@rows_in_doubt_elsewhere(papers, except, firm, year))
+  }
+
+  found.keys().sorted()
+}
+
 pub fn Client.account(self, name: Name) -> read Account? {
   from self
 

@@ -190,9 +190,19 @@ pub fn rename(firm: Rules, text: Str, id: Str, from: Str, to: Str) -> Outcome {
   }
 
   account = account_named(client, from)
-  if client.account(log.name_in("new name", cell)) is some(target)
-      and target.name.key != account.name.key {
+  name = log.name_in("new name", cell)
+  if client.account(name) is some(target) and target.name.key != account.name.key {
     check_join(account, target)
+  }
+
+  // A renamed paper has its account named for good, so nobody would be asked about it again.
+  unassigned = account.arrivals.filter(paper => paper.unassigned_row is not none)
+  doubts = client.rows_ever_in_doubt(unassigned, name, firm)
+  if not doubts.is_empty() {
+    fail refusal(
+      "another account could own what's in {rows.describe(doubts)}. "
+        + "First name each row's account with `papers assign`"
+    )
   }
 
   renamed = log.renamed_rows(firm, all, client.id, account.name, cell)
