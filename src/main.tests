@@ -1720,6 +1720,63 @@ test "a rename gives each row that's in doubt once, for any year that the client
   })
 }
 
+test "a row with too many or too few cells is a bad row, which can be listed and undone"
+    with scenarios {
+  with_plain_rules("al,arrival,W-2,,Acme, Inc,2025,\nal,arrival,W-2,Globex,Globex,2025\n", () => {
+    expect refusal("status 2026")
+      == "log.csv, row 3: it has a different number of cells than the header"
+    expect papers("history al").lines()[2..] == [
+      "  3    arrival  W-2               Acme    Inc     2025",
+      "  4    arrival  W-2      Globex   Globex  2025",
+    ]
+
+    expect papers("undo al 3") == """
+      Undid this row:
+        ROW  ENTRY    WHAT  ACCOUNT  ISSUER  PERIOD  NOTE
+        3    arrival  W-2            Acme    Inc     2025
+
+      """
+
+    expect refusal("receive al W-2 Acme 2026").starts_with("log.csv, row 4: it has a different ")
+    _ = papers("undo al 4")
+    expect papers("receive al W-2 Acme 2026").starts_with("Logged in row 5.\n")
+    expect read_file("log.csv") == header + """
+      al,client,Al Ames,,,,
+      al,undone arrival,W-2,,Acme, Inc,2025,
+      al,undone arrival,W-2,Globex,Globex,2025
+      al,arrival,W-2,,Acme,2026,
+
+      """
+  })
+}
+
+test "such a row doesn't stop assign, and one with only empty cells stops nothing" with scenarios {
+  with_plain_rules("al,arrival,W-2,,Acme,2025,\n,,\n \nal\n,,,,,,,,,\n", () => {
+    expect papers("assign al Job 3").starts_with("Assigned to Job:\n")
+    expect refusal("status 2026").starts_with("log.csv, row 6: ")
+    _ = papers("undo al 6")
+    _ = papers("status 2026")
+  })
+}
+
+test "a row whose client isn't an id can be listed and undone as it's spelled" with scenarios {
+  client = each("Ann Lee", "")
+  with_plain_rules("{client},client,Ann,,,,\n{client},arrival,W-2,,Acme,2025,\n", () => {
+    expect papers("history '{client}'").lines().size == 3
+    expect refusal("undo al 4") == "row 4 isn't one of al's"
+    expect refusal("undo 'Ann Li' 4") == "no client has the id \"Ann Li\""
+    _ = papers("undo '{client}' 3")
+    _ = papers("undo '{client}' 4")
+
+    // That was never a client, so this isn't their letter.
+    _ = papers("requests 2026")
+    path = "requests/2026/{client.lower_ascii()}.request.txt"
+    write_file(path, "our own")
+    _ = papers("requests 2026")
+    expect read_file(path) == "our own"
+  })
+}
+
 // These follow README.md's advice.
 
 test "a paper that went to its usual account too soon is moved by logging it again" with scenarios {
