@@ -42,9 +42,10 @@ None.
 - A paper for a year in which its account is closed is shown as "extra", and isn't requested. So is one from an issuer that a switch has left with no required day in that year. So is a statement whose account is closed on all of its days. A statement is extra only in the year in which it starts.
 - A waiver without `--issuer` applies to every issuer. It covers only its own period, which counts for a year just as a paper's would, and `waive` refuses one that counts for no expected paper, or a day-for-day one that covers no required day.
 - Logging an identical row again changes nothing. An undone row stays in the log, marked as undone. `undo` only refuses the row that adds a client, while they have others.
+- A row whose cells are all empty is skipped, however many it has. `assign` needs a real id, though `history` and `undo` take a client as the row spells it, in any case, or `""` for none.
 - `assign` lists what's left in an account only if it has just moved a paper out of it, so running it again lists nothing. The list has bad rows, but not undone ones.
 - `rename` trims NEW, and keeps the spaces inside it. A tab or a line break inside it counts as a control character.
 - `rename` fills the empty cell of each paper that's under OLD by its issuer's name, even if it only respells OLD. So it's refused while such a paper is in doubt for any account but NEW, in any year up to the client's last. That's its last check. It asks about no other paper, but one that it leaves in doubt holds the letter.
 - `rename` refuses to join two accounts if a row of one would clash with a row of the other: two events, or two switches that start and stop an issuer on one day or stop it twice. It also refuses if one's closing would leave the other's switch on a closed day. A clash that either account has already stops neither `rename` nor `event`, and nor does a switch that's on a closed day already.
-- `requests` only removes `ID.request.txt` where ID is a client's, or is on an undone row. So a client who's deleted or renamed by hand in log.csv leaves their old letter behind.
+- `requests` only removes `ID.request.txt` where ID is a client's, or is the id on an undone row. So a client who's deleted or renamed by hand in log.csv leaves their old letter behind.
 - A change to rules.txt applies to past years too.

@@ -12,7 +12,10 @@ pub type Id = Text
     and it[0] != '-'
     and it.bytes.all(byte => byte is 'a'..='z' | '0'..='9' | '-')
 
-pub fn parse_id(typed: Str) -> Id? { Id.of(typed.trim().lower_ascii()) }
+pub fn parse_id(typed: Str) -> Id? { Id.of(key_of(typed)) }
+
+// Returns what a client's cell is matched by, even if that's no id.
+pub fn key_of(typed: Str) -> Text { typed.trim().lower_ascii() }
 
 pub type Client {
   pub readonly id: Id,

@@ -121,9 +121,10 @@ fn trimmed(row: Row) -> Row {
   }
 }
 
+// `client` needn't be an id, so that a row which lacks one can be listed and undone.
 pub fn rows_of(text: Str, client: Str) -> List<Numbered> {
-  id = clients.parse_id(client)
-  found = rows.parse(text).filter(one => id is not none and clients.parse_id(one.row.client) == id)
+  key = clients.key_of(client)
+  found = rows.parse(text).filter(one => clients.key_of(one.row.client) == key)
   if found.is_empty() { fail log.no_client(client) }
   found
 }
@@ -264,4 +265,6 @@ pub fn undo(text: Str, client: Str, number: Int) -> Outcome {
   }
 }
 
-fn adds_client(one: Numbered) -> Bool { log.entry_of(one.row) == log.Entry.client }
+fn adds_client(one: Numbered) -> Bool {
+  log.entry_of(one.row) == log.Entry.client and clients.parse_id(one.row.client) is not none
+}

@@ -18,7 +18,7 @@ pub fn refusal(take message: Text) -> Refusal { Refusal { message } }
 pub type Log {
   pub readonly rules: Rules,
   pub readonly clients: Map<Text, Client> = Map(),
-  undone_ids: Set<Text>,
+  undone_ids: Set<clients.Id>,
 }
   // Each client is kept under their own id, so no two share one, or a request's file.
   claim every id, client in @clients { client.id == id }
@@ -63,8 +63,9 @@ pub fn Log.new(take firm: Rules, all: [Numbered]) -> Log {
     }
   }
 
-  undone_ids =
-    Set.of(all.filter(one => one.row.is_undone()).map(one => one.row.client.lower_ascii()))
+  undone_ids = Set.of(
+    all.filter(one => one.row.is_undone()).filter_map(one => clients.parse_id(one.row.client))
+  )
   var log = Log { rules: firm, undone_ids }
   log.add_rows(all, are_clients: true)
   log.add_rows(all, are_clients: false)
@@ -113,6 +114,10 @@ pub fn Log.add(edit self, added: Numbered) {
     }
   }
 
+  if added.is_ragged {
+    fail refusal("it has a different number of cells than the header")
+  }
+
   row = added.row
   entry = entry_of(row) else fail refusal(
     "the entry \"{row.entry}\" isn't one of {Entry.all.map(one => one.name).join(", ")}"
@@ -158,7 +163,7 @@ fn Log.add_departure(edit self, row: Row) {
 
 // Returns what the row says, and of which account, or none if it isn't about an account.
 pub fn fact_in(firm: Rules, one: Numbered) -> (Name, Fact)? {
-  Numbered { number, row } = one
+  Numbered { number, row, .. } = one
 
   // An arrival with no account belongs to one that's named after its issuer.
   if is_unassigned(row) {
@@ -189,8 +194,7 @@ pub fn renamed_rows(firm: Rules, all: [Numbered], id: Text, from: Name, to: Str)
     every row: Numbered {
       result.has(row) == any one in all {
         is_under(firm, one, id, from.key)
-          and row.number == one.number
-          and row.row == Row { ..one.row, account: to }
+          and row == Numbered { ..one, row: Row { ..one.row, account: to } }
       }
     }
   }

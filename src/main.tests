@@ -63,7 +63,9 @@ test "a mistake in an entry or a file is refused, and changes nothing" with scen
     expect refusal("add-client cy Cy") == "log.csv, row 3: no client has the id \"bo\""
     write_file("log.csv", "{header}bo,client\n")
     expect refusal("add-client cy Cy")
-      == "log.csv: a row has a different number of cells than the header, on line 2"
+      == "log.csv, row 2: it has a different number of cells than the header"
+    write_file("log.csv", "{header}bo,client,\"Bo,,,,\n")
+    expect refusal("undo bo 2") == "log.csv: a quote isn't closed, on line 2"
     write_file("rules.txt", "rule a implies b")
     expect refusal("add-client cy Cy") == "rules.txt, line 1: no line above declares the paper a"
 

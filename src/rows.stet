@@ -19,10 +19,14 @@ const undone_word = "undone"
 pub fn Row.is_undone(self) -> Bool { @entry.cut(' ').0.equals_no_case_ascii(undone_word) }
 
 // Rows are numbered as in a spreadsheet, where the header is row 1.
-pub data Numbered { number: Size, row: Row }
+pub data Numbered {
+  number: Size,
+  row: Row,
+  is_ragged: Bool = false,  // Whether it has more or fewer cells than the header.
+}
 
 pub fn Numbered.with_account(self, account: Str) -> Numbered {
-  Numbered { number: @number, row: Row { ..@row, account } }
+  Numbered { ..self, row: Row { ..@row, account } }
 }
 
 // Returns "row 4" or "rows 4, 6".
@@ -36,19 +40,46 @@ pub data BadRow { number: Int, message: Text }
 pub fn empty_file() -> Text { "{csv.column_names<Row>().join(",")}\n" }
 
 pub fn parse(text: Str) -> List<Numbered> {
+  decode(text, ragged: Set()) catch csv.ParseError { kind: :wrong_cell_count, .. } {
+    (fitted, ragged) = fit_to_header(text)
+    decode(fitted, ragged)
+  }
+}
+
+fn decode(text: Str, ragged: Set<Size>) -> List<Numbered> {
   var reader = open(text), found = List<Numbered>()
   while reader.next() {
-    if reader.row.all(cell => cell.is_blank()) { continue }
+    is_ragged = ragged.has(reader.row_number)
+    if is_blank(reader.row) and not is_ragged { continue }
     row = reader.decode<Row>(csv.RecordOptions { trim_cells: true, unescape_formulas: true })
-    found.push(Numbered { number: reader.row_number, row })
+    found.push(Numbered { number: reader.row_number, row, is_ragged })
   }
 
   found
 }
 
+// Returns a copy to read, in which each row is cut or padded to the header's width, and the numbers
+// of the rows that didn't fit and weren't blank.
+fn fit_to_header(text: Str) -> (Text, Set<Size>) {
+  width = open(text).names.size
+  var reader = csv.reader(text, ','), ragged = Set<Size>(), changes = List<csv.Change>()
+  while reader.next() {
+    if reader.row.size == width { continue }
+    number = reader.row_number
+    if not is_blank(reader.row) { ragged.add(number) }
+    var cells = copy reader.row.first_items(width)
+    cells.grow_to(width, "")
+    changes.append([:insert(number, cells), :remove(number)])
+  }
+
+  (csv.with_changes(text, csv.Writer.for_programs(','), changes), ragged)
+}
+
+fn is_blank(cells: [Text]) -> Bool { cells.all(cell => cell.is_blank()) }
+
 // Returns the number of the file's last row, without keeping any of them.
 pub fn last_number(text: Str) -> Size {
-  var reader = open(text), last = reader.row_number
+  var reader = csv.reader(text, ','), last = reader.row_number
   while reader.next() { last = reader.row_number }
   last
 }
