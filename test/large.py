@@ -74,3 +74,10 @@ papers("requests", "2027")
 for client, heading in [("c0", "Joint checking"), ("c1", "Bank")]:
     with open(f"requests/2027/{client}.request.txt") as letter:
         assert f"\n{heading}\n  - Bank statements from Bank" in letter.read()
+
+# One row with a stray comma is found among all the others, and stops nothing once it's undone.
+before = papers("status", "2027")
+with open("log.csv", "a") as log:
+    log.write("c1,arrival,W-2,,Acme, Inc,2025,\n")
+papers("undo", "c1", papers("history", "c1").splitlines()[-1].split()[0])
+assert papers("status", "2027") == before
