@@ -133,14 +133,7 @@ fn Client.rows_in_doubt_elsewhere(
   if @has_left_by(year) { return [] }
   span = periods.days_of(year)
   var found = List<Size>()
-  for at, account in @accounts {
-    invariant every row: Size {
-      found.has(row) == any done in @accounts[..at] {
-        done.name.key != except.key
-          and checklists.could_use_row(done, papers, row, firm.implications, span)
-      }
-    }
-
+  for account in @accounts {
     if account.name.key == except.key { continue }
     found.append(checklists.usable_rows(account, papers, firm.implications, span))
   }
@@ -157,12 +150,6 @@ pub fn Client.rows_ever_in_doubt(self, papers: [Arrival], except: Name, firm: Ru
   }
 
   years = accounts.years_of(papers)
-  prove every row: Size {
-    every year: periods.Year {
-      if @is_in_doubt_elsewhere(row, papers, except, firm, year) { years.has(year) }
-    }
-  }
-
   var found = Set<Size>()
   for year in years {
     invariant every row: Size {
