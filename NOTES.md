@@ -1,25 +1,17 @@
 # Notes
 
-## Open questions
-None.
-
 ## Rules that must always hold
-1. A file is ready only when every expected paper is received or waived, and every required day is covered.
+1. A file is ready only when every expected paper is received or waived, and every required day is covered. After a switch, that goes for each issuer's share.
 2. A client is never asked for a paper, or a day, that we already have or have waived. That includes any that one of their papers with no account named would supply.
 3. A closed account is expected for its final year, and never for a later one. Only an opening event that's dated after the closing brings it back. A paper that arrives late never does.
 4. Nothing drops off a checklist by itself. A recurring paper from any earlier year is expected until its account closes or a switch stops its issuer, along with all that events, switches and the firm's rules call for.
-5. A client's request names everything that they still owe, and nothing of anyone else's.
-6. Nothing that staff have logged is lost, even in a crash or when two of them log at once.
-7. Each client who hasn't left and owes something either gets a letter or is listed under To check, never both, and is never ready.
+5. A switch only passes days from one issuer to another, within its own account. It leaves no required day required of nobody, and no issuer is asked for a day, or a year, that a switch took from it.
+6. Each client who hasn't left and owes something either gets a letter or is listed under To check, never both. The letter names everything that they still owe, and nothing of anyone else's.
+7. Nothing that staff have logged is lost, even in a crash or when two of them log at once.
 8. Neither `event` nor `rename` ever adds a clash to the log, or newly leaves a switch on a closed day.
-9. A switch never leaves a required day required of nobody, and no file is ready until each issuer's share is received or waived.
-10. No issuer is asked for a day, or a year, that a switch took from it.
-11. A switch changes nothing that other accounts expect, and nothing changes for a log that has none.
-12. After a rename, the log reads as if staff had typed NEW in the first place, and nothing is left under OLD unless it was only respelled.
-13. A rename changes all of the account's rows or none, and no row of another account or client.
-14. `receive` never guesses an account that needs none of a statement's days. The account that's named after the issuer is the default, and not a guess.
-15. Advice, pasted into bash as it's printed, acts on exactly the names that it shows.
-16. `rename` never settles a doubt by a guess.
+9. A rename changes all of the account's rows or none, and no row of another account or client. The log then reads as if staff had typed NEW in the first place.
+10. `receive` never guesses an account that needs none of a statement's days, and `rename` never settles a doubt by a guess. The account that's named after the issuer is the default, and not a guess.
+11. Advice, pasted into bash as it's printed, acts on exactly the names that it shows.
 
 ## Other rules
 - Tax years are calendar years, and the command never looks at today's date.
