@@ -23,41 +23,56 @@ test "init writes the sample rules, and never replaces the firm's own" with scen
 
 const header = "client,entry,what,account,issuer,period,note\n"
 
-// Runs the scene in a folder that has the sample rules, the client lee, and then these rows.
-fn with_log(lines: Str, scene: fn()) { with_rows("lee,client,Ann Lee,,,,\n{lines}", scene) }
+// These imply less than the sample rules do, which keeps a test's checklists short.
+const plain_rules = """
+  firm Your accountants
+  paper W-2 yearly Form W-2 (wages)
+  paper 1098 yearly Form 1098 (mortgage interest)
+  paper property-tax yearly Property tax bill
+  paper insurance yearly Insurance bill
+  paper bank-statement day-for-day Bank statements
+  paper rent-statement day-for-day Rent statements
+  paper sale-statement once Closing statement for the sale
+  event opened opens
+  event closed closes
+  event new-job opens W-2
+  rule 1098 implies property-tax
+  """
 
-fn with_rows(lines: Str, scene: fn()) {
-  text = "{header}{lines}"
-  scenarios.run(
-    main,
-    autostart: false,
-    files: [("rules.txt", rules.starter), ("log.csv", text)],
-    scene,
-  )
+table Firm | rules: Str {
+  sample   | rules.starter
+  plain    | plain_rules
+}
+
+// Runs the scene in a folder that has the firm's rules, the client al in row 2, and then these
+// rows.
+fn with_log(firm: Firm, lines: Str, scene: fn()) {
+  log = "{header}al,client,Al Ames,,,,\n{lines}"
+  scenarios.run(main, autostart: false, files: [("rules.txt", firm.rules), ("log.csv", log)], scene)
 }
 
 test "each entry adds one row, and only once" with scenarios {
-  with_log("", () => {
+  with_log(:sample, "", () => {
     expect papers("add-client Ortiz 'Ortiz, Bo'") == "Logged in row 3.\n"
-    _ = papers("event lee new-job Acme 2026-03-01")
-    _ = papers("receive lee 1098 =Chase 2026 -a 'Elm St'")
-    _ = papers("waive lee W-2 Acme 2026 -r 'never started'")
-    expect papers("event lee new-job ' Acme' 2026-03-01") == "That's already logged, in row 4.\n"
+    _ = papers("event al new-job Acme 2026-03-01")
+    _ = papers("receive al 1098 =Chase 2026 -a 'Elm St'")
+    _ = papers("waive al W-2 Acme 2026 -r 'never started'")
+    expect papers("event al new-job ' Acme' 2026-03-01") == "That's already logged, in row 4.\n"
     expect read_file("log.csv") == header + """
-      lee,client,Ann Lee,,,,
+      al,client,Al Ames,,,,
       ortiz,client,"Ortiz, Bo",,,,
-      lee,event,new-job,Acme,,2026-03-01,
-      "lee","arrival","1098","Elm St","'=Chase","2026",""
-      lee,waiver,W-2,Acme,,2026,never started
+      al,event,new-job,Acme,,2026-03-01,
+      "al","arrival","1098","Elm St","'=Chase","2026",""
+      al,waiver,W-2,Acme,,2026,never started
 
       """
   })
 }
 
 test "a mistake in an entry or a file is refused, and changes nothing" with scenarios {
-  with_log("", () => {
-    expect refusal("receive le W-2 Acme 2026") == "no client has the id \"le\""
-    expect refusal("add-client lee 'Bo Lee'") == "the id lee belongs to Ann Lee"
+  with_log(:sample, "", () => {
+    expect refusal("receive ali W-2 Acme 2026") == "no client has the id \"ali\""
+    expect refusal("add-client al 'Al Bell'") == "the id al belongs to Al Ames"
 
     write_file("log.csv", "{header}\nbo,arrival,W-2,,Acme,2026,\n")
     expect refusal("add-client cy Cy") == "log.csv, row 3: no client has the id \"bo\""
@@ -69,14 +84,14 @@ test "a mistake in an entry or a file is refused, and changes nothing" with scen
     write_file("rules.txt", "rule a implies b")
     expect refusal("add-client cy Cy") == "rules.txt, line 1: no line above declares the paper a"
 
-    expect run_command("receive lee").exit_code == 2
+    expect run_command("receive al").exit_code == 2
     expect run_command("-f elsewhere add-client cy Cy").exit_code == 3
   })
 }
 
 test "a row is added to a spreadsheet's file in that file's own layout" with scenarios {
-  with_log("", () => {
-    saved = "\u{feff}Note,Mine,Period,Issuer,Account,What,Entry,Client,,\r\n,x,,,,Ann,client,lee,,"
+  with_log(:sample, "", () => {
+    saved = "\u{feff}Note,Mine,Period,Issuer,Account,What,Entry,Client,,\r\n,x,,,,Al,client,al,,"
     write_file("log.csv", saved)
     _ = papers("add-client bo Bo")
     expect read_file("log.csv") == "{saved}\r\n,,,,,Bo,client,bo,,"
@@ -85,59 +100,60 @@ test "a row is added to a spreadsheet's file in that file's own layout" with sce
 
 table Writer | arguments: Str {
   client     | "add-client bo Bo"
-  arrival    | "receive lee W-2 Acme 2026"
-  event      | "event lee left-job Acme 2026-05-01"
-  switch     | "switch lee W-2 Acme Acme ADP 2026-06-01"
-  assign     | "assign lee Globex 3"
-  rename     | "rename lee Acme Initech"
-  undo       | "undo lee 3"
+  arrival    | "receive al W-2 Acme 2026"
+  event      | "event al left-job Acme 2026-05-01"
+  switch     | "switch al W-2 Acme Acme ADP 2026-06-01"
+  assign     | "assign al Globex 3"
+  rename     | "rename al Acme Initech"
+  undo       | "undo al 3"
   letters    | "requests 2026"
 }
 
-const last_year = "lee,arrival,W-2,,Acme,2025,\n"
+const last_year = "al,arrival,W-2,,Acme,2025,\n"
 
 test "two commands at once act as if one ran after the other" (first: Writer, second: Writer)
     with scenarios {
-  with_log(last_year, () => check_concurrent(first.arguments, second.arguments))
+  with_log(:sample, last_year, () => check_concurrent(first.arguments, second.arguments))
 }
 
 test "whatever fails, the log is the old one or the new one" with scenarios {
   with_log(
+    :sample,
     last_year,
     () => check_all_or_nothing(
       each(
-        "receive lee W-2 Acme 2026",
-        "switch lee W-2 Acme Acme ADP 2026-06-01",
-        "assign lee Globex 3",
-        "undo lee 3",
+        "receive al W-2 Acme 2026",
+        "switch al W-2 Acme Acme ADP 2026-06-01",
+        "assign al Globex 3",
+        "undo al 3",
       )
     ),
   )
 }
 
-// Ann changed jobs and sold her rental, Bo has sent everything, and Cy is new.
+// Al changed jobs and sold his rental, Bo has sent everything, and Cy is new.
 const season = """
   ortiz,client,Bo Ortiz,,,,
   cy,client,Cy Young,,,,
   ortiz,arrival,W-2,,Initech,2025,
   ortiz,arrival,W-2,,Initech,2026,
-  lee,arrival,W-2,,Acme,2025,
-  lee,arrival,1098,12 Elm St,Chase,2025,
-  lee,arrival,rent-statement,12 Elm St,Keystone,2025,
-  lee,event,left-job,Acme,,2025-12-19,
-  lee,event,new-job,Globex,,2026-01-05,
-  lee,event,sold-rental,12 Elm St,,2026-06-30,
-  lee,arrival,rent-statement,12 Elm St,Keystone,2026-02,
-  lee,arrival,sale-statement,12 Elm St,Title Co,2026-06-30,
-  lee,waiver,insurance,12 Elm St,,2026,paid from escrow
-  lee,arrival,W-2,Acme,Acme,2026,
+  al,arrival,W-2,,Acme,2025,
+  al,arrival,1098,12 Elm St,Chase,2025,
+  al,arrival,rent-statement,12 Elm St,Keystone,2025,
+  al,event,left-job,Acme,,2025-12-19,
+  al,event,new-job,Globex,,2026-01-05,
+  al,event,sold-rental,12 Elm St,,2026-06-30,
+  al,arrival,rent-statement,12 Elm St,Keystone,2026-02,
+  al,arrival,sale-statement,12 Elm St,Title Co,2026-06-30,
+  al,waiver,insurance,12 Elm St,,2026,paid from escrow
+  al,arrival,W-2,Acme,Acme,2026,
 
   """
 
 test "a checklist shows each item, and why it's expected" with scenarios {
-  with_log(season, () => {
-    expect papers("checklist lee 2026") == """
-      Ann Lee (lee), 2026: waiting for 5 items
+  with_log(:sample, season, () => {
+    expect papers("checklist al 2026") == """
+      Al Ames (al), 2026: waiting for 5 items
         STATUS    ACCOUNT    PAPER           ISSUER    NOTE
         extra     Acme       W-2             Acme      the account is closed
         MISSING   12 Elm St  1098            Chase     supplied in an earlier year
@@ -150,19 +166,19 @@ test "a checklist shows each item, and why it's expected" with scenarios {
 
       """
 
-    expect papers("checklist lee 2027").starts_with("Ann Lee (lee), 2027: waiting for 1 item\n")
+    expect papers("checklist al 2027").starts_with("Al Ames (al), 2027: waiting for 1 item\n")
     expect papers("checklist cy 2026") == "Cy Young (cy), 2026: nothing is expected\n"
-    expect run_command("checklist lee 26").exit_code == 2
+    expect run_command("checklist al 26").exit_code == 2
   })
 }
 
 test "status lists the files that are ready to start" with scenarios {
-  with_log(season, () => {
+  with_log(:sample, season, () => {
     expect papers("status 2026") == """
       Ready to start (1):
         ortiz  Bo Ortiz
       Waiting (1):
-        lee  Ann Lee  5 items
+        al  Al Ames  5 items
       Nothing expected (1):
         cy  Cy Young
 
@@ -173,14 +189,14 @@ test "status lists the files that are ready to start" with scenarios {
 }
 
 test "a request asks for just what's missing, to the day" with scenarios {
-  with_log(season, () => {
+  with_log(:sample, season, () => {
     expect papers("requests 2026") == "Wrote 1 request in requests/2026.\n{papers("status 2026")}"
     expect read_file(each("requests/2026/ortiz.request.txt", "requests/2026/cy.request.txt"))
       is none
-    expect read_file("requests/2026/lee.request.txt") == """
+    expect read_file("requests/2026/al.request.txt") == """
       Subject: Papers we still need for 2026
 
-      Dear Ann Lee,
+      Dear Al Ames,
 
       To start on your 2026 return, we still need the following.
 
@@ -206,63 +222,63 @@ test "a request asks for just what's missing, to the day" with scenarios {
 }
 
 test "a request that's out of date is removed, and other files are left alone" with scenarios {
-  with_log(last_year, () => {
+  with_log(:sample, last_year, () => {
     _ = papers("requests 2026")
     _ = papers("requests 2027")
-    write_file("requests/2026/lee.txt", "my own copy")
-    _ = papers("receive lee W-2 Acme 2026")
+    write_file("requests/2026/al.txt", "my own copy")
+    _ = papers("receive al W-2 Acme 2026")
 
     expect papers("requests 2026")
       .starts_with("Wrote 0 requests in requests/2026.\nReady to start (1)")
-    expect read_file("requests/2026/lee.request.txt") is none
-    expect read_file("requests/2026/lee.txt") == "my own copy"
-    expect read_file("requests/2027/lee.request.txt") is not none
+    expect read_file("requests/2026/al.request.txt") is none
+    expect read_file("requests/2026/al.txt") == "my own copy"
+    expect read_file("requests/2027/al.request.txt") is not none
   })
 }
 
 test "a copy of a request is left alone, but not the request of a client who's been undone"
     with scenarios {
-  with_log(last_year, () => {
+  with_log(:sample, last_year, () => {
     _ = papers("requests 2026")
-    copy_path = "requests/2026/{each("lee-sent", "Copy of lee")}.request.txt"
+    copy_path = "requests/2026/{each("al-sent", "Copy of al")}.request.txt"
     write_file(copy_path, "what we sent in January")
-    _ = papers("undo lee 3")
-    _ = papers("undo lee 2")
+    _ = papers("undo al 3")
+    _ = papers("undo al 2")
 
     _ = papers("requests 2026")
     expect read_file(copy_path) == "what we sent in January"
-    expect read_file("requests/2026/lee.request.txt") is none
+    expect read_file("requests/2026/al.request.txt") is none
   })
 }
 
 test "requests that were cut short are finished by running the command again" with scenarios {
-  with_log(season, () => check_all_or_nothing("requests 2027", reads: ["status 2027"]))
+  with_log(:sample, season, () => check_all_or_nothing("requests 2027", reads: ["status 2027"]))
 }
 
 test "a slow run of requests doesn't bring back a letter that a later run has dropped"
     with scenarios {
-  with_log(last_year, () => {
+  with_log(:sample, last_year, () => {
     operation = each(1..=40)
     (slow, later) = sim.pause_at_file_operation(
       operation,
       2s,
       () => run_command("requests 2026"),
       _ => {
-        _ = papers("receive lee W-2 Acme 2026")
+        _ = papers("receive al W-2 Acme 2026")
         papers("requests 2026")
       },
     )
 
     expect slow.exit_code == 0
     if operation == 40 { expect later is none }  // So no operation was left out.
-    expect (read_file("requests/2026/lee.request.txt") is none) == (later is not none)
+    expect (read_file("requests/2026/al.request.txt") is none) == (later is not none)
   })
 }
 
 test "a power cut loses no entry or letter that a command has reported" with scenarios {
-  with_log("{last_year}bo,client,Bo,,,,\n", () => {
+  with_log(:sample, "{last_year}bo,client,Bo,,,,\n", () => {
     _ = papers("requests 2026")
-    _ = papers("receive lee W-2 Acme 2026")
+    _ = papers("receive al W-2 Acme 2026")
     _ = papers("event bo new-job Acme 2026-03-01")
     _ = papers("requests 2026")
     log = read_file("log.csv")
@@ -271,15 +287,15 @@ test "a power cut loses no entry or letter that a command has reported" with sce
     power_loss()
     expect read_file("log.csv") == log
     expect read_file("requests/2026/bo.request.txt") == letter
-    expect read_file("requests/2026/lee.request.txt") is none
+    expect read_file("requests/2026/al.request.txt") is none
   })
 }
 
 test "a log that's gone, or isn't UTF-8, is never replaced" with scenarios {
-  with_log("", () => {
-    latin_1 = concat([header, "lee,client,Ren", [0xe9], "e,,,,\n"])
+  with_log(:sample, "", () => {
+    latin_1 = concat([header, "al,client,Ren", [0xe9], "e,,,,\n"])
     write_file("log.csv", latin_1)
-    expect run_command("receive lee W-2 Acme 2026").exit_code == 3
+    expect run_command("receive al W-2 Acme 2026").exit_code == 3
     expect read_file_bytes("log.csv") == latin_1
 
     remove_file("log.csv")
@@ -289,26 +305,26 @@ test "a log that's gone, or isn't UTF-8, is never replaced" with scenarios {
 }
 
 test "an undone row no longer counts, but stays in the history" with scenarios {
-  with_log("{last_year}\nlee,arrival,W-2,,Acme,2026,\nbo,client,Bo,,,,\n", () => {
-    expect papers("undo lee 5") == """
+  with_log(:sample, "{last_year}\nal,arrival,W-2,,Acme,2026,\nbo,client,Bo,,,,\n", () => {
+    expect papers("undo al 5") == """
       Undid this row:
         ROW  ENTRY    WHAT  ACCOUNT  ISSUER  PERIOD  NOTE
         5    arrival  W-2            Acme    2026
 
       """
 
-    expect papers("undo lee 5") == "Row 5 is already undone.\n"
-    expect papers("checklist lee 2026").starts_with("Ann Lee (lee), 2026: waiting for 1 item\n")
-    expect papers("history lee").lines() == [
+    expect papers("undo al 5") == "Row 5 is already undone.\n"
+    expect papers("checklist al 2026").starts_with("Al Ames (al), 2026: waiting for 1 item\n")
+    expect papers("history al").lines() == [
       "  ROW  ENTRY           WHAT     ACCOUNT  ISSUER  PERIOD  NOTE",
-      "  2    client          Ann Lee",
+      "  2    client          Al Ames",
       "  3    arrival         W-2               Acme    2025",
       "  5    undone arrival  W-2               Acme    2026",
     ]
 
-    expect refusal("undo lee 6") == "row 6 isn't one of lee's"
-    expect refusal("undo lee 2")
-      == "without row 2, row 3 would be wrong: no client has the id \"lee\""
+    expect refusal("undo al 6") == "row 6 isn't one of al's"
+    expect refusal("undo al 2")
+      == "without row 2, row 3 would be wrong: no client has the id \"al\""
     expect refusal("history cy") == "no client has the id \"cy\""
   })
 }
@@ -316,22 +332,22 @@ test "an undone row no longer counts, but stays in the history" with scenarios {
 test "papers that were logged without an account can be given one, and no other row can"
     with scenarios {
   logged = """
-    lee,arrival,1098,,Chase,2025,
-    lee,arrival,property-tax,,County,2025,
-    lee,arrival,1099-INT,,Chase,2025,
-    lee,undone arrival,K-1,,Oak,2025,
+    al,arrival,1098,,Chase,2025,
+    al,arrival,property-tax,,County,2025,
+    al,arrival,1099-INT,,Chase,2025,
+    al,undone arrival,K-1,,Oak,2025,
     bo,client,Bo,,,,
 
     """
 
-  with_log(logged, () => {
-    expect refusal("assign lee Home 3 2") == "row 2 isn't a paper with no account"
-    expect refusal("assign lee Home 6") == "row 6 isn't a paper with no account"
+  with_log(:sample, logged, () => {
+    expect refusal("assign al Home 3 2") == "row 2 isn't a paper with no account"
+    expect refusal("assign al Home 6") == "row 6 isn't a paper with no account"
     expect refusal("assign bo Home 3") == "row 3 isn't one of bo's"
-    expect refusal("assign lee ' ' 3") == "the account is blank, or has a control character"
+    expect refusal("assign al ' ' 3") == "the account is blank, or has a control character"
 
     for _ in 0..2 {
-      expect papers("assign lee ' Home' 4 3 4") == """
+      expect papers("assign al ' Home' 4 3 4") == """
         Assigned to Home:
           ROW  ENTRY    WHAT          ACCOUNT  ISSUER  PERIOD  NOTE
           3    arrival  1098          Home     Chase   2025
@@ -340,37 +356,37 @@ test "papers that were logged without an account can be given one, and no other 
         """
     }
 
-    expect refusal("assign lee Shop 3") == "row 3 isn't a paper with no account"
-    expect papers("checklist lee 2025").starts_with("Ann Lee (lee), 2025: ready to start\n")
+    expect refusal("assign al Shop 3") == "row 3 isn't a paper with no account"
+    expect papers("checklist al 2025").starts_with("Al Ames (al), 2025: ready to start\n")
   })
 }
 
 test "a row that stops the log from being read can be undone" with scenarios {
-  with_log("lee,arrival,W-2,,Acme,Mar-26,\n", () => {
+  with_log(:sample, "al,arrival,W-2,,Acme,Mar-26,\n", () => {
     expect refusal("status 2026").starts_with("log.csv, row 3: \"Mar-26\" isn't a period")
-    _ = papers("undo lee 3")
+    _ = papers("undo al 3")
     _ = papers("status 2026")
   })
 }
 
 test "so can each of several, even one with no entry" with scenarios {
-  with_log("lee,arrival,W-2,,Acme,Mar-26,\nlee,,W-2,,Acme,2026,\n", () => {
-    _ = papers("undo lee 3")
-    _ = papers("undo lee 4")
+  with_log(:sample, "al,arrival,W-2,,Acme,Mar-26,\nal,,W-2,,Acme,2026,\n", () => {
+    _ = papers("undo al 3")
+    _ = papers("undo al 4")
     _ = papers("status 2026")
   })
 }
 
 test "a client who has left is asked for their last year, and no later one" with scenarios {
-  with_log(last_year, () => {
-    _ = papers("end-client lee 2026")
+  with_log(:sample, last_year, () => {
+    _ = papers("end-client al 2026")
     expect papers("requests 2026").starts_with("Wrote 1 request ")
     expect papers("requests 2027")
       == "Wrote 0 requests in requests/2027.\nNo file is ready to start.\n"
-    expect papers("checklist lee 2027") == "Ann Lee (lee), 2027: no longer a client\n"
-    expect refusal("end-client lee 2027") == "lee's last year is already 2026"
+    expect papers("checklist al 2027") == "Al Ames (al), 2027: no longer a client\n"
+    expect refusal("end-client al 2027") == "al's last year is already 2026"
 
-    _ = papers("undo lee 4")
+    _ = papers("undo al 4")
     expect papers("requests 2027").starts_with("Wrote 1 request ")
   })
 }
@@ -380,61 +396,61 @@ fn last_row() -> Text {
 }
 
 test "a paper goes to the account that its issuer sent it for before" with scenarios {
-  with_log(season, () => {
-    _ = papers("receive lee 1098 chase 2026")
-    expect last_row() == "lee,arrival,1098,12 Elm St,chase,2026,"
-    expect papers("receive lee 1098 chase 2026").starts_with("That's already logged")
+  with_log(:sample, season, () => {
+    _ = papers("receive al 1098 chase 2026")
+    expect last_row() == "al,arrival,1098,12 Elm St,chase,2026,"
+    expect papers("receive al 1098 chase 2026").starts_with("That's already logged")
 
-    _ = papers("receive lee W-2 Globex 2026")
-    expect last_row() == "lee,arrival,W-2,,Globex,2026,"
-    _ = papers("receive lee 1099-INT Chase 2026")
-    expect last_row() == "lee,arrival,1099-INT,,Chase,2026,"
+    _ = papers("receive al W-2 Globex 2026")
+    expect last_row() == "al,arrival,W-2,,Globex,2026,"
+    _ = papers("receive al 1099-INT Chase 2026")
+    expect last_row() == "al,arrival,1099-INT,,Chase,2026,"
   })
 }
 
 test "staff are asked when a paper could be for more than one account" with scenarios {
-  with_log(season, () => {
-    expect refusal("receive lee property-tax County 2026")
+  with_log(:sample, season, () => {
+    expect refusal("receive al property-tax County 2026")
       == `which account is this property-tax for? Add --account "12 Elm St" or --account "County"`
 
-    _ = papers("event lee refinanced 'Oak Ave' 2026-02-01")
+    _ = papers("event al refinanced 'Oak Ave' 2026-02-01")
     question = `which account is this 1098 for? Add --account "12 Elm St" or --account "Oak Ave" or --account "Chase"`
-    expect refusal("receive lee 1098 Chase 2026") == question
-    _ = papers("receive lee 1098 Chase 2026 -a 'Oak Ave'")
-    expect refusal("receive lee 1098 Chase 2027") == question
+    expect refusal("receive al 1098 Chase 2026") == question
+    _ = papers("receive al 1098 Chase 2026 -a 'Oak Ave'")
+    expect refusal("receive al 1098 Chase 2027") == question
   })
 }
 
 test "an account that's named after the issuer doesn't take a paper that another awaits too"
     with scenarios {
-  with_log("lee,arrival,bank-statement,,Chase,2025,\n", () => {
-    _ = papers("event lee opened-bank Savings 2026-02-01")
-    expect refusal("receive lee bank-statement Chase 2026-02")
+  with_log(:sample, "al,arrival,bank-statement,,Chase,2025,\n", () => {
+    _ = papers("event al opened-bank Savings 2026-02-01")
+    expect refusal("receive al bank-statement Chase 2026-02")
       == `which account is this bank-statement for? Add --account "Chase" or --account "Savings"`
   })
 }
 
 test "a closed account doesn't take a paper that an open one is waiting for" with scenarios {
   moved = """
-    lee,arrival,bank-statement,,Chase,2025,
-    lee,event,closed-account,Chase,,2025-12-31,
-    lee,event,opened-bank,Savings,,2026-02-01,
+    al,arrival,bank-statement,,Chase,2025,
+    al,event,closed-account,Chase,,2025-12-31,
+    al,event,opened-bank,Savings,,2026-02-01,
 
     """
 
-  with_log(moved, () => {
-    expect refusal("receive lee bank-statement Chase 2026-02")
+  with_log(:sample, moved, () => {
+    expect refusal("receive al bank-statement Chase 2026-02")
       == `which account is this bank-statement for? Add --account "Chase" or --account "Savings"`
 
-    _ = papers("receive lee bank-statement Chase 2025-12")
-    expect last_row() == "lee,arrival,bank-statement,,Chase,2025-12,"
+    _ = papers("receive al bank-statement Chase 2025-12")
+    expect last_row() == "al,arrival,bank-statement,,Chase,2025-12,"
   })
 }
 
 test "nor does one that had the same paper for an earlier sale" with scenarios {
-  sales = "lee,arrival,sale-statement,,Title Co,2023,\nlee,event,sold-home,Elm St,,2026-05-01,\n"
-  with_log(sales, () => {
-    expect refusal("receive lee sale-statement 'Title Co' 2026-05-01")
+  sales = "al,arrival,sale-statement,,Title Co,2023,\nal,event,sold-home,Elm St,,2026-05-01,\n"
+  with_log(:sample, sales, () => {
+    expect refusal("receive al sale-statement 'Title Co' 2026-05-01")
       == `which account is this sale-statement for? Add --account "Title Co" or --account "Elm St"`
   })
 }
@@ -442,15 +458,15 @@ test "nor does one that had the same paper for an earlier sale" with scenarios {
 test "a paper doesn't go unasked to an account that had one before, but expects no more"
     with scenarios {
   sold = """
-    lee,event,sold-home,Elm St,,2023-05-01,
-    lee,arrival,sale-statement,Elm St,Chase,2023-05-01,
-    lee,arrival,1098,Elm St,Chase,2023,
+    al,event,sold-home,Elm St,,2023-05-01,
+    al,arrival,sale-statement,Elm St,Chase,2023-05-01,
+    al,arrival,1098,Elm St,Chase,2023,
 
     """
 
-  with_log(sold, () => {
+  with_log(:sample, sold, () => {
     kind = each("sale-statement", "1098")
-    expect refusal("receive lee {kind} Chase 2026")
+    expect refusal("receive al {kind} Chase 2026")
       == "which account is this {kind} for? Add --account \"Elm St\" or --account \"Chase\""
   })
 }
@@ -458,34 +474,34 @@ test "a paper doesn't go unasked to an account that had one before, but expects 
 test "a paper for several years isn't filed past an account that awaits it in any one"
     with scenarios {
   let_for_a_year = """
-    lee,event,bought-rental,Elm St,,2026-01-10,
-    lee,event,sold-rental,Elm St,,2026-11-30,
+    al,event,bought-rental,Elm St,,2026-01-10,
+    al,event,sold-rental,Elm St,,2026-11-30,
 
     """
 
-  with_log(let_for_a_year, () => {
+  with_log(:sample, let_for_a_year, () => {
     (kind, period) = each(
       ("insurance", "2026..2027"),
       ("insurance", "2026-01-10..2027-01-09"),
       ("rent-statement", "2025-12..2027-01"),
     )
 
-    expect refusal("receive lee {kind} Oak {period}")
+    expect refusal("receive al {kind} Oak {period}")
       == "which account is this {kind} for? Add --account \"Elm St\" or --account \"Oak\""
   })
 }
 
 test "a paper that's logged before the event that calls for it isn't requested again"
     with scenarios {
-  with_log("", () => {
-    _ = papers("receive lee sale-statement 'Title Co' 2026-05-01")
-    sale = "event lee sold-home 'Elm St' 2026-05-01"
+  with_log(:sample, "", () => {
+    _ = papers("receive al sale-statement 'Title Co' 2026-05-01")
+    sale = "event al sold-home 'Elm St' 2026-05-01"
     expect refusal(sale)
-      == "which account is the sale-statement from Title Co in row 3 for? Run `papers assign lee \"Elm St\" 3` or `papers assign lee \"Title Co\" 3`, and then log this again"
+      == "which account is the sale-statement from Title Co in row 3 for? Run `papers assign al \"Elm St\" 3` or `papers assign al \"Title Co\" 3`, and then log this again"
 
-    _ = papers("assign lee 'Elm St' 3")
+    _ = papers("assign al 'Elm St' 3")
     _ = papers(sale)
-    _ = papers("receive lee 1099-S 'Title Co' 2026 -a 'Elm St'")
+    _ = papers("receive al 1099-S 'Title Co' 2026 -a 'Elm St'")
     expect papers("requests 2026").starts_with("Wrote 0 requests in requests/2026.\nReady to start")
   })
 }
@@ -497,36 +513,35 @@ test "nor is one that's logged before the paper that implies it, or before its a
     ("1099-INT Chase 2025", "1099-INT Chase 2026 -a Savings"),
   )
 
-  with_log("", () => {
-    _ = papers("receive lee {first}")
-    expect refusal("receive lee {second}").contains(" in row 3 for? Run `papers assign lee ")
+  with_log(:sample, "", () => {
+    _ = papers("receive al {first}")
+    expect refusal("receive al {second}").contains(" in row 3 for? Run `papers assign al ")
   })
 }
 
 test "one answer does for all of an issuer's statements, and isn't asked for again" with scenarios {
   statements = """
-    lee,arrival,bank-statement,,Chase,2026-Q1,
-    lee,arrival,bank-statement,,Chase,2026-Q2,
-    lee,arrival,bank-statement,,Ally,2026,
-    lee,arrival,bank-statement,,Chase,2025,
+    al,arrival,bank-statement,,Chase,2026-Q1,
+    al,arrival,bank-statement,,Chase,2026-Q2,
+    al,arrival,bank-statement,,Ally,2026,
+    al,arrival,bank-statement,,Chase,2025,
 
     """
 
-  with_log(statements, () => {
-    opening = "event lee opened-bank Citi 2026-02-01"
+  with_log(:sample, statements, () => {
+    opening = "event al opened-bank Citi 2026-02-01"
     expect refusal(opening)
-      .contains("from Chase in rows 3, 4 for? Run `papers assign lee \"Citi\" 3 4`")
-    _ = papers("assign lee Chase 3 4")
+      .contains("from Chase in rows 3, 4 for? Run `papers assign al \"Citi\" 3 4`")
+    _ = papers("assign al Chase 3 4")
     expect refusal(opening).contains("from Ally in row 5 for?")
-    _ = papers("assign lee Ally 5")
+    _ = papers("assign al Ally 5")
     _ = papers(opening)
-    _ = papers("event lee closed-account Citi 2026-11-30")
+    _ = papers("event al closed-account Citi 2026-11-30")
   })
 }
 
 test "a letter is held until staff say whose a paper in doubt is" with scenarios {
   logged = """
-    al,client,Al Ames,,,,
     al,event,sold-home,12 Elm St,,2026-06-30,
     al,arrival,sale-statement,,First Title,2026-06-30,
     bo,client,Bo Bell,,,,
@@ -536,7 +551,7 @@ test "a letter is held until staff say whose a paper in doubt is" with scenarios
 
     """
 
-  with_rows(logged, () => {
+  with_log(:sample, logged, () => {
     _ = papers("requests 2026")
     write_file("requests/2026/al.request.txt", "An old letter.\n")
     expect papers("requests 2026") == """
@@ -588,7 +603,6 @@ test "a letter is held until staff say whose a paper in doubt is" with scenarios
 
 test "a statement is in doubt only if it has a day that's missing" with scenarios {
   logged = """
-    al,client,Al Ames,,,,
     al,event,opened-bank,Savings,,2026-02-01,
     al,arrival,bank-statement,Savings,Chase,2026-02..2026-06,
     al,arrival,bank-statement,,Chase,2026-Q1,
@@ -603,7 +617,7 @@ test "a statement is in doubt only if it has a day that's missing" with scenario
 
     """
 
-  with_rows(logged, () => {
+  with_log(:sample, logged, () => {
     expect papers("status 2026") == """
       No file is ready to start.
       Waiting (1):
@@ -632,24 +646,24 @@ test "a statement is in doubt only if it has a day that's missing" with scenario
 test "files to check come last, with their rows in order, and only for the years in doubt"
     with scenarios {
   logged = """
-    lee,arrival,W-2,,Acme,2025,
-    lee,event,new-job,Globex,,2026-05-01,
-    lee,event,new-job,Initech,,2026-06-01,
+    al,arrival,W-2,,Acme,2025,
+    al,event,new-job,Globex,,2026-05-01,
+    al,event,new-job,Initech,,2026-06-01,
     bo,client,Bo,,,,
-    lee,departure,,,,2026,
-    lee,arrival,W-2,,Acme,2027,
-    lee,arrival,W-2,,ADP,2026,
-    lee,arrival,W-2,,Acme,2026,
+    al,departure,,,,2026,
+    al,arrival,W-2,,Acme,2027,
+    al,arrival,W-2,,ADP,2026,
+    al,arrival,W-2,,Acme,2026,
 
     """
 
-  with_log(logged, () => {
+  with_log(:sample, logged, () => {
     expect papers("status 2026") == """
       No file is ready to start.
       Nothing expected (1):
         bo  Bo
       To check (1):
-        lee  Ann Lee  rows 9, 10
+        al  Al Ames  rows 9, 10
       Name each row's account with `papers assign`.
 
       """
@@ -662,20 +676,20 @@ test "a yearly paper that ends in a later year is in doubt only if it has all th
     with scenarios {
   (start, summary) = each(("2026-07-01", "to check, row 5"), ("2026-07-02", "waiting for 4 items"))
   logged = """
-    lee,event,bought-rental,Elm St,,2026-07-01,
-    lee,arrival,insurance,,Oak,2027,
-    lee,arrival,insurance,,Oak,{start}..2027-06,
+    al,event,bought-rental,Elm St,,2026-07-01,
+    al,arrival,insurance,,Oak,2027,
+    al,arrival,insurance,,Oak,{start}..2027-06,
 
     """
 
-  with_log(logged, () => {
-    expect papers("checklist lee 2026").starts_with("Ann Lee (lee), 2026: {summary}\n")
+  with_log(:sample, logged, () => {
+    expect papers("checklist al 2026").starts_with("Al Ames (al), 2026: {summary}\n")
   })
 }
 
 test "an entry shows where its account now stands" with scenarios {
-  with_log(last_year, () => {
-    expect papers("receive lee bank-statement Acmee 2025-12-15..2026-01-14") == """
+  with_log(:sample, last_year, () => {
+    expect papers("receive al bank-statement Acmee 2025-12-15..2026-01-14") == """
       Logged in row 4.
       Acmee is a new account. The others are: Acme
       For 2025:
@@ -687,7 +701,7 @@ test "an entry shows where its account now stands" with scenarios {
 
       """
 
-    expect papers("event lee left-job Acme 2026-03-31") == """
+    expect papers("event al left-job Acme 2026-03-31") == """
       Logged in row 5.
       For 2026:
         STATUS   ACCOUNT  PAPER  ISSUER  NOTE
@@ -696,7 +710,7 @@ test "an entry shows where its account now stands" with scenarios {
 
       """
 
-    expect papers("receive lee bank-statement Acme 2026..2027-01-14") == """
+    expect papers("receive al bank-statement Acme 2026..2027-01-14") == """
       Logged in row 6.
       For 2026:
         STATUS    ACCOUNT  PAPER           ISSUER  NOTE
@@ -709,29 +723,29 @@ test "an entry shows where its account now stands" with scenarios {
 }
 
 test "a closing isn't called final if the account opens again" with scenarios {
-  with_log("lee,event,new-job,Acme,,2026-09-01,\n", () => {
-    expect not papers("event lee left-job Acme 2026-03-31").contains("none of its papers")
+  with_log(:sample, "al,event,new-job,Acme,,2026-09-01,\n", () => {
+    expect not papers("event al left-job Acme 2026-03-31").contains("none of its papers")
   })
 }
 
 test "a second closing is refused until the reopening is logged" with scenarios {
-  with_log("lee,arrival,W-2,,Acme,2024,\nlee,event,left-job,Acme,,2024-08-31,\n", () => {
-    closing = "event lee left-job Acme 2026-08-31"
+  with_log(:sample, "al,arrival,W-2,,Acme,2024,\nal,event,left-job,Acme,,2024-08-31,\n", () => {
+    closing = "event al left-job Acme 2026-08-31"
     expect refusal(closing)
       == "that clashes with row 4, left-job on 2024-08-31. Acme would close when it's already closed, so log the reopening first or undo that row"
 
-    _ = papers(each("event lee new-job Acme 2026-06-01", "undo lee 4"))
+    _ = papers(each("event al new-job Acme 2026-06-01", "undo al 4"))
     expect papers(closing).contains("MISSING  Acme     W-2")
   })
 }
 
 test "an event in a closed year is refused, whichever is logged second" with scenarios {
-  sale = "event lee sold-home Home 2024-05-01"
-  loan = "event lee refinanced Home 2026-03-01"
+  sale = "event al sold-home Home 2024-05-01"
+  loan = "event al refinanced Home 2026-03-01"
   (first, second, other) =
     each((sale, loan, "sold-home on 2024-05-01"), (loan, sale, "refinanced on 2026-03-01"))
 
-  with_log("", () => {
+  with_log(:sample, "", () => {
     _ = papers(first)
     expect refusal(second)
       == "that clashes with row 3, {other}. Home would have an event in a year when it's closed, so log the reopening first or undo that row"
@@ -741,27 +755,28 @@ test "an event in a closed year is refused, whichever is logged second" with sce
 test "an opening and a closing on one day are refused, whichever is logged second" with scenarios {
   (first, second) = each(("closed-account", "opened-bank"), ("opened-bank", "closed-account"))
   with_log(
-    "lee,arrival,bank-statement,,Chase,2025,\nlee,event,{first},Chase,,2026-03-31,\n",
+    :sample,
+    "al,arrival,bank-statement,,Chase,2025,\nal,event,{first},Chase,,2026-03-31,\n",
     () => {
-      expect refusal("event lee {second} Chase 2026-03-31")
+      expect refusal("event al {second} Chase 2026-03-31")
         == "that clashes with row 4, {first} on 2026-03-31. Chase would open and close on one day, so date them a day apart"
 
-      _ = papers("event lee {second} Chase 2026-04-01")
+      _ = papers("event al {second} Chase 2026-04-01")
     },
   )
 }
 
 test "a log that has a clash still takes entries that make no new one" with scenarios {
   logged = """
-    lee,event,left-job,Acme,,2023-08-31,
-    lee,event,left-job,Acme,,2024-08-31,
-    lee,event,new-job,Acme,,2026-06-01,
-    lee,arrival,W-2,,Acme,2026,
+    al,event,left-job,Acme,,2023-08-31,
+    al,event,left-job,Acme,,2024-08-31,
+    al,event,new-job,Acme,,2026-06-01,
+    al,arrival,W-2,,Acme,2026,
 
     """
 
-  with_log(logged, () => {
-    expect papers("event lee left-job Acme 2026-08-31") == """
+  with_log(:sample, logged, () => {
+    expect papers("event al left-job Acme 2026-08-31") == """
       Logged in row 7.
       For 2026:
         STATUS    ACCOUNT  PAPER  ISSUER  NOTE
@@ -770,60 +785,60 @@ test "a log that has a clash still takes entries that make no new one" with scen
 
       """
 
-    expect papers("event lee left-job Acme 2024-08-31") == "That's already logged, in row 4.\n"
-    expect papers("checklist lee 2024") == "Ann Lee (lee), 2024: nothing is expected\n"
+    expect papers("event al left-job Acme 2024-08-31") == "That's already logged, in row 4.\n"
+    expect papers("checklist al 2024") == "Al Ames (al), 2024: nothing is expected\n"
   })
 }
 
 test "of several clashes, the one with the lowest row is named" with scenarios {
   logged = """
-    lee,event,left-job,Globex,,2023-01-31,
-    lee,undone event,left-job,Acme,,2023-01-31,
-    lee,event,left-job,Acme,,2027-08-31,
-    lee,event,left-job,Acme,,2024-08-31,
+    al,event,left-job,Globex,,2023-01-31,
+    al,undone event,left-job,Acme,,2023-01-31,
+    al,event,left-job,Acme,,2027-08-31,
+    al,event,left-job,Acme,,2024-08-31,
 
     """
 
-  with_log(logged, () => {
-    expect refusal("event lee left-job ACME 2026-08-31").starts_with("that clashes with row 5,")
+  with_log(:sample, logged, () => {
+    expect refusal("event al left-job ACME 2026-08-31").starts_with("that clashes with row 5,")
   })
 }
 
 test "of two clashing events that are logged at once, only one gets in" with scenarios {
-  with_log("", () => {
-    check_concurrent("event lee left-job Acme 2024-08-31", "event lee left-job Acme 2026-08-31")
-    expect papers("history lee").count("left-job") == 1
+  with_log(:sample, "", () => {
+    check_concurrent("event al left-job Acme 2024-08-31", "event al left-job Acme 2026-08-31")
+    expect papers("history al").count("left-job") == 1
   })
 }
 
 test "a waiver that matches nothing is refused" with scenarios {
-  with_log(last_year, () => {
+  with_log(:sample, last_year, () => {
     slip = each("W-2 Acmee 2026", "K-1 Acme 2026", "W-2 Acme 2026 -i ADP")
-    expect refusal("waive lee {slip} -r lost")
-      == "no such paper is expected then. See `papers checklist lee 2026`"
+    expect refusal("waive al {slip} -r lost")
+      == "no such paper is expected then. See `papers checklist al 2026`"
   })
 }
 
 test "a waiver is accepted exactly when its period waives something" with scenarios {
-  with_log("lee,event,sold-home,Elm St,,2026-05-01,\n", () => {
+  with_log(:sample, "al,event,sold-home,Elm St,,2026-05-01,\n", () => {
     if each(true, false) {
-      expect refusal("waive lee 1099-S 'Elm St' 2026-05-01.. -r none").starts_with("no such paper")
+      expect refusal("waive al 1099-S 'Elm St' 2026-05-01.. -r none").starts_with("no such paper")
     } else {
-      _ = papers("waive lee 1099-S 'Elm St' 2025..2027 -r none")
-      expect papers("checklist lee 2026").starts_with("Ann Lee (lee), 2026: waiting for 1 item\n")
+      _ = papers("waive al 1099-S 'Elm St' 2025..2027 -r none")
+      expect papers("checklist al 2026").starts_with("Al Ames (al), 2026: waiting for 1 item\n")
     }
   })
 }
 
 test "a paper that runs past its account's final year isn't misfiled or hidden" with scenarios {
-  with_log("lee,event,sold-rental,Elm St,,2026-12-20,\n", () => {
-    expect refusal("receive lee rent-statement Keystone 2026-12-15..2027-01-14")
+  with_log(:sample, "al,event,sold-rental,Elm St,,2026-12-20,\n", () => {
+    expect refusal("receive al rent-statement Keystone 2026-12-15..2027-01-14")
       == `which account is this rent-statement for? Add --account "Elm St" or --account "Keystone"`
 
-    _ = papers("receive lee rent-statement Keystone 2026-12-15..2027-01-14 -a 'Elm St'")
-    _ = papers("receive lee K-1 Oak 2026-07..2027-06 -a 'Elm St'")
-    expect papers("checklist lee 2027") == """
-      Ann Lee (lee), 2027: nothing is expected
+    _ = papers("receive al rent-statement Keystone 2026-12-15..2027-01-14 -a 'Elm St'")
+    _ = papers("receive al K-1 Oak 2026-07..2027-06 -a 'Elm St'")
+    expect papers("checklist al 2027") == """
+      Al Ames (al), 2027: nothing is expected
         STATUS  ACCOUNT  PAPER  ISSUER  NOTE
         extra   Elm St   K-1    Oak     the account is closed
 
@@ -845,8 +860,8 @@ test "whatever staff type, the letters and lists match the model" (
 }
 
 test "an entry for a year after the client left shows nothing as owed" with scenarios {
-  with_log("{last_year}lee,departure,,,,2025,\n", () => {
-    expect papers("event lee refinanced Acme 2026-03-31")
+  with_log(:sample, "{last_year}al,departure,,,,2025,\n", () => {
+    expect papers("event al refinanced Acme 2026-03-31")
       == "Logged in row 5.\nFor 2026, this account expects nothing.\n"
   })
 }
@@ -854,18 +869,18 @@ test "an entry for a year after the client left shows nothing as owed" with scen
 test "a checklist gives only this year's reasons, and every paper for a closed account"
     with scenarios {
   history = """
-    lee,arrival,K-1,,Oak,2024,
-    lee,waiver,K-1,Oak,,2025,lost
-    lee,waiver,K-1,Oak,,2026,no income
-    lee,event,closed-account,Chase,,2025-06-30,
-    lee,arrival,1099-INT,,Chase,2026,
-    lee,arrival,bank-statement,,Chase,2026-01,
+    al,arrival,K-1,,Oak,2024,
+    al,waiver,K-1,Oak,,2025,lost
+    al,waiver,K-1,Oak,,2026,no income
+    al,event,closed-account,Chase,,2025-06-30,
+    al,arrival,1099-INT,,Chase,2026,
+    al,arrival,bank-statement,,Chase,2026-01,
 
     """
 
-  with_log(history, () => {
-    expect papers("checklist lee 2026") == """
-      Ann Lee (lee), 2026: ready to start
+  with_log(:sample, history, () => {
+    expect papers("checklist al 2026") == """
+      Al Ames (al), 2026: ready to start
         STATUS  ACCOUNT  PAPER           ISSUER  NOTE
         waived  Oak      K-1             Oak     no income
         extra   Chase    1099-INT        Chase   the account is closed
@@ -876,48 +891,29 @@ test "a checklist gives only this year's reasons, and every paper for a closed a
 }
 
 test "status lists the files under a heading in the order of their ids" with scenarios {
-  with_log("bo,client,Zed Bo,,,,\n", () => {
-    expect papers("status 2026").ends_with("Nothing expected (2):\n  bo   Zed Bo\n  lee  Ann Lee\n")
+  with_log(:sample, "ab,client,Zed Abel,,,,\n", () => {
+    expect papers("status 2026").ends_with("Nothing expected (2):\n  ab  Zed Abel\n  al  Al Ames\n")
   })
 }
 
 test "a paper or a waiver that runs from the account's opening settles its first year"
     with scenarios {
   bought = """
-    lee,event,bought-rental,Elm St,,2026-03-01,
-    lee,arrival,purchase-statement,Elm St,Title Co,2026-03-01,
-    lee,arrival,rent-statement,Elm St,Keystone,2026-03..2026-12,
+    al,event,bought-rental,Elm St,,2026-03-01,
+    al,arrival,purchase-statement,Elm St,Title Co,2026-03-01,
+    al,arrival,rent-statement,Elm St,Keystone,2026-03..2026-12,
 
     """
 
-  with_log(bought, () => {
-    _ = papers("receive lee insurance Oak 2026-03..2027-02 -a 'Elm St'")
-    _ = papers("waive lee property-tax 'Elm St' 2026-03.. -r 'paid from escrow'")
+  with_log(:sample, bought, () => {
+    _ = papers("receive al insurance Oak 2026-03..2027-02 -a 'Elm St'")
+    _ = papers("waive al property-tax 'Elm St' 2026-03.. -r 'paid from escrow'")
     expect papers("requests 2026").starts_with("Wrote 0 requests in requests/2026.\nReady to start")
   })
 }
 
-// Runs the scene in a folder that has the rules of a firm that deals in property, and these rows.
-fn with_property_rows(lines: Str, scene: fn()) {
-  firm = """
-    firm Your accountants
-    paper 1098 yearly Form 1098 (mortgage interest)
-    paper property-tax yearly Property tax bill
-    paper insurance yearly Insurance bill
-    paper rent-statement day-for-day Rent statements
-    paper sale-statement once Closing statement for the sale
-    event bought opens
-    event sold closes
-    rule 1098 implies property-tax
-    """
-
-  text = "{header}{lines}"
-  scenarios.run(main, autostart: false, files: [("rules.txt", firm), ("log.csv", text)], scene)
-}
-
 test "each issuer is asked for just its own days, whatever the order of the rows" with scenarios {
   history = """
-    al,client,Al Ames,,,,
     al,switch,rent-statement,Flat,OldMgr,2026-09-01,NewMgr
     al,arrival,rent-statement,Flat,OldMgr,2025,
     al,arrival,rent-statement,Flat,OldMgr,2026-01..2026-02,
@@ -926,11 +922,11 @@ test "each issuer is asked for just its own days, whatever the order of the rows
     al,switch,rent-statement,Flat,NewMgr,2026-04-01,OLDMGR
     al,undone switch,rent-statement,Flat,Third,2026-10-01,OldMgr
     al,waiver,rent-statement,Flat,,2026-08-16..2026-09-15,vacant
-    al,event,sold,Flat,,2026-11-15,
+    al,event,closed,Flat,,2026-11-15,
 
     """
 
-  with_property_rows(history, () => {
+  with_log(:plain, history, () => {
     expect papers("checklist al 2026") == """
       Al Ames (al), 2026: waiting for 2 items
         STATUS   ACCOUNT  PAPER           ISSUER  NOTE
@@ -944,7 +940,6 @@ test "each issuer is asked for just its own days, whatever the order of the rows
 test "a file is ready once each issuer's share is in, and a paper in doubt still holds a letter"
     with scenarios {
   history = """
-    al,client,Al Ames,,,,
     al,arrival,insurance,Home,Allstate,2025,
     al,switch,insurance,Home,Geico,2026-01-01,Allstate
     al,arrival,insurance,Home,Geico,2026,
@@ -954,7 +949,7 @@ test "a file is ready once each issuer's share is in, and a paper in doubt still
     bo,switch,rent-statement,Flats,NewMgr,2026-07-01,OldMgr
     bo,arrival,rent-statement,Flats,NewMgr,2026-07..2026-12,
     cy,client,Cy Cole,,,,
-    cy,event,bought,Home,,2026-03-01,
+    cy,event,opened,Home,,2026-03-01,
     cy,switch,1098,Home,Rocket,2026-05-01,Wells
     di,client,Di Dunn,,,,
     di,arrival,insurance,Home,Allstate,2026,
@@ -967,7 +962,7 @@ test "a file is ready once each issuer's share is in, and a paper in doubt still
 
     """
 
-  with_property_rows(history, () => {
+  with_log(:plain, history, () => {
     expect papers("requests 2026") == """
       Wrote 2 requests in requests/2026.
       Ready to start (2):
@@ -994,7 +989,6 @@ test "a file is ready once each issuer's share is in, and a paper in doubt still
 
 test "a paper from an issuer that was switched is extra, and covers for nobody" with scenarios {
   history = """
-    al,client,Al Ames,,,,
     al,arrival,1098,Home,Wells,2025,
     al,arrival,1098,Home,Rocket,2026,
     al,arrival,property-tax,Home,County,2025,
@@ -1003,7 +997,7 @@ test "a paper from an issuer that was switched is extra, and covers for nobody" 
 
     """
 
-  with_property_rows(history, () => {
+  with_log(:plain, history, () => {
     expect papers("checklist al 2027") == """
       Al Ames (al), 2027: waiting for 2 items
         STATUS   ACCOUNT  PAPER         ISSUER  NOTE
@@ -1013,23 +1007,22 @@ test "a paper from an issuer that was switched is extra, and covers for nobody" 
 
       """
 
-    _ = papers("event al sold Home 2026-12-31")
+    _ = papers("event al closed Home 2026-12-31")
     expect papers("checklist al 2027").ends_with("Wells   the account is closed\n")
   })
 }
 
 test "a paper isn't extra if it's of use, or if the account hadn't opened" with scenarios {
   history = """
-    al,client,Al Ames,,,,
     al,arrival,rent-statement,Flat,NewMgr,2025-12..2026-07,
     al,switch,rent-statement,Flat,NewMgr,2026-07-01,OldMgr
-    al,event,bought,Shop,,2026-01-01,
+    al,event,opened,Shop,,2026-01-01,
     al,arrival,rent-statement,Shop,NewMgr,2025-12..2026-07,
     al,switch,rent-statement,Shop,NewMgr,2026-07-01,OldMgr
 
     """
 
-  with_property_rows(history, () => {
+  with_log(:plain, history, () => {
     expect papers("checklist al 2025") == """
       Al Ames (al), 2025: waiting for 1 item
         STATUS   ACCOUNT  PAPER           ISSUER  NOTE
@@ -1041,21 +1034,20 @@ test "a paper isn't extra if it's of use, or if the account hadn't opened" with 
 
 test "a paper from either issuer of a switch goes to its account, if it's expected there"
     with scenarios {
-  with_log("lee,switch,1098,Home,Rocket,2026-05-10,Wells\n", () => {
+  with_log(:sample, "al,switch,1098,Home,Rocket,2026-05-10,Wells\n", () => {
     issuer = each("Wells", "Rocket")
     year = if issuer == "Wells" { 2027 } else { 2025 }
-    expect refusal("receive lee 1098 {issuer} {year}")
+    expect refusal("receive al 1098 {issuer} {year}")
       == "which account is this 1098 for? Add --account \"Home\" or --account \"{issuer}\""
 
-    _ = papers("receive lee 1098 {issuer} 2026")
-    expect last_row() == "lee,arrival,1098,Home,{issuer},2026,"
-    _ = papers("receive lee 1099-INT {issuer} 2026")
-    expect last_row() == "lee,arrival,1099-INT,,{issuer},2026,"
+    _ = papers("receive al 1098 {issuer} 2026")
+    expect last_row() == "al,arrival,1098,Home,{issuer},2026,"
+    _ = papers("receive al 1099-INT {issuer} 2026")
+    expect last_row() == "al,arrival,1099-INT,,{issuer},2026,"
   })
 }
 
 const mortgage = """
-  al,client,Al Ames,,,,
   al,arrival,1098,Home,Wells,2025,
   al,arrival,property-tax,Home,County,2025,
   al,arrival,1098,Home,Wells,2026,
@@ -1064,7 +1056,7 @@ const mortgage = """
   """
 
 test "after a refinancing, a file waits for the new lender's paper" with scenarios {
-  with_property_rows(mortgage, () => {
+  with_log(:plain, mortgage, () => {
     expect papers("switch al 1098 Home Wells Rocket 2026-05-10") == """
       Logged in row 7.
       For 2026:
@@ -1092,7 +1084,7 @@ test "after a refinancing, a file waits for the new lender's paper" with scenari
 }
 
 test "a switch is repeated, listed and undone like any row" with scenarios {
-  with_property_rows(mortgage, () => {
+  with_log(:plain, mortgage, () => {
     before = papers("checklist al 2027")
     _ = papers("switch al 1098 Home Wells Rocket 2026-05-10")
     expect papers("switch AL 1098 Home ' Wells' Rocket 2026-05-10")
@@ -1107,7 +1099,7 @@ test "a switch is repeated, listed and undone like any row" with scenarios {
 }
 
 test "a switch needs a recurring paper, two issuers and an account that's open" with scenarios {
-  with_property_rows("{mortgage}al,event,sold,Home,,2026-08-20,\n", () => {
+  with_log(:plain, "{mortgage}al,event,closed,Home,,2026-08-20,\n", () => {
     expect refusal("switch al sale-statement Home Oak Ash 2026-05-10")
       == "sale-statement comes only once, so it can't be switched"
     expect refusal("switch al 1098 Home Wells wells 2026-05-10")
@@ -1120,7 +1112,7 @@ test "a switch needs a recurring paper, two issuers and an account that's open" 
 
 test "an old issuer that the account has never had is refused, if it has had another"
     with scenarios {
-  with_property_rows(mortgage, () => {
+  with_log(:plain, mortgage, () => {
     expect refusal("switch al 1098 Home Wels Rocket 2026-05-10")
       == "Home has had no 1098 from Wels. Its issuers are: Wells"
 
@@ -1132,7 +1124,6 @@ test "an old issuer that the account has never had is refused, if it has had ano
 }
 
 const refinanced = """
-  al,client,Al Ames,,,,
   al,arrival,1098,Home,Wells,2025,
   al,switch,1098,Home,Rocket,2026-05-10,Wells
 
@@ -1140,7 +1131,7 @@ const refinanced = """
 
 test "an issuer can't stop twice with no switch back between, whichever is logged second"
     with scenarios {
-  with_property_rows(refinanced, () => {
+  with_log(:plain, refinanced, () => {
     expect refusal("switch al 1098 Home Wells Chase {each("2026-02-01", "2026-09-01")}")
       == "that clashes with row 4, switch on 2026-05-10. "
         + "Wells would stop twice, so log the switch back first or undo that row"
@@ -1153,7 +1144,7 @@ test "an issuer can't stop twice with no switch back between, whichever is logge
 }
 
 test "nor can one both start and stop on one day" with scenarios {
-  with_property_rows(refinanced, () => {
+  with_log(:plain, refinanced, () => {
     expect refusal("switch al 1098 Home Rocket Chase 2026-05-10")
       == "that clashes with row 4. Rocket would both start and stop on one day"
     expect refusal("switch al 1098 Home Chase Wells 2026-05-10")
@@ -1164,13 +1155,12 @@ test "nor can one both start and stop on one day" with scenarios {
 test "a switch asks about an earlier paper with no account, unless it's refused anyway"
     with scenarios {
   history = """
-    al,client,Al Ames,,,,
     al,arrival,1098,Home,Wells,2025,
     al,arrival,1098,,Rocket,2026,
 
     """
 
-  with_property_rows(history, () => {
+  with_log(:plain, history, () => {
     expect refusal("switch al 1098 Home Wels Rocket 2026-05-10").starts_with("Home has had no ")
     expect refusal("switch al 1098 Home Wells Rocket 2026-05-10")
       == "which account is the 1098 from Rocket in row 4 for? "
@@ -1183,7 +1173,8 @@ test "a switch asks about an earlier paper with no account, unless it's refused 
 }
 
 test "of two clashing switches that are logged at once, only one gets in" with scenarios {
-  with_property_rows(
+  with_log(
+    :plain,
     mortgage,
     () => check_concurrent(
       "switch al 1098 Home Wells Rocket 2026-05-10",
@@ -1195,36 +1186,17 @@ test "of two clashing switches that are logged at once, only one gets in" with s
 test "when an issuer changes with no switch, both are expected until they're waived"
     with scenarios {
   merged = """
-    lee,arrival,bank-statement,Savings,Oak,2026-01..2026-06,
-    lee,arrival,bank-statement,Savings,Ash,2026-07..2027,
+    al,arrival,bank-statement,Savings,Oak,2026-01..2026-06,
+    al,arrival,bank-statement,Savings,Ash,2026-07..2027,
 
     """
 
-  with_log(merged, () => {
+  with_log(:sample, merged, () => {
     expect papers("status 2026").ends_with("2 items\n")
-    _ = papers("waive lee bank-statement Savings 2026-07.. -i Oak -r merged")
-    _ = papers("waive lee bank-statement Savings 2026-01..2026-06 -i Ash -r merged")
+    _ = papers("waive al bank-statement Savings 2026-07.. -i Oak -r merged")
+    _ = papers("waive al bank-statement Savings 2026-01..2026-06 -i Ash -r merged")
     expect papers("status {each(2026, 2027)}").starts_with("Ready to start")
   })
-}
-
-// Runs the scene in a folder that has the rules of the ticket on renaming, the client al, and then
-// these rows.
-fn with_als_rows(lines: Str, scene: fn()) {
-  firm = """
-    firm Your accountants
-    paper W-2 yearly Form W-2 (wages)
-    paper 1098 yearly Form 1098 (mortgage interest)
-    paper property-tax yearly Property tax bill
-    paper insurance yearly Insurance bill
-    paper bank-statement day-for-day Bank statements
-    event opened opens
-    event closed closes
-    rule 1098 implies property-tax
-    """
-
-  text = "{header}al,client,Al Ames,,,,\n{lines}"
-  scenarios.run(main, autostart: false, files: [("rules.txt", firm), ("log.csv", text)], scene)
 }
 
 const misspelled = """
@@ -1239,7 +1211,7 @@ const misspelled = """
   """
 
 test "a misspelled account is joined to the one that was meant" with scenarios {
-  with_als_rows(misspelled, () => {
+  with_log(:plain, misspelled, () => {
     expect papers("rename al '12 elm street' '12 Elm St'") == """
       Renamed to 12 Elm St:
         ROW  ENTRY    WHAT          ACCOUNT    ISSUER  PERIOD  NOTE
@@ -1265,7 +1237,7 @@ test "a misspelled account is joined to the one that was meant" with scenarios {
 }
 
 test "whatever fails, all of an account's rows are renamed or none is" with scenarios {
-  with_als_rows(misspelled, () => check_all_or_nothing("rename al '12 Elm Street' '12 Elm St'"))
+  with_log(:plain, misspelled, () => check_all_or_nothing("rename al '12 Elm Street' '12 Elm St'"))
 }
 
 test "two accounts that are joined are shown as their first row spells it" with scenarios {
@@ -1273,7 +1245,7 @@ test "two accounts that are joined are shown as their first row spells it" with 
     ("12 Elm Street", "12 ELM ST", "12 Elm St"),
     ("12 Elm St", "12 ELM STREET", "12 ELM STREET"),
   )
-  with_als_rows(misspelled, () => {
+  with_log(:plain, misspelled, () => {
     expect papers("rename al '{from}' '{to}'").starts_with("Renamed to {to}:\n")
     _ = papers("requests 2027")
     expect read_file("requests/2027/al.request.txt") is some(letter)
@@ -1292,7 +1264,7 @@ test "a rename takes the papers that are under their issuer's name, and renames 
 
     """
 
-  with_als_rows(logged, () => {
+  with_log(:plain, logged, () => {
     expect papers("rename al Chase ' Joint checking '") == """
       Renamed to Joint checking:
         ROW  ENTRY    WHAT            ACCOUNT         ISSUER  PERIOD      NOTE
@@ -1324,7 +1296,7 @@ test "a rename needs one of the client's accounts and a name, which may only res
 
     """
 
-  with_als_rows(logged, () => {
+  with_log(:plain, logged, () => {
     expect refusal("rename cy 'Acme Corp' Acme") == "no client has the id \"cy\""
     for from in ["Oak St", "Acme", ""] {
       expect refusal("rename AL '{from}' '14 Oak St'") == "al has no account \"{from}\""
@@ -1347,7 +1319,7 @@ test "a rename needs one of the client's accounts and a name, which may only res
 }
 
 test "a log with a bad row isn't renamed, whoever's row it is" with scenarios {
-  with_als_rows("{misspelled}bo,arrival,W-2,,Acme,Mar-26,\n", () => {
+  with_log(:plain, "{misspelled}bo,arrival,W-2,,Acme,Mar-26,\n", () => {
     expect refusal("rename al '12 Elm Street' Home").starts_with("log.csv, row 10: ")
   })
 }
@@ -1361,7 +1333,7 @@ test "a rename ends the doubt about a paper that it joins to the account that la
 
     """
 
-  with_als_rows(logged, () => {
+  with_log(:plain, logged, () => {
     expect papers("checklist al 2026").starts_with("Al Ames (al), 2026: to check, row 4\n")
     if each(true, false) {
       _ = papers("rename al Acme Job")
@@ -1382,7 +1354,7 @@ test "two accounts aren't joined while their events would clash" with scenarios 
 
     """
 
-  with_als_rows(logged, () => {
+  with_log(:plain, logged, () => {
     expect refusal("rename al 'Acme Corp' acme")
       == "row 6 can't move to Acme: that clashes with row 4, closed on 2024-08-31. Acme would "
         + "close when it's already closed, so log the reopening first or undo that row"
@@ -1405,7 +1377,7 @@ test "nor while their switches would" with scenarios {
 
     """
 
-  with_als_rows(logged, () => {
+  with_log(:plain, logged, () => {
     expect refusal("rename al House Home")
       == "row 4 can't move to Home: that clashes with row 3. "
         + "Rocket would both start and stop on one day"
@@ -1428,30 +1400,19 @@ test "a clash that an account has already doesn't stop a rename" with scenarios 
 
     """
 
-  with_als_rows(logged, () => {
+  with_log(:plain, logged, () => {
     _ = papers("rename al {each("Home HOME", "Home Flat", "Home House", "House Home")}")
   })
 }
 
 test "a rename and an event at once never leave a clash" with scenarios {
-  with_als_rows("al,event,closed,Home,,2024-01-31,\nal,event,opened,House,,2020-01-01,\n", () => {
-    check_concurrent("rename al Home House", "event al closed House 2026-01-31")
-  })
-}
-
-// Runs the scene in a folder whose rules imply nothing, with the client al and then these rows.
-fn with_plain_rules(lines: Str, scene: fn()) {
-  firm = """
-    firm Your accountants
-    paper W-2 yearly Form W-2 (wages)
-    paper 1098 yearly Form 1098 (mortgage interest)
-    paper bank-statement day-for-day Bank statements
-    event new-job opens W-2
-    event closed closes
-    """
-
-  text = "{header}al,client,Al Ames,,,,\n{lines}"
-  scenarios.run(main, autostart: false, files: [("rules.txt", firm), ("log.csv", text)], scene)
+  with_log(
+    :plain,
+    "al,event,closed,Home,,2024-01-31,\nal,event,opened,House,,2020-01-01,\n",
+    () => {
+      check_concurrent("rename al Home House", "event al closed House 2026-01-31")
+    },
+  )
 }
 
 const closed_in_march = """
@@ -1461,7 +1422,7 @@ const closed_in_march = """
   """
 
 test "a statement goes unasked only to an account that needs one of its days" with scenarios {
-  with_plain_rules(closed_in_march, () => {
+  with_log(:plain, closed_in_march, () => {
     expect refusal("receive al bank-statement Chase {each("2026-09", "2026-04-01", "2027-01")}")
       == `which account is this bank-statement for? Add --account "Checking" or --account "Chase"`
 
@@ -1477,7 +1438,7 @@ test "after a switch, a statement or a waiver needs one of its own issuer's days
 
     """
 
-  with_plain_rules(switched, () => {
+  with_log(:plain, switched, () => {
     (issuer, period) = each(("Chase", "2026-07"), ("Ally", "2026-06"))
     expect refusal("receive al bank-statement {issuer} {period}").starts_with("which account")
     expect refusal("waive al bank-statement Checking {period} -i {issuer} -r none")
@@ -1488,14 +1449,14 @@ test "after a switch, a statement or a waiver needs one of its own issuer's days
 
 test "staff are still asked if another account expects statements on other days of the year"
     with scenarios {
-  with_log("lee,event,opened-bank,Savings,,2026-06-01,\n", () => {
-    expect refusal("receive lee bank-statement Chase 2026-02")
+  with_log(:sample, "al,event,opened-bank,Savings,,2026-06-01,\n", () => {
+    expect refusal("receive al bank-statement Chase 2026-02")
       == `which account is this bank-statement for? Add --account "Savings" or --account "Chase"`
   })
 }
 
 test "a waiver of days that aren't required is refused" with scenarios {
-  with_plain_rules(closed_in_march, () => {
+  with_log(:plain, closed_in_march, () => {
     period = each("2026-09", "2026-04..")
     expect refusal("waive al bank-statement Checking {period} --reason 'no activity'")
       == "no such paper is expected then. See `papers checklist al 2026`"
@@ -1505,7 +1466,7 @@ test "a waiver of days that aren't required is refused" with scenarios {
 }
 
 test "a statement from after a closing is extra, even in the closing's year" with scenarios {
-  with_plain_rules(closed_in_march, () => {
+  with_log(:plain, closed_in_march, () => {
     expect papers("receive al bank-statement Chase 2026-09 --account Checking") == """
       Logged in row 5.
       For 2026:
@@ -1532,7 +1493,7 @@ test "advice quotes a name so that bash leaves it alone" with scenarios {
     ("Joe's & Co", `"Joe's & Co"`),
   )
 
-  with_plain_rules("al,arrival,W-2,,ADP,2026,\n", () => {
+  with_log(:plain, "al,arrival,W-2,,ADP,2026,\n", () => {
     event = "event al new-job {word} 2026-03-01"
     expect refusal(event).contains("Run `papers assign al {word} 3` or ")
     expect papers("assign al {word} 3").starts_with("Assigned to {name}:\n")
@@ -1543,7 +1504,7 @@ test "advice quotes a name so that bash leaves it alone" with scenarios {
 }
 
 test "advice keeps a name that starts with a dash from being read as an option" with scenarios {
-  with_plain_rules("al,arrival,W-2,,ADP,2026,\n", () => {
+  with_log(:plain, "al,arrival,W-2,,ADP,2026,\n", () => {
     event = "event al new-job -- -Old- 2026-03-01"
     expect refusal(event)
       .contains("Run `papers assign al -- \"-Old-\" 3` or `papers assign al \"ADP\" 3`")
@@ -1563,7 +1524,7 @@ test "assign shows the closing and the waiver that it leaves behind" with scenar
 
     """
 
-  with_plain_rules(logged, () => {
+  with_log(:plain, logged, () => {
     assigned = """
       Assigned to Checking:
         ROW  ENTRY    WHAT            ACCOUNT   ISSUER  PERIOD  NOTE
@@ -1600,7 +1561,7 @@ test "it does so for each account in the order of the rows, even in a log with b
 
     """
 
-  with_plain_rules(logged, () => {
+  with_log(:plain, logged, () => {
     expect papers("assign al Home 6 5 4 3").lines()[6..] == [
       "Still under WELLS:",
       "  ROW  ENTRY    WHAT  ACCOUNT  ISSUER  PERIOD      NOTE",
@@ -1624,14 +1585,15 @@ test "two accounts aren't joined if one is closed on the day of the other's swit
     al,arrival,1098,House,Wells,2025,
     al,switch,1098,House,Rocket,2026-05-10,Wells
     al,arrival,W-2,Acme,Acme,2026,
+    al,arrival,property-tax,House,County,2025,
 
     """
 
-  with_plain_rules(logged, () => {
+  with_log(:plain, logged, () => {
     (from, to) = each(("House", "Home"), ("Home", "House"))
     expect refusal("rename al {from} {to}") == "{to} {switch_is_closed}"
 
-    _ = papers("event al new-job {each(from, to)} 2026-01-01")
+    _ = papers("event al opened {each(from, to)} 2026-01-01")
     _ = papers("rename al {from} {to}")
     expect papers("checklist al 2026").count("1098") == 2
   })
@@ -1645,7 +1607,7 @@ const mortgage_only = """
   """
 
 test "a closing is refused if it would leave a switch on a closed day" with scenarios {
-  with_plain_rules("{mortgage_only}al,switch,1098,Home,Rocket,2026-05-10,Wells\n", () => {
+  with_log(:plain, "{mortgage_only}al,switch,1098,Home,Rocket,2026-05-10,Wells\n", () => {
     expect refusal("event al closed Home {each("2024-06-01", "2026-05-09")}")
       == "Home {switch_is_closed}"
     _ = papers("event al closed Home 2026-05-10")
@@ -1660,15 +1622,15 @@ test "a switch that's on a closed day already stops no event or rename" with sce
 
     """
 
-  with_plain_rules(logged, () => {
+  with_log(:plain, logged, () => {
     _ = papers(
-      each("event al new-job Home 2027-01-01", "rename al Home House", "rename al House Home")
+      each("event al opened Home 2027-01-01", "rename al Home House", "rename al House Home")
     )
   })
 }
 
 test "of a switch and an earlier closing that are logged at once, only one gets in" with scenarios {
-  with_plain_rules(mortgage_only, () => {
+  with_log(:plain, mortgage_only, () => {
     check_concurrent(
       "switch al 1098 Home Wells Rocket 2026-05-10",
       "event al closed Home 2024-06-01",
@@ -1681,11 +1643,12 @@ const doubtful_1098 = """
   al,arrival,1098,Home,Chase,2025,
   al,arrival,1098,,Chase,2026,
   al,arrival,bank-statement,,Chase,2026,
+  al,arrival,property-tax,Home,County,2026,
 
   """
 
 test "a rename is refused while it would move a paper that another account may own" with scenarios {
-  with_plain_rules(doubtful_1098, () => {
+  with_log(:plain, doubtful_1098, () => {
     rename = "rename al Chase {each("Checking", "CHASE")}"
     expect refusal(rename)
       == "another account could own what's in row 4. First name each row's account with `papers assign`"
@@ -1696,7 +1659,7 @@ test "a rename is refused while it would move a paper that another account may o
 }
 
 test "a paper that only the new account lacks can move there" with scenarios {
-  with_plain_rules(doubtful_1098, () => {
+  with_log(:plain, doubtful_1098, () => {
     _ = papers("rename al Chase HOME")
     expect papers("status 2026").starts_with("Ready to start")
   })
@@ -1714,7 +1677,7 @@ test "a rename gives each row that's in doubt once, for any year that the client
 
     """
 
-  with_plain_rules(logged, () => {
+  with_log(:plain, logged, () => {
     expect refusal("rename al Chase Home").contains(" rows 3, 4. ")
     expect refusal("rename al Chase Savings").contains(" row 4. ")
     _ = papers("end-client al 2030")
@@ -1724,7 +1687,7 @@ test "a rename gives each row that's in doubt once, for any year that the client
 
 test "a row with too many or too few cells is a bad row, which can be listed and undone"
     with scenarios {
-  with_plain_rules("al,arrival,W-2,,Acme, Inc,2025,\nal,arrival,W-2,Globex,Globex,2025\n", () => {
+  with_log(:plain, "al,arrival,W-2,,Acme, Inc,2025,\nal,arrival,W-2,Globex,Globex,2025\n", () => {
     expect refusal("status 2026")
       == "log.csv, row 3: it has a different number of cells than the header"
     expect papers("history al").lines()[2..] == [
@@ -1753,7 +1716,7 @@ test "a row with too many or too few cells is a bad row, which can be listed and
 }
 
 test "such a row doesn't stop assign, and one with only empty cells stops nothing" with scenarios {
-  with_plain_rules("al,arrival,W-2,,Acme,2025,\n,,\n \nal\n,,,,,,,,,\n", () => {
+  with_log(:plain, "al,arrival,W-2,,Acme,2025,\n,,\n \nal\n,,,,,,,,,\n", () => {
     expect papers("assign al Job 3").starts_with("Assigned to Job:\n")
     expect refusal("status 2026").starts_with("log.csv, row 6: ")
     _ = papers("undo al 6")
@@ -1763,7 +1726,7 @@ test "such a row doesn't stop assign, and one with only empty cells stops nothin
 
 test "a row whose client isn't an id can be listed and undone as it's spelled" with scenarios {
   client = each("Ann Lee", "")
-  with_plain_rules("{client},client,Ann,,,,\n{client},arrival,W-2,,Acme,2025,\n", () => {
+  with_log(:plain, "{client},client,Ann,,,,\n{client},arrival,W-2,,Acme,2025,\n", () => {
     expect papers("history '{client}'").lines().size == 3
     expect refusal("undo al 4") == "row 4 isn't one of al's"
     expect refusal("undo 'Ann Li' 4") == "no client has the id \"Ann Li\""
@@ -1782,21 +1745,21 @@ test "a row whose client isn't an id can be listed and undone as it's spelled" w
 // These follow README.md's advice.
 
 test "a paper that went to its usual account too soon is moved by logging it again" with scenarios {
-  with_log("lee,arrival,W-2,Acme,ADP,2025,\n", () => {
-    _ = papers("receive lee W-2 ADP 2026")
-    expect papers("event lee new-job Globex 2026-03-01").contains("MISSING  Globex")
+  with_log(:sample, "al,arrival,W-2,Acme,ADP,2025,\n", () => {
+    _ = papers("receive al W-2 ADP 2026")
+    expect papers("event al new-job Globex 2026-03-01").contains("MISSING  Globex")
     expect papers("requests 2026").starts_with("Wrote 1 request ")
 
-    _ = papers("undo lee 4")
-    expect papers("receive lee W-2 ADP 2026 -a Globex").contains("received  Globex")
+    _ = papers("undo al 4")
+    expect papers("receive al W-2 ADP 2026 -a Globex").contains("received  Globex")
   })
 }
 
 test "a refinancing goes as README.md shows" with scenarios {
-  with_log("", () => {
-    _ = papers("receive lee 1098 Wells 2025 --account Home")
-    _ = papers("event lee refinanced Home 2026-05-10")
-    expect papers("switch lee 1098 Home Wells Rocket 2026-05-10") == """
+  with_log(:sample, "", () => {
+    _ = papers("receive al 1098 Wells 2025 --account Home")
+    _ = papers("event al refinanced Home 2026-05-10")
+    expect papers("switch al 1098 Home Wells Rocket 2026-05-10") == """
       Logged in row 5.
       For 2026:
         STATUS   ACCOUNT  PAPER                ISSUER  NOTE
@@ -1807,48 +1770,52 @@ test "a refinancing goes as README.md shows" with scenarios {
 
       """
 
-    expect papers("receive lee 1098 Rocket 2026").contains("received  Home     1098")
-    expect not papers("checklist lee 2027").contains("Wells")
+    expect papers("receive al 1098 Rocket 2026").contains("received  Home     1098")
+    expect not papers("checklist al 2027").contains("Wells")
   })
 }
 
 test "a closing ends every paper under its name, but not one that's assigned elsewhere"
     with scenarios {
-  with_log("lee,arrival,1098,,Chase,2025,\nlee,event,closed-account,Chase,,2025-06-30,\n", () => {
-    expect papers("checklist lee 2026") == "Ann Lee (lee), 2026: nothing is expected\n"
-    _ = papers("assign lee Home 3")
-    expect papers("checklist lee 2026").contains("MISSING  Home     1098")
-  })
+  with_log(
+    :sample,
+    "al,arrival,1098,,Chase,2025,\nal,event,closed-account,Chase,,2025-06-30,\n",
+    () => {
+      expect papers("checklist al 2026") == "Al Ames (al), 2026: nothing is expected\n"
+      _ = papers("assign al Home 3")
+      expect papers("checklist al 2026").contains("MISSING  Home     1098")
+    },
+  )
 }
 
 test "a slip is mended as README.md shows" with scenarios {
-  with_log("", () => {
-    _ = papers("receive lee 1098 Wells 2025 --account '12 Elm St'")
-    _ = papers("receive lee 1098 Wells 2026 --account '12 Elm Street'")
-    expect papers("rename lee '12 Elm Street' '12 Elm St'") == """
+  with_log(:sample, "", () => {
+    _ = papers("receive al 1098 Wells 2025 --account '12 Elm St'")
+    _ = papers("receive al 1098 Wells 2026 --account '12 Elm Street'")
+    expect papers("rename al '12 Elm Street' '12 Elm St'") == """
       Renamed to 12 Elm St:
         ROW  ENTRY    WHAT  ACCOUNT    ISSUER  PERIOD  NOTE
         4    arrival  1098  12 Elm St  Wells   2026
 
       """
 
-    expect papers("checklist lee 2026").contains("received  12 Elm St  1098")
+    expect papers("checklist al 2026").contains("received  12 Elm St  1098")
   })
 }
 
 test "two accounts under one name are parted by renaming it, and logging the smaller again"
     with scenarios {
   logged = """
-    lee,arrival,1098,Chase,Chase,2024,
-    lee,arrival,1098,Chase,Chase,2025,
-    lee,event,closed-account,Chase,,2025-06-30,
+    al,arrival,1098,Chase,Chase,2024,
+    al,arrival,1098,Chase,Chase,2025,
+    al,event,closed-account,Chase,,2025-06-30,
 
     """
 
-  with_log(logged, () => {
-    _ = papers("rename lee Chase Home")
-    _ = papers("undo lee 5")
-    _ = papers("event lee closed-account Chase 2025-06-30")
-    expect papers("checklist lee 2026").contains("MISSING  Home     1098")
+  with_log(:sample, logged, () => {
+    _ = papers("rename al Chase Home")
+    _ = papers("undo al 5")
+    _ = papers("event al closed-account Chase 2025-06-30")
+    expect papers("checklist al 2026").contains("MISSING  Home     1098")
   })
 }
