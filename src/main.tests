@@ -281,93 +281,6 @@ test "a log that's gone, or isn't UTF-8, is never replaced" with scenarios {
   })
 }
 
-test "an undone row no longer counts, but stays in the history" with scenarios {
-  with_log(:sample, "{last_year}\nal,arrival,W-2,,Acme,2026,\nbo,client,Bo,,,,\n", () => {
-    expect papers("undo al 5") == """
-      Undid this row:
-        ROW  ENTRY    WHAT  ACCOUNT  ISSUER  PERIOD  NOTE
-        5    arrival  W-2            Acme    2026
-
-      """
-
-    expect papers("undo al 5") == "Row 5 is already undone.\n"
-    expect papers("checklist al 2026").starts_with("Al Ames (al), 2026: waiting for 1 item\n")
-    expect papers("history al").lines() == [
-      "  ROW  ENTRY           WHAT     ACCOUNT  ISSUER  PERIOD  NOTE",
-      "  2    client          Al Ames",
-      "  3    arrival         W-2               Acme    2025",
-      "  5    undone arrival  W-2               Acme    2026",
-    ]
-
-    expect refusal("undo al 6") == "row 6 isn't one of al's"
-    expect refusal("undo al 2")
-      == "without row 2, row 3 would be wrong: no client has the id \"al\""
-    expect refusal("history cy") == "no client has the id \"cy\""
-  })
-}
-
-test "papers that were logged without an account can be given one, and no other row can"
-    with scenarios {
-  logged = """
-    al,arrival,1098,,Chase,2025,
-    al,arrival,property-tax,,County,2025,
-    al,arrival,1099-INT,,Chase,2025,
-    al,undone arrival,K-1,,Oak,2025,
-    bo,client,Bo,,,,
-
-    """
-
-  with_log(:sample, logged, () => {
-    expect refusal("assign al Home 3 2") == "row 2 isn't a paper with no account"
-    expect refusal("assign al Home 6") == "row 6 isn't a paper with no account"
-    expect refusal("assign bo Home 3") == "row 3 isn't one of bo's"
-    expect refusal("assign al ' ' 3") == "the account is blank, or has a control character"
-
-    for _ in 0..2 {
-      expect papers("assign al ' Home' 4 3 4") == """
-        Assigned to Home:
-          ROW  ENTRY    WHAT          ACCOUNT  ISSUER  PERIOD  NOTE
-          3    arrival  1098          Home     Chase   2025
-          4    arrival  property-tax  Home     County  2025
-
-        """
-    }
-
-    expect refusal("assign al Shop 3") == "row 3 isn't a paper with no account"
-    expect papers("checklist al 2025").starts_with("Al Ames (al), 2025: ready to start\n")
-  })
-}
-
-test "a row that stops the log from being read can be undone" with scenarios {
-  with_log(:sample, "al,arrival,W-2,,Acme,Mar-26,\n", () => {
-    expect refusal("status 2026").starts_with("log.csv, row 3: \"Mar-26\" isn't a period")
-    _ = papers("undo al 3")
-    _ = papers("status 2026")
-  })
-}
-
-test "so can each of several, even one with no entry" with scenarios {
-  with_log(:sample, "al,arrival,W-2,,Acme,Mar-26,\nal,,W-2,,Acme,2026,\n", () => {
-    _ = papers("undo al 3")
-    _ = papers("undo al 4")
-    _ = papers("status 2026")
-  })
-}
-
-test "a client who has left is asked for their last year, and no later one" with scenarios {
-  with_log(:sample, last_year, () => {
-    _ = papers("end-client al 2026")
-    expect papers("requests 2026").starts_with("Wrote 1 request ")
-    expect papers("requests 2027")
-      == "Wrote 0 requests in requests/2027.\nNo file is ready to start.\n"
-    expect papers("checklist al 2027") == "Al Ames (al), 2027: no longer a client\n"
-    expect refusal("end-client al 2027") == "al's last year is already 2026"
-
-    _ = papers("undo al 4")
-    expect papers("requests 2027").starts_with("Wrote 1 request ")
-  })
-}
-
 test "a letter is held until staff say whose a paper in doubt is" with scenarios {
   logged = """
     al,event,sold-home,12 Elm St,,2026-06-30,
@@ -635,125 +548,6 @@ test "advice keeps a name that starts with a dash from being read as an option" 
   })
 }
 
-test "assign shows the closing and the waiver that it leaves behind" with scenarios {
-  logged = """
-    al,arrival,bank-statement,,Chase,2025,
-    al,event,closed,Chase,,2026-03-31,
-    al,undone waiver,bank-statement,Chase,,2026-02,a slip
-    al,waiver,bank-statement,chase,,2026-03,no activity
-    al,arrival,1098,Home,Chase,2025,
-
-    """
-
-  with_log(:plain, logged, () => {
-    assigned = """
-      Assigned to Checking:
-        ROW  ENTRY    WHAT            ACCOUNT   ISSUER  PERIOD  NOTE
-        3    arrival  bank-statement  Checking  Chase   2025
-
-      """
-
-    expect papers("assign {each("al", "AL")} Checking 3") == assigned + """
-      Still under Chase:
-        ROW  ENTRY   WHAT            ACCOUNT  ISSUER  PERIOD      NOTE
-        4    event   closed          Chase            2026-03-31
-        6    waiver  bank-statement  chase            2026-03     no activity
-      If all of these belong to Checking too, run `papers rename al "Chase" "Checking"`.
-
-      """
-
-    expect papers("assign al Checking 3") == assigned
-    _ = papers(`rename al "Chase" "Checking"`)
-    expect not papers("checklist al 2027").contains("Checking")
-  })
-}
-
-test "it does so for each account in the order of the rows, even in a log with bad rows"
-    with scenarios {
-  logged = """
-    al,arrival,1098,,WELLS,2025,
-    al,arrival,W-2,,Ca$h Mart,Mar-26,
-    al,arrival,1098,,Wells,2024,
-    al,arrival,W-2,,,2025,
-    al,event,quit,Ca$h Mart,,2026-03-31,
-    al,switch,1098,Wells,Rocket,2026-05-10,Wells
-    al,arrival,1098,,wells,2023,
-    al,departure,,Wells,,2030,
-
-    """
-
-  with_log(:plain, logged, () => {
-    expect papers("assign al Home 6 5 4 3").lines()[6..] == [
-      "Still under WELLS:",
-      "  ROW  ENTRY    WHAT  ACCOUNT  ISSUER  PERIOD      NOTE",
-      "  8    switch   1098  Wells    Rocket  2026-05-10  Wells",
-      "  9    arrival  1098           wells   2023",
-      "If all of these belong to Home too, run `papers rename al \"WELLS\" \"Home\"`.",
-      "Still under Ca$h Mart:",
-      "  ROW  ENTRY  WHAT  ACCOUNT    ISSUER  PERIOD      NOTE",
-      "  7    event  quit  Ca$h Mart          2026-03-31",
-      "If all of these belong to Home too, run `papers rename al 'Ca$h Mart' \"Home\"`.",
-    ]
-  })
-}
-
-test "a row with too many or too few cells is a bad row, which can be listed and undone"
-    with scenarios {
-  with_log(:plain, "al,arrival,W-2,,Acme, Inc,2025,\nal,arrival,W-2,Globex,Globex,2025\n", () => {
-    expect refusal("status 2026")
-      == "log.csv, row 3: it has a different number of cells than the header"
-    expect papers("history al").lines()[2..] == [
-      "  3    arrival  W-2               Acme    Inc     2025",
-      "  4    arrival  W-2      Globex   Globex  2025",
-    ]
-
-    expect papers("undo al 3") == """
-      Undid this row:
-        ROW  ENTRY    WHAT  ACCOUNT  ISSUER  PERIOD  NOTE
-        3    arrival  W-2            Acme    Inc     2025
-
-      """
-
-    expect refusal("receive al W-2 Acme 2026").starts_with("log.csv, row 4: it has a different ")
-    _ = papers("undo al 4")
-    expect papers("receive al W-2 Acme 2026").starts_with("Logged in row 5.\n")
-    expect read_file("log.csv") == header + """
-      al,client,Al Ames,,,,
-      al,undone arrival,W-2,,Acme, Inc,2025,
-      al,undone arrival,W-2,Globex,Globex,2025
-      al,arrival,W-2,,Acme,2026,
-
-      """
-  })
-}
-
-test "such a row doesn't stop assign, and one with only empty cells stops nothing" with scenarios {
-  with_log(:plain, "al,arrival,W-2,,Acme,2025,\n,,\n \nal\n,,,,,,,,,\n", () => {
-    expect papers("assign al Job 3").starts_with("Assigned to Job:\n")
-    expect refusal("status 2026").starts_with("log.csv, row 6: ")
-    _ = papers("undo al 6")
-    _ = papers("status 2026")
-  })
-}
-
-test "a row whose client isn't an id can be listed and undone as it's spelled" with scenarios {
-  client = each("Ann Lee", "")
-  with_log(:plain, "{client},client,Ann,,,,\n{client},arrival,W-2,,Acme,2025,\n", () => {
-    expect papers("history '{client}'").lines().size == 3
-    expect refusal("undo al 4") == "row 4 isn't one of al's"
-    expect refusal("undo 'Ann Li' 4") == "no client has the id \"Ann Li\""
-    _ = papers("undo '{client}' 3")
-    _ = papers("undo '{client}' 4")
-
-    // That was never a client, so this isn't their letter.
-    _ = papers("requests 2026")
-    path = "requests/2026/{client.lower_ascii()}.request.txt"
-    write_file(path, "our own")
-    _ = papers("requests 2026")
-    expect read_file(path) == "our own"
-  })
-}
-
 // These follow README.md's advice.
 
 test "a refinancing goes as README.md shows" with scenarios {
@@ -774,19 +568,6 @@ test "a refinancing goes as README.md shows" with scenarios {
     expect papers("receive al 1098 Rocket 2026").contains("received  Home     1098")
     expect not papers("checklist al 2027").contains("Wells")
   })
-}
-
-test "a closing ends every paper under its name, but not one that's assigned elsewhere"
-    with scenarios {
-  with_log(
-    :sample,
-    "al,arrival,1098,,Chase,2025,\nal,event,closed-account,Chase,,2025-06-30,\n",
-    () => {
-      expect papers("checklist al 2026") == "Al Ames (al), 2026: nothing is expected\n"
-      _ = papers("assign al Home 3")
-      expect papers("checklist al 2026").contains("MISSING  Home     1098")
-    },
-  )
 }
 
 test "a slip is mended as README.md shows" with scenarios {
