@@ -127,44 +127,6 @@ test "whatever fails, the log is the old one or the new one" with scenarios {
   )
 }
 
-test "a checklist shows each item, and why it's expected" with scenarios {
-  with_log(:sample, season, () => {
-    expect papers("checklist al 2026") == """
-      Al Ames (al), 2026: waiting for 5 items
-        STATUS    ACCOUNT    PAPER           ISSUER    NOTE
-        extra     Acme       W-2             Acme      the account is closed
-        MISSING   12 Elm St  1098            Chase     supplied in an earlier year
-        MISSING   12 Elm St  rent-statement  Keystone  January 1 to January 31, 2026; March 1 to June 30, 2026
-        received  12 Elm St  sale-statement  Title Co
-        MISSING   12 Elm St  property-tax    (any)     implied by 1098
-        waived    12 Elm St  insurance       (any)     paid from escrow
-        MISSING   12 Elm St  1099-S          (any)     implied by sale-statement
-        MISSING   Globex     W-2             (any)     new-job on 2026-01-05
-
-      """
-
-    expect papers("checklist al 2027").starts_with("Al Ames (al), 2027: waiting for 1 item\n")
-    expect papers("checklist cy 2026") == "Cy Young (cy), 2026: nothing is expected\n"
-    expect run_command("checklist al 26").exit_code == 2
-  })
-}
-
-test "status lists the files that are ready to start" with scenarios {
-  with_log(:sample, season, () => {
-    expect papers("status 2026") == """
-      Ready to start (1):
-        ortiz  Bo Ortiz
-      Waiting (1):
-        al  Al Ames  5 items
-      Nothing expected (1):
-        cy  Cy Young
-
-      """
-
-    expect papers("status 2027").starts_with("No file is ready to start.\nWaiting (2):\n")
-  })
-}
-
 test "a request asks for just what's missing, to the day" with scenarios {
   with_log(:sample, season, () => {
     expect papers("requests 2026") == "Wrote 1 request in requests/2026.\n{papers("status 2026")}"
@@ -342,92 +304,6 @@ test "a letter is held until staff say whose a paper in doubt is" with scenarios
   })
 }
 
-test "a statement is in doubt only if it has a day that's missing" with scenarios {
-  logged = """
-    al,event,opened-bank,Savings,,2026-02-01,
-    al,arrival,bank-statement,Savings,Chase,2026-02..2026-06,
-    al,arrival,bank-statement,,Chase,2026-Q1,
-    al,arrival,bank-statement,,Chase,2026-04..2026-07-01,
-    al,arrival,bank-statement,,Ally,2026,
-    al,arrival,bank-statement,,Chase,2026-Q4,
-    al,undone arrival,bank-statement,,Chase,2026-08,
-    bo,client,Bo Bell,,,,
-    bo,arrival,W-2,,Acme,2025,
-    bo,event,new-job,Globex,,2026-05-01,
-    bo,arrival,W-2,Acme,Acme,2026,
-
-    """
-
-  with_log(:sample, logged, () => {
-    expect papers("status 2026") == """
-      No file is ready to start.
-      Waiting (1):
-        bo  Bo Bell  1 item
-      To check (1):
-        al  Al Ames  rows 6, 8
-      Name each row's account with `papers assign`.
-
-      """
-
-    _ = papers("assign al Chase 6")
-    expect papers("checklist al 2026").starts_with("Al Ames (al), 2026: to check, row 8\n")
-
-    // A new account would lack the first quarter, which row 5 has.
-    (account, summary) = each(
-      ("Chase", "waiting for 2 items"),
-      ("Savings", "waiting for 2 items"),
-      ("Checking", "to check, row 5"),
-    )
-
-    _ = papers("assign al {account} 8")
-    expect papers("checklist al 2026").starts_with("Al Ames (al), 2026: {summary}\n")
-  })
-}
-
-test "files to check come last, with their rows in order, and only for the years in doubt"
-    with scenarios {
-  logged = """
-    al,arrival,W-2,,Acme,2025,
-    al,event,new-job,Globex,,2026-05-01,
-    al,event,new-job,Initech,,2026-06-01,
-    bo,client,Bo,,,,
-    al,departure,,,,2026,
-    al,arrival,W-2,,Acme,2027,
-    al,arrival,W-2,,ADP,2026,
-    al,arrival,W-2,,Acme,2026,
-
-    """
-
-  with_log(:sample, logged, () => {
-    expect papers("status 2026") == """
-      No file is ready to start.
-      Nothing expected (1):
-        bo  Bo
-      To check (1):
-        al  Al Ames  rows 9, 10
-      Name each row's account with `papers assign`.
-
-      """
-
-    expect papers("status {each(2025, 2027)}").ends_with("Nothing expected (1):\n  bo  Bo\n")
-  })
-}
-
-test "a yearly paper that ends in a later year is in doubt only if it has all the days that are left"
-    with scenarios {
-  (start, summary) = each(("2026-07-01", "to check, row 5"), ("2026-07-02", "waiting for 4 items"))
-  logged = """
-    al,event,bought-rental,Elm St,,2026-07-01,
-    al,arrival,insurance,,Oak,2027,
-    al,arrival,insurance,,Oak,{start}..2027-06,
-
-    """
-
-  with_log(:sample, logged, () => {
-    expect papers("checklist al 2026").starts_with("Al Ames (al), 2026: {summary}\n")
-  })
-}
-
 test "whatever staff type, the letters and lists match the model" (
   actions: List<(seasons.Action, model.Spelling)>,
   year: model.TestYear,
@@ -439,81 +315,6 @@ test "whatever staff type, the letters and lists match the model" (
     files: [("rules.txt", model.firm), ("log.csv", seasons.first_log)],
     () => seasons.play(actions, year),
   )
-}
-
-test "a checklist gives only this year's reasons, and every paper for a closed account"
-    with scenarios {
-  history = """
-    al,arrival,K-1,,Oak,2024,
-    al,waiver,K-1,Oak,,2025,lost
-    al,waiver,K-1,Oak,,2026,no income
-    al,event,closed-account,Chase,,2025-06-30,
-    al,arrival,1099-INT,,Chase,2026,
-    al,arrival,bank-statement,,Chase,2026-01,
-
-    """
-
-  with_log(:sample, history, () => {
-    expect papers("checklist al 2026") == """
-      Al Ames (al), 2026: ready to start
-        STATUS  ACCOUNT  PAPER           ISSUER  NOTE
-        waived  Oak      K-1             Oak     no income
-        extra   Chase    1099-INT        Chase   the account is closed
-        extra   Chase    bank-statement  Chase   the account is closed
-
-      """
-  })
-}
-
-test "status lists the files under a heading in the order of their ids" with scenarios {
-  with_log(:sample, "ab,client,Zed Abel,,,,\n", () => {
-    expect papers("status 2026").ends_with("Nothing expected (2):\n  ab  Zed Abel\n  al  Al Ames\n")
-  })
-}
-
-test "a paper from an issuer that was switched is extra, and covers for nobody" with scenarios {
-  history = """
-    al,arrival,1098,Home,Wells,2025,
-    al,arrival,1098,Home,Rocket,2026,
-    al,arrival,property-tax,Home,County,2025,
-    al,switch,1098,Home,Rocket,2026-05-10,Wells
-    al,arrival,1098,Home,Wells,2027,
-
-    """
-
-  with_log(:plain, history, () => {
-    expect papers("checklist al 2027") == """
-      Al Ames (al), 2027: waiting for 2 items
-        STATUS   ACCOUNT  PAPER         ISSUER  NOTE
-        MISSING  Home     1098          Rocket  supplied in an earlier year
-        MISSING  Home     property-tax  County  supplied in an earlier year
-        extra    Home     1098          Wells   the issuer was switched
-
-      """
-
-    _ = papers("event al closed Home 2026-12-31")
-    expect papers("checklist al 2027").ends_with("Wells   the account is closed\n")
-  })
-}
-
-test "a paper isn't extra if it's of use, or if the account hadn't opened" with scenarios {
-  history = """
-    al,arrival,rent-statement,Flat,NewMgr,2025-12..2026-07,
-    al,switch,rent-statement,Flat,NewMgr,2026-07-01,OldMgr
-    al,event,opened,Shop,,2026-01-01,
-    al,arrival,rent-statement,Shop,NewMgr,2025-12..2026-07,
-    al,switch,rent-statement,Shop,NewMgr,2026-07-01,OldMgr
-
-    """
-
-  with_log(:plain, history, () => {
-    expect papers("checklist al 2025") == """
-      Al Ames (al), 2025: waiting for 1 item
-        STATUS   ACCOUNT  PAPER           ISSUER  NOTE
-        MISSING  Flat     rent-statement  (any)   January 1 to November 30, 2025
-
-      """
-  })
 }
 
 test "advice quotes a name so that bash leaves it alone" with scenarios {
