@@ -4,8 +4,7 @@ import server/scenarios {
   CommandResult, check_all_or_nothing, check_concurrent, power_loss, read_file, read_file_bytes,
   remove_file, run_command, write_file,
 }
-import sim
-import ./commands { closed_in_march, header, last_row, last_year, papers, refusal, season }
+import ./commands { header, last_year, papers, refusal }
 import ./model
 import ./rules
 import ./seasons

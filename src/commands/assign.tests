@@ -81,6 +81,25 @@ test "assign shows the closing and the waiver that it leaves behind" with scenar
   })
 }
 
+test "assign shows an event that it leaves behind, even one that the rules lack" with scenarios {
+  with_log(
+    :plain,
+    "al,arrival,W-2,,Ca$h Mart,2025,\nal,event,quit,Ca$h Mart,,2026-03-31,\n",
+    () => {
+      expect papers("assign al Job 3") == """
+        Assigned to Job:
+          ROW  ENTRY    WHAT  ACCOUNT  ISSUER     PERIOD  NOTE
+          3    arrival  W-2   Job      Ca$h Mart  2025
+        Still under Ca$h Mart:
+          ROW  ENTRY  WHAT  ACCOUNT    ISSUER  PERIOD      NOTE
+          4    event  quit  Ca$h Mart          2026-03-31
+        If all of these belong to Job too, run `papers rename al 'Ca$h Mart' "Job"`.
+
+        """
+    },
+  )
+}
+
 test "assign lists what's left in each account, in the order of the rows, even if some are bad"
     with scenarios {
   logged = """

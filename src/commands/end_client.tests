@@ -5,7 +5,7 @@ import ../main { with_log }
 
 test "a client who has left is asked for their last year, and no later one" with scenarios {
   with_log(:sample, last_year, () => {
-    _ = papers("end-client al 2026")
+    expect papers("end-client AL 2026") == "Logged in row 4.\n"
     expect papers("requests 2026").starts_with("Wrote 1 request ")
     expect papers("requests 2027")
       == "Wrote 0 requests in requests/2027.\nNo file is ready to start.\n"

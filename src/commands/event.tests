@@ -9,6 +9,25 @@ test "a closing isn't called final if the account opens again" with scenarios {
   })
 }
 
+test "a closing before a reopening shows the days on either side" with scenarios {
+  logged = """
+    al,arrival,bank-statement,Checking,Chase,2025,
+    al,event,opened,Checking,,2026-09-01,
+
+    """
+
+  with_log(:plain, logged, () => {
+    expect papers("event al closed Checking 2026-03-31") == """
+      Logged in row 5.
+      For 2026:
+        STATUS   ACCOUNT   PAPER           ISSUER  NOTE
+        MISSING  Checking  bank-statement  Chase   January 1 to March 31, 2026; September 1 to December 31, 2026
+      The whole account is closed until the later opening that's logged for it.
+
+      """
+  })
+}
+
 test "an entry for a year after the client left shows nothing as owed" with scenarios {
   with_log(:sample, "{last_year}al,departure,,,,2025,\n", () => {
     expect papers("event al refinanced Acme 2026-03-31")
@@ -162,5 +181,21 @@ test "one answer does for all of an issuer's statements, and isn't asked for aga
     _ = papers("assign al Ally 5")
     _ = papers(opening)
     _ = papers("event al closed-account Citi 2026-11-30")
+  })
+}
+
+test "a closing is refused for a switch's day before it asks about an earlier paper"
+    with scenarios {
+  logged = """
+    al,arrival,1098,Home,Wells,2025,
+    al,switch,1098,Home,Rocket,2026-05-10,Wells
+    al,arrival,1098,,Wells,2026,
+
+    """
+
+  with_log(:plain, logged, () => {
+    expect refusal("event al closed Home 2026-05-09")
+      .contains("closed on 2026-05-10, the day of the switch in row 4")
+    expect refusal("event al closed Home 2026-05-10").starts_with("which account")
   })
 }

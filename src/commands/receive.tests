@@ -17,6 +17,9 @@ test "an entry shows where its account now stands" with scenarios {
 
       """
 
+    expect papers("receive al bank-statement Acmee 2025-12-15..2026-01-14")
+      == "That's already logged, in row 4.\n"
+
     expect papers("event al left-job Acme 2026-03-31") == """
       Logged in row 5.
       For 2026:

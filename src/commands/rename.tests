@@ -323,3 +323,20 @@ test "a rename gives each row that's in doubt once, for any year that the client
     expect refusal("rename al Chase Home").contains(" row 4. ")
   })
 }
+
+test "a rename is refused for a clash before it's refused for a doubt" with scenarios {
+  logged = """
+    al,switch,1098,Home,Rocket,2026-05-10,Wells
+    al,switch,1098,Chase,Ally,2026-08-01,Wells
+    al,arrival,W-2,Job,Chase,2025,
+    al,arrival,W-2,,Chase,2026,
+
+    """
+
+  with_log(:plain, logged, () => {
+    expect refusal("rename al Chase Home")
+      .starts_with("row 4 can't move to Home: that clashes with row 3")
+    _ = papers("undo al 4")
+    expect refusal("rename al Chase Home").starts_with("another account could own what's in row 6.")
+  })
+}

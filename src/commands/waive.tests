@@ -32,6 +32,27 @@ test "a waiver of days that aren't required is refused" with scenarios {
   })
 }
 
+test "a waiver of the old issuer's last days leaves the new issuer's owed" with scenarios {
+  switched = """
+    al,arrival,bank-statement,Checking,Chase,2025..2026-02,
+    al,switch,bank-statement,Checking,Ally,2026-07-01,Chase
+
+    """
+
+  with_log(:plain, switched, () => {
+    expect papers(
+      "waive al bank-statement Checking 2026-03..2026-06 --issuer Chase --reason 'no activity'"
+    ) == """
+      Logged in row 5.
+      For 2026:
+        STATUS   ACCOUNT   PAPER           ISSUER  NOTE
+        waived   Checking  bank-statement  Chase   no activity
+        MISSING  Checking  bank-statement  Ally    July 1 to December 31, 2026
+
+      """
+  })
+}
+
 test "a paper or a waiver that runs from the account's opening settles its first year"
     with scenarios {
   bought = """
