@@ -99,8 +99,9 @@ pub fn Account.joined_with(self, other: Account) -> Account {
   }
 }
 
-pub fn Account.row_count(self) -> Int {
-  @arrivals.size + @events.size + @waivers.size + @switches.size
+// Whether the fact that was added last started this account, and so is its only one.
+pub fn Account.was_just_started(self) -> Bool {
+  @arrivals.size + @events.size + @waivers.size + @switches.size == 1
 }
 
 // A closing is in force from the next day, until an opening that's dated after it.

@@ -1,11 +1,10 @@
-// Finds events that contradict each other or a switch, so that one of the two would be ignored.
-import time { Date }
+// Finds the events and switches that contradict each other, so that one of the two would be
+// ignored. The module refusals says what's done about them.
 import ./accounts { Account, Event, Switch }
 import ./days { Span }
 import ./periods { days_of, year_of }
-import ./rules { Effect }
 
-// Every clash is between a closing and one other of the account's events.
+// Every clash of events is between a closing and one other of the account's events.
 spec fn is_clash(account: Account, closing: Event, other: Event) -> Bool {
   year = days_of(year_of(other.day))
   match other.what.effect {
@@ -118,20 +117,6 @@ pub fn first_closed_switch(before: Account, after: Account) -> Switch? {
   )
 }
 
-// What's wrong, and what to do, when a closing clashes with an event that has this effect.
-table advice(effect: Effect) -> Str {
-  :closes => "close when it's already closed, so log the reopening first or undo that row"
-  :keeps  => "have an event in a year when it's closed, so log the reopening first or undo that row"
-  :opens  => "open and close on one day, so date them a day apart"
-}
-
-// `event` has to clash with `logged`.
-pub fn describe(account: Account, event: Event, logged: Event) -> Text {
-  effect = if event.what.effect is :closes { logged.what.effect } else { event.what.effect }
-  "that clashes with row {logged.row}, {logged.what.name} on {Date.from_day_number(logged.day)}. "
-    + "{account.name.text} would {advice(effect)}"
-}
-
 // An event that `first_with` passes adds no clash to its account, even between two older events.
 pub proof fn a_passed_event_adds_no_clash(before: Account, after: Account, event: Event) {
   require every one: Event {
@@ -167,4 +152,28 @@ pub proof fn only_a_clash_hides_an_event(account: Account, event: Event) {
   prove not account.is_closed_on(event.day)
     or not account.is_closed_on(year.first)
     or any opening in account.events { opening.what.effect is :opens and year.has(opening.day) }
+}
+
+// Whether the two would have an issuer both start and stop on one day.
+fn is_same_day_clash(a: Switch, b: Switch) -> Bool {
+  a.day == b.day and (a.starts(b.kind, b.from) or a.stops(b.kind, b.to))
+}
+
+// Returns the lowest in row of the switches that clash with this one on its own day.
+pub fn first_same_day_clash(account: Account, switch: Switch) -> Switch? {
+  account.switches.filter(other => is_same_day_clash(other, switch)).min_by(other => other.row)
+}
+
+// Whether the two would stop one issuer on different days, with no switch back to it between.
+fn is_double_stop(account: Account, a: Switch, b: Switch) -> Bool {
+  a.stops(b.kind, b.from)
+    and a.day != b.day
+    and not account.switches.any(
+      one => one.starts(b.kind, b.from) and min(a.day, b.day) < one.day < max(a.day, b.day)
+    )
+}
+
+// Returns the lowest in row of `others` that would stop this switch's old issuer a second time.
+pub fn first_double_stop(account: Account, others: [Switch], switch: Switch) -> Switch? {
+  others.filter(other => is_double_stop(account, other, switch)).min_by(other => other.row)
 }

@@ -1,18 +1,16 @@
 // Adds what staff type to the log, and undoes their mistakes.
-import time { Date }
 import unicode
-import ./accounts { Account, Event, Switch }
+import ./accounts { Account }
 import ./advice
-import ./clashes
 import ./clients { Client, Id }
 import ./feedback
 import ./filing
-import ./log { Log, refusal }
+import ./log { Log }
 import ./names { Name }
+import ./refusals { refusal }
 import ./reports
 import ./rows { Numbered, Row }
 import ./rules { Rules }
-import ./switches
 
 // The log's new text, and what to tell the person who changed it.
 pub data Outcome { text: Text, message: Text }
@@ -31,11 +29,23 @@ pub fn add(firm: Rules, text: Str, typed: Row) -> Outcome {
   changed = rows.with_row(text, row)
   added = Numbered { number: rows.last_number(changed), row }
   book.add(added)
-  check_earlier_rows(book, all, added)
-  Outcome {
-    text: changed,
-    message: "Logged in row {added.number}.\n{feedback.describe(book, added)}",
+  logged = "Logged in row {added.number}.\n"
+  (name, fact) = log.fact_in(firm, added) else return Outcome { text: changed, message: logged }
+
+  // The rest looks at the account as it is with the new row. A refusal leaves the file as it was.
+  client = book.client(row.client)
+  account = client.account(name) else panic("the row is in the log")
+  refusals.check_new_fact(client, firm, account, fact)
+
+  // A waiver can't give its account a use for another paper.
+  if fact is not :waiver(_) {
+    unassigned = all.filter(
+      one => clients.parse_id(one.row.client) == client.id and log.is_unassigned(one.row)
+    )
+    filing.check_earlier_papers(client, firm, account, unassigned)
   }
+
+  Outcome { text: changed, message: logged + feedback.describe(client, firm, account, fact) }
 }
 
 // The cell stays empty for the account that's named after the issuer.
@@ -43,68 +53,6 @@ fn account_cell(book: Log, row: Row) -> Text {
   arrival = log.arrival_in(book.rules, row)
   account = filing.account_for(book.client(row.client), book.rules, arrival)
   if account.key == arrival.issuer.key { "" } else { account.text }
-}
-
-// Refuses an event or a switch that doesn't fit what's logged, and any row but a waiver that gives
-// its account a use for an unassigned paper. `added` has to be in `book` already.
-fn check_earlier_rows(book: Log, all: [Numbered], added: Numbered) {
-  (name, fact) = log.fact_in(book.rules, added) else return
-  if fact is :waiver(_) { return }
-
-  client = book.client(added.row.client)
-  account = client.account(name) else panic("the row is in the log")
-
-  if fact is :event(event) { check_event(account, event) }
-  if fact is :switch(switch) { check_switch(client, account, switch) }
-
-  unassigned =
-    all.filter(one => clients.parse_id(one.row.client) == client.id and log.is_unassigned(one.row))
-  filing.check_earlier_papers(client, book.rules, account, unassigned)
-}
-
-// `event` has to be in `account` already.
-fn check_event(account: Account, event: Event) {
-  if clashes.first_with(account, event) is some(other) {
-    fail refusal(clashes.describe(account, event, other))
-  }
-
-  before = Account { ..account, events: account.events.filter(one => one != event) }
-  check_switch_days(before, account)
-}
-
-// Nothing is expected on a closed day, so a switch that's left on one would be ignored.
-fn check_switch_days(before: Account, after: Account) {
-  switch = clashes.first_closed_switch(before, after) else return
-  fail refusal(
-    "{after.name.text} would be closed on {Date.from_day_number(switch.day)}, the day of the "
-      + "switch in row {switch.row}, so log the reopening first or undo the row that's wrong"
-  )
-}
-
-// Rows that are added by hand skip these checks. `switch` has to be in `account` already.
-fn check_switch(client: Client, account: Account, switch: Switch) {
-  Switch { kind, from, to, day, .. } = switch
-  name = account.name.text
-  if account.row_count() == 1 { fail refusal("{client.id} has no account \"{name}\"") }
-  if not account.is_unclosed_on(day) {
-    fail refusal("{name} is closed on {Date.from_day_number(day)}")
-  }
-
-  known = switches.known_issuers(account, switch)
-  if not known.has(from.key) and known.any((key, _) => key != to.key) {
-    listed = known.map((_, issuer) => issuer.text).join("; ")
-    fail refusal("{name} has had no {kind.name} from {from.text}. Its issuers are: {listed}")
-  }
-
-  check_double_stop(account, account.switches, switch)
-}
-
-fn check_double_stop(account: Account, others: [Switch], switch: Switch) {
-  other = switches.first_double_stop(account, others, switch) else return
-  fail refusal(
-    "that clashes with row {other.row}, switch on {Date.from_day_number(other.day)}. "
-      + "{switch.from.text} would stop twice, so log the switch back first or undo that row"
-  )
 }
 
 // Cells are trimmed when they're read, so this makes the row that's checked the one that's read
@@ -193,7 +141,7 @@ pub fn rename(firm: Rules, text: Str, id: Str, from: Str, to: Str) -> Outcome {
   account = account_named(client, from)
   name = log.name_in("new name", cell)
   if client.account(name) is some(target) and target.name.key != account.name.key {
-    check_join(account, target)
+    refusals.check_join(account, target)
   }
 
   // A renamed paper has its account named for good, so nobody would be asked about it again.
@@ -215,32 +163,7 @@ pub fn rename(firm: Rules, text: Str, id: Str, from: Str, to: Str) -> Outcome {
 
 fn account_named(client: Client, typed: Str) -> read Account {
   if Name.of(typed) is some(name) and client.account(name) is some(account) { return account }
-  fail refusal("{client.id} has no account \"{typed}\"")
-}
-
-// Refuses to join two accounts if a row of one would clash with a row of the other. Neither could
-// have been logged under one name, and no command can part them afterward.
-fn check_join(moved: Account, target: Account) {
-  if clashes.first_between(moved, target) is some((event, other)) {
-    fail cannot_move(event.row, target, clashes.describe(target, event, other))
-  }
-
-  joined = target.joined_with(moved)
-  for switch in moved.switches {
-    {
-      log.check_same_day(target, switch)
-      check_double_stop(joined, target.switches, switch)
-    } catch e {
-      fail cannot_move(switch.row, target, e.message)
-    }
-  }
-
-  check_switch_days(moved, joined)
-  check_switch_days(target, joined)
-}
-
-fn cannot_move(row: Size, target: Account, reason: Str) -> log.Refusal {
-  refusal("row {row} can't move to {target.name.text}: {reason}")
+  fail refusals.no_account(client, typed)
 }
 
 // It doesn't load the log, so that bad rows can be undone one at a time.

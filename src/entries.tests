@@ -5,7 +5,7 @@ import ./rules
 
 fn reads_back(name: Str) {
   row = Row { client: "lee", entry: "client", what: name }
-  added = add(sample_rules(), rows.empty_file(), row) catch log.Refusal(_) { return }
+  added = add(sample_rules(), rows.empty_file(), row) catch refusals.Refusal(_) { return }
   expect rows.parse(added.text).map(one => copy one.row) == [trimmed(row)]
 }
 
@@ -79,7 +79,7 @@ fn renames_acme(layout: Layout, to: Str) {
   text = layout.text()
   account = unicode.trim(to)
   if account.is_empty() or account.chars.any(c => c.is_unsafe_to_print()) {
-    expect rename(sample_rules(), text, "lee", "acme", to) fails log.Refusal { .. }
+    expect rename(sample_rules(), text, "lee", "acme", to) fails refusals.Refusal { .. }
     return
   }
 
@@ -233,7 +233,7 @@ fn event_row(change: model.Change, when: model.When) -> Row {
 }
 
 fn refusal_of(firm: Rules, text: Str, row: Row) -> Text {
-  _ = add(firm, text, row) catch log.Refusal(e) { return e.message }
+  _ = add(firm, text, row) catch refusals.Refusal(e) { return e.message }
   panic("the row was accepted")
 }
 
@@ -287,7 +287,7 @@ test "staff are told that nothing carries over only if nothing does" (
   for (change, when) in events {
     books.steps.push((:ann_home, :event(change, when)))
     row = event_row(change, when)
-    added = add(firm, text, row) catch log.Refusal(e) {
+    added = add(firm, text, row) catch refusals.Refusal(e) {
       // It can still be added by hand.
       expect e.message.starts_with("that clashes")
       text = rows.with_row(text, row)
@@ -308,7 +308,7 @@ test "no event that's accepted is ignored, whatever is accepted after it" (
   firm = rules.parse(model.firm)
   var text = "{rows.empty_file()}ann,client,ANN,,,,\n", books = model.Books {}
   for (change, when) in events {
-    added = add(firm, text, event_row(change, when)) catch log.Refusal(_) { continue }
+    added = add(firm, text, event_row(change, when)) catch refusals.Refusal(_) { continue }
     text = added.text
     books.steps.push((:ann_home, :event(change, when)))
   }
@@ -383,7 +383,7 @@ test "a join is refused exactly when the model says, and is otherwise as if it w
     logged[rows.last_number(text)] = step
 
     // Each length of the log is tried, since a long one nearly always has a clash.
-    renamed = rename(firm, text, "ann", "hom", "home") catch log.Refusal(e) {
+    renamed = rename(firm, text, "ann", "hom", "home") catch refusals.Refusal(e) {
       expect if moved.is_empty() {
         e.message == "ann has no account \"hom\""
       } else if model.join_makes_clash(moved, staying) {
@@ -411,7 +411,7 @@ test "no switch that's accepted ends up on a closed day, whatever is accepted af
   var logged = Map<Int, model.Step>()
   for step in steps {
     row = home_row(step) else continue
-    text = add(firm, text, row).text catch log.Refusal(_) { continue }
+    text = add(firm, text, row).text catch refusals.Refusal(_) { continue }
     _ = logged.get_or_insert(rows.last_number(text), step)
     expect model.closed_switches(logged).is_empty()
   }
@@ -442,7 +442,7 @@ test "a rename is refused exactly when it would settle a doubt that's about anot
 
   for to in model.Place.all.filter(place => place.who is :ann) {
     doubts = books.doubts_moved(:ann_ash, to)
-    _ = rename(firm, text, "ann", "ash", to.account) catch log.Refusal(e) {
+    _ = rename(firm, text, "ann", "ash", to.account) catch refusals.Refusal(e) {
       expect not doubts.is_empty()
         and e.message.contains(" {rows.describe(doubts.map(row => Size(row)))}. ")
       continue

@@ -5,9 +5,10 @@ import ./advice
 import ./checklists { is_arrival_of }
 import ./clients { Client }
 import ./expectations
-import ./log { refusal }
+import ./log
 import ./names { Name }
 import ./periods { Year, days_of }
+import ./refusals { refusal }
 import ./rows { Numbered }
 import ./rules { Rules }
 

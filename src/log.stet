@@ -4,16 +4,12 @@ import ./clients { Client }
 import ./days { Day }
 import ./names { Name }
 import ./periods { Year }
+import ./refusals { Refusal, refusal }
 import ./rows { BadRow, Numbered, Row }
 import ./rules { Kind, Rules }
-import ./switches
 
 // The words that can be in the column `entry`.
 pub type Entry = client | departure | arrival | event | waiver | switch
-
-pub data Refusal { message: Text }
-
-pub fn refusal(take message: Text) -> Refusal { Refusal { message } }
 
 pub type Log {
   pub readonly rules: Rules,
@@ -130,20 +126,12 @@ pub fn Log.add(edit self, added: Numbered) {
       (account, fact) = fact_in(@rules, added) else panic("these entries are facts")
       edit client = @clients[@client(row.client).id]
       if fact is :switch(switch) and client.account(account) is some(logged) {
-        check_same_day(logged, switch)
+        refusals.check_same_day(logged, switch)
       }
 
       client.add(account, fact)
     }
   }
-}
-
-pub fn check_same_day(account: Account, switch: Switch) {
-  other = switches.first_same_day_clash(account, switch) else return
-  issuer = if other.starts(switch.kind, switch.from) { switch.from } else { switch.to }
-  fail refusal(
-    "that clashes with row {other.row}. {issuer.text} would both start and stop on one day"
-  )
 }
 
 fn Log.add_client(edit self, row: Row) {

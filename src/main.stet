@@ -5,8 +5,8 @@ import io
 import system
 import ./entries
 import ./folder
-import ./log
 import ./periods
+import ./refusals
 import ./reports
 import ./rows { Row }
 import ./rules
@@ -118,7 +118,7 @@ fn main() -> u8 {
   place: Path = if options.folder is some(named) { named.path() } else { "." }
   output = run(place, options.command) catch failure {
     return match failure {
-      log.Refusal(e) => report(refused, e.message)
+      refusals.Refusal(e) => report(refused, e.message)
       rules.BadRule(e) => report(refused, "rules.txt, line {e.line}: {e.message}")
       rows.BadRow(e) => report(refused, "log.csv, row {e.number}: {e.message}")
       csv.ParseError(e) => report(refused, "log.csv: {e}")

@@ -24,24 +24,27 @@ pub fn checklist(client: Client, firm: Rules, year: Year) -> Text {
     :to_check => "to check, {rows.describe(doubts)}"
   }
 
-  "{title}: {summary}\n{table_of(client.accounts, firm, year)}"
+  lines = client.accounts.flat_map(account => account_lines(account, firm, year))
+  "{title}: {summary}\n{checklist_table(lines)}"
 }
 
 fn item_count(count: Int) -> Text { count.with_noun("item", "items") }
 
-// Has a line for each of these accounts' items.
-pub fn table_of(all: [Account], firm: Rules, year: Year) -> Text {
-  span = periods.days_of(year)
-  var lines = List<List<Text>>()
-  for account in all {
-    items = checklists.items_of(account, firm.implications, span)
-    for item in items { lines.push(item_line(account, item, span)) }
-    lines.append(extra_lines(account, items, span))
-  }
+// Returns one account's part of a checklist, which is empty if it has no lines.
+pub fn account_table(account: Account, firm: Rules, year: Year) -> Text {
+  checklist_table(account_lines(account, firm, year))
+}
 
+fn checklist_table(take lines: List<List<Text>>) -> Text {
   if lines.is_empty() { return "" }
   lines.insert(0, ["STATUS", "ACCOUNT", "PAPER", "ISSUER", "NOTE"])
   indented_table(lines)
+}
+
+fn account_lines(account: Account, firm: Rules, year: Year) -> List<List<Text>> {
+  span = periods.days_of(year)
+  items = checklists.items_of(account, firm.implications, span)
+  items.map(item => item_line(account, item, span)) + extra_lines(account, items, span)
 }
 
 fn item_line(account: Account, item: Item, year: Span) -> List<Text> {

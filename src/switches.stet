@@ -165,42 +165,3 @@ pub proof fn other_issuers_keep_every_day(account: Account, kind: Kind, issuer: 
 
   claim not is_taken(account, kind, issuer.key, day)
 }
-
-// Whether the two would have an issuer both start and stop on one day.
-fn is_same_day_clash(a: Switch, b: Switch) -> Bool {
-  a.day == b.day and (a.starts(b.kind, b.from) or a.stops(b.kind, b.to))
-}
-
-// Returns the lowest in row of the switches that clash with this one on its own day.
-pub fn first_same_day_clash(account: Account, switch: Switch) -> Switch? {
-  account.switches.filter(other => is_same_day_clash(other, switch)).min_by(other => other.row)
-}
-
-// Whether the two would stop one issuer on different days, with no switch back to it between.
-fn is_double_stop(account: Account, a: Switch, b: Switch) -> Bool {
-  a.stops(b.kind, b.from)
-    and a.day != b.day
-    and not account.switches.any(
-      one => one.starts(b.kind, b.from) and min(a.day, b.day) < one.day < max(a.day, b.day)
-    )
-}
-
-// Returns the lowest in row of `others` that would stop this switch's old issuer a second time.
-pub fn first_double_stop(account: Account, others: [Switch], switch: Switch) -> Switch? {
-  others.filter(other => is_double_stop(account, other, switch)).min_by(other => other.row)
-}
-
-// Returns each issuer that the account's papers and other switches name for this switch's kind.
-pub fn known_issuers(account: Account, switch: Switch) -> Map<Text, Name> {
-  var known = Map<Text, Name>()
-  for arrival in account.arrivals {
-    if arrival.kind == switch.kind { _ = known.get_or_insert(arrival.issuer.key, arrival.issuer) }
-  }
-
-  for other in account.switches {
-    if other.kind != switch.kind or other.row == switch.row { continue }
-    for issuer in [other.from, other.to] { _ = known.get_or_insert(issuer.key, issuer) }
-  }
-
-  known
-}
