@@ -1,6 +1,9 @@
+import ./corrections { assign, rows_of, undo }
 import ./helpers { sample_rules }
 import ./model
 import ./names
+import ./renaming { rename }
+import ./reports
 import ./rules
 
 fn reads_back(name: Str) {

@@ -1,11 +1,10 @@
 // The firm's folder. This is the only module that touches files.
 import io
 import ./clients { Id }
-import ./entries { Outcome }
 import ./log { Log }
 import ./periods { Year }
 import ./requests
-import ./rows
+import ./rows { Outcome }
 import ./rules { Rules }
 
 // Leaves alone any file that's already there, so it's safe to run again.

@@ -3,10 +3,12 @@ import cli
 import csv
 import io
 import system
+import ./corrections
 import ./entries
 import ./folder
 import ./periods
 import ./refusals
+import ./renaming
 import ./reports
 import ./rows { Row }
 import ./rules
@@ -84,12 +86,12 @@ fn run(place: Path, command: Command) -> Text {
       period,
       note: options.reason,
     })
-    :history(client) => reports.history(entries.rows_of(folder.log_text(place), client))
+    :history(client) => reports.history(corrections.rows_of(folder.log_text(place), client))
     :assign(client, account, numbers) =>
-      folder.change_log(place, (_, text) => entries.assign(text, client, account, numbers))
+      folder.change_log(place, (_, text) => corrections.assign(text, client, account, numbers))
     :rename(client, from, to) =>
-      folder.change_log(place, (firm, text) => entries.rename(firm, text, client, from, to))
-    :undo(client, row) => folder.change_log(place, (_, text) => entries.undo(text, client, row))
+      folder.change_log(place, (firm, text) => renaming.rename(firm, text, client, from, to))
+    :undo(client, row) => folder.change_log(place, (_, text) => corrections.undo(text, client, row))
     :checklist(client, year) => {
       book = folder.read(place)
       reports.checklist(book.client(client), book.rules, year)

@@ -37,6 +37,9 @@ pub fn describe(numbers: [Size]) -> Text {
 
 pub data BadRow { number: Int, message: Text }
 
+// The log's new text, and what to tell the person who changed it.
+pub data Outcome { text: Text, message: Text }
+
 pub fn empty_file() -> Text { "{csv.column_names<Row>().join(",")}\n" }
 
 pub fn parse(text: Str) -> List<Numbered> {
