@@ -18,22 +18,6 @@ pub fn Arrival.end_years(self) -> List<Year> {
   if @kind.cadence is :day_for_day and first != last { [first, last] } else { [last] }
 }
 
-// Returns each year that has a day of one of these papers.
-pub fn years_of(papers: [Arrival]) -> Set<Year> {
-  claim every paper in papers {
-    every year: Year {
-      if year_of(paper.period.first) <= year <= year_of(paper.period.last) { result.has(year) }
-    }
-  }
-
-  var found = Set<Year>()
-  for paper in papers {
-    for year in year_of(paper.period.first)..=year_of(paper.period.last) { found.add(year) }
-  }
-
-  found
-}
-
 pub data Event { what: EventType, day: Day, row: Size }
 
 // A waiver with no issuer applies to them all.
@@ -97,6 +81,15 @@ pub fn Account.joined_with(self, other: Account) -> Account {
     waivers: @waivers + other.waivers,
     switches: @switches + other.switches,
   }
+}
+
+// Returns the papers that are here only because this account has their issuer's name.
+pub fn Account.unassigned_papers(self) -> List<Arrival> {
+  claim every paper: Arrival {
+    result.has(paper) == (@arrivals.has(paper) and paper.unassigned_row is not none)
+  }
+
+  @arrivals.filter(paper => paper.unassigned_row is not none)
 }
 
 // Whether the fact that was added last started this account, and so is its only one.

@@ -258,57 +258,6 @@ pub fn owed(items: [Item]) -> List<Item> {
   items.filter(item => item.is_owed())
 }
 
-// Returns the rows of the papers that name no account, and would help with one of these items.
-pub fn rows_that_help(arrivals: [Arrival], items: [Item], year: Span) -> List<Size> {
-  claim every row: Size {
-    result.has(row) == any arrival in arrivals {
-      arrival.unassigned_row == row and any item in items { item.is_helped_by(arrival, year) }
-    }
-  }
-
-  var found = List<Size>()
-  for arrival in arrivals {
-    row = arrival.unassigned_row else continue
-    if items.any(item => item.is_helped_by(arrival, year)) { found.push(row) }
-  }
-
-  found
-}
-
-// Whether the account could use the one of `arrivals` that's in this row and names no account.
-pub spec fn could_use_row(
-  account: Account,
-  arrivals: [Arrival],
-  row: Size,
-  implications: [Implication],
-  year: Span,
-) -> Bool {
-  opaque
-
-  claim if result {
-    any arrival in arrivals {
-      arrival.period.first <= year.last and arrival.period.last >= year.first
-    }
-  }
-
-  any arrival in arrivals {
-    arrival.unassigned_row == row and could_use(account, arrival, implications, year)
-  }
-}
-
-pub fn usable_rows(
-  account: Account,
-  arrivals: [Arrival],
-  implications: [Implication],
-  year: Span,
-) -> List<Size> {
-  claim every row: Size {
-    result.has(row) == could_use_row(account, arrivals, row, implications, year)
-  }
-
-  rows_that_help(arrivals, items_of(account, implications, year), year)
-}
-
 pub type Standing = ready | waiting | nothing_expected | to_check
 
 pub fn standing(items: [Item], rows_in_doubt: [Size]) -> Standing {

@@ -69,99 +69,10 @@ pub fn Client.checklist(self, firm: Rules, year: periods.Year) -> List<Item> {
 }
 
 // Whether `arrival` would supply something that one of the accounts lacks.
-spec fn Client.could_use(self, arrival: Arrival, firm: Rules, year: Span) -> Bool {
+pub spec fn Client.could_use(self, arrival: Arrival, firm: Rules, year: Span) -> Bool {
   any account in @accounts {
     checklists.could_use(account, arrival, firm.implications, year)
   }
-}
-
-// Whether this row is a paper that names no account, and that some account could use. That's never
-// the issuer's namesake, which has it already.
-pub spec fn Client.is_in_doubt(self, row: Size, firm: Rules, year: Span) -> Bool {
-  opaque
-  any account in @accounts {
-    any arrival in account.arrivals {
-      arrival.unassigned_row == row and @could_use(arrival, firm, year)
-    }
-  }
-}
-
-// Returns the rows of the papers that name no account, and would help with one of these items.
-pub fn Client.rows_in_doubt(self, items: [Item], year: periods.Year) -> List<Size> {
-  claim result.is_sorted()
-  claim every row: Size {
-    result.has(row) == any account in @accounts {
-      any arrival in account.arrivals {
-        arrival.unassigned_row == row
-          and any item in items { item.is_helped_by(arrival, periods.days_of(year)) }
-      }
-    }
-  }
-
-  span = periods.days_of(year)
-  owed = checklists.owed(items)
-  @accounts.flat_map(account => checklists.rows_that_help(account.arrivals, owed, span)).sorted()
-}
-
-// Whether this row is one of `papers`, and is in doubt for an account that isn't named `except`.
-spec fn Client.is_in_doubt_elsewhere(
-  self,
-  row: Size,
-  papers: [Arrival],
-  except: Name,
-  firm: Rules,
-  year: periods.Year,
-) -> Bool {
-  opaque
-  not @has_left_by(year) and any account in @accounts {
-    account.name.key != except.key
-      and checklists.could_use_row(account, papers, row, firm.implications, periods.days_of(year))
-  }
-}
-
-fn Client.rows_in_doubt_elsewhere(
-  self,
-  papers: [Arrival],
-  except: Name,
-  firm: Rules,
-  year: periods.Year,
-) -> List<Size> {
-  claim every row: Size {
-    result.has(row) == @is_in_doubt_elsewhere(row, papers, except, firm, year)
-  }
-
-  if @has_left_by(year) { return [] }
-  span = periods.days_of(year)
-  var found = List<Size>()
-  for account in @accounts {
-    if account.name.key == except.key { continue }
-    found.append(checklists.usable_rows(account, papers, firm.implications, span))
-  }
-
-  found
-}
-
-// Returns the rows of those of `papers` that are in doubt, in any year, for an account that isn't
-// named `except`.
-pub fn Client.rows_ever_in_doubt(self, papers: [Arrival], except: Name, firm: Rules) -> List<Size> {
-  claim every row: Size {
-    result.has(row)
-      == any year: periods.Year { @is_in_doubt_elsewhere(row, papers, except, firm, year) }
-  }
-
-  years = accounts.years_of(papers)
-  var found = Set<Size>()
-  for year in years {
-    invariant every row: Size {
-      found.has(row) == any done in years {
-        not _rest.has(done) and @is_in_doubt_elsewhere(row, papers, except, firm, done)
-      }
-    }
-
-    found.extend(@rows_in_doubt_elsewhere(papers, except, firm, year))
-  }
-
-  found.keys().sorted()
 }
 
 pub fn Client.account(self, name: Name) -> read Account? {

@@ -2,6 +2,7 @@
 import unicode
 import ./accounts { Account }
 import ./clients { Client }
+import ./doubts
 import ./log { Log }
 import ./names { Name }
 import ./refusals { refusal }
@@ -27,12 +28,10 @@ pub fn rename(firm: Rules, text: Str, id: Str, from: Str, to: Str) -> Outcome {
     refusals.check_join(account, target)
   }
 
-  // A renamed paper has its account named for good, so nobody would be asked about it again.
-  unassigned = account.arrivals.filter(paper => paper.unassigned_row is not none)
-  doubts = client.rows_ever_in_doubt(unassigned, name, firm)
-  if not doubts.is_empty() {
+  in_doubt = doubts.hidden_by_rename(client, firm, account, name)
+  if not in_doubt.is_empty() {
     fail refusal(
-      "another account could own what's in {rows.describe(doubts)}. "
+      "another account could own what's in {rows.describe(in_doubt)}. "
         + "First name each row's account with `papers assign`"
     )
   }

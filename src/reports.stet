@@ -5,9 +5,11 @@ import ./accounts { Account, Arrival }
 import ./checklists { Item, Standing }
 import ./clients { Client, Id }
 import ./days { Span }
+import ./doubts
 import ./expectations
 import ./log { Log }
 import ./periods { Year }
+import ./reviews
 import ./rows { Numbered }
 import ./rules { Rules }
 
@@ -15,13 +17,12 @@ pub fn checklist(client: Client, firm: Rules, year: Year) -> Text {
   title = "{client.name} ({client.id}), {year}"
   if client.has_left_by(year) { return "{title}: no longer a client\n" }
 
-  items = client.checklist(firm, year)
-  doubts = client.rows_in_doubt(items, year)
-  summary = match checklists.standing(items, doubts) {
+  review = reviews.review(client, firm, year)
+  summary = match review.standing {
     :ready => "ready to start"
-    :waiting => "waiting for {item_count(checklists.owed(items).size)}"
+    :waiting => "waiting for {item_count(review.owed.size)}"
     :nothing_expected => "nothing is expected"
-    :to_check => "to check, {rows.describe(doubts)}"
+    :to_check => "to check, {rows.describe(review.rows_in_doubt)}"
   }
 
   lines = client.accounts.flat_map(account => account_lines(account, firm, year))
@@ -120,7 +121,7 @@ table heading(standing: Standing) -> Str {
 }
 
 // Where one client's file stands, how many items they owe, and which rows are in doubt.
-data File { id: Id, name: Text, standing: Standing, owed: Size, doubts: List<Size> }
+data File { id: Id, name: Text, standing: Standing, owed: Size, rows_in_doubt: List<Size> }
 
 // Returns a file for each client who hasn't left.
 fn files(book: Log, year: Year) -> List<File> {
@@ -146,7 +147,7 @@ fn files(book: Log, year: Year) -> List<File> {
       }
     }
 
-    has_doubt = any row: Size { client.is_in_doubt(row, book.rules, span) }
+    has_doubt = any row: Size { doubts.is_in_doubt(client, row, book.rules, span) }
     every file in result {
       if file.id == client.id {
         (file.standing is :ready) == (expects_any and lacks_none)
@@ -161,7 +162,7 @@ fn files(book: Log, year: Year) -> List<File> {
     every file in result {
       if file.id == client.id {
         every row: Size {
-          file.doubts.has(row) == client.is_in_doubt(row, book.rules, span)
+          file.rows_in_doubt.has(row) == doubts.is_in_doubt(client, row, book.rules, span)
         }
       }
     }
@@ -170,17 +171,13 @@ fn files(book: Log, year: Year) -> List<File> {
   var found = List<File>()
   for _, client in book.clients {
     if client.has_left_by(year) { continue }
-    items = client.checklist(book.rules, year)
-    doubts = client.rows_in_doubt(items, year)
-    prove every row: Size { doubts.has(row) == client.is_in_doubt(row, book.rules, span) }
-    prove doubts.is_empty() or client.is_in_doubt(doubts[0], book.rules, span)
-    standing = checklists.standing(items, doubts)
+    review = reviews.review(client, book.rules, year)
     found.push(File {
       id: client.id,
       name: client.name,
-      standing,
-      owed: checklists.owed(items).size,
-      doubts,
+      standing: review.standing,
+      owed: review.owed.size,
+      rows_in_doubt: review.rows_in_doubt,
     })
   }
 
@@ -198,7 +195,7 @@ fn lines_for(all: [File], standing: Standing) -> List<List<Text>> {
   all.filter(file => file.standing == standing).map(file => {
     var line: List<Text> = [file.id, file.name]
     if standing is :waiting { line.push(item_count(file.owed)) }
-    if standing is :to_check { line.push(rows.describe(file.doubts)) }
+    if standing is :to_check { line.push(rows.describe(file.rows_in_doubt)) }
     line
   })
 }

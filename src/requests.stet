@@ -2,9 +2,11 @@
 import ./checklists { Item }
 import ./clients { Client, Id }
 import ./days { Span }
+import ./doubts
 import ./expectations
 import ./log { Log }
 import ./periods { Year }
+import ./reviews
 
 // Returns one letter for each client who owes something, unless a paper of theirs is in doubt.
 pub fn letters(book: Log, year: Year) -> Map<Id, Text> {
@@ -13,21 +15,13 @@ pub fn letters(book: Log, year: Year) -> Map<Id, Text> {
   // A client gets a letter exactly when they haven't left, no paper of theirs is in doubt, and an
   // expected paper isn't settled.
   claim every _, client in book.clients {
-    has_doubt = any row: Size { client.is_in_doubt(row, book.rules, span) }
+    has_doubt = any row: Size { doubts.is_in_doubt(client, row, book.rules, span) }
     result.has(client.id)
       == (not client.has_left_by(year) and not has_doubt and any account in client.accounts {
         any paper in expectations.expected(account, book.rules.implications, span) {
           not checklists.is_settled(account, paper, span)
         }
       })
-  }
-
-  // No letter asks for a paper or a day that one of the client's papers with no account would
-  // supply.
-  claim every _, client in book.clients {
-    every row: Size {
-      if client.is_in_doubt(row, book.rules, span) { not result.has(client.id) }
-    }
   }
 
   // Each letter is made from its own client's name and owed items, and from nobody else's.
@@ -43,15 +37,9 @@ pub fn letters(book: Log, year: Year) -> Map<Id, Text> {
 
   var found = Map<Id, Text>()
   for _, client in book.clients {
-    items = client.checklist(book.rules, year)
-    owed = checklists.owed(items)
-    if owed.is_empty() { continue }
-
-    doubts = client.rows_in_doubt(items, year)
-    prove every row: Size { doubts.has(row) == client.is_in_doubt(row, book.rules, span) }
-    prove doubts.is_empty() or client.is_in_doubt(doubts[0], book.rules, span)
-    if doubts.is_empty() {
-      found[client.id] = letter(client.name, owed, year, book.rules.firm)
+    review = reviews.review(client, book.rules, year)
+    if review.standing is :waiting {
+      found[client.id] = letter(client.name, review.owed, year, book.rules.firm)
     }
   }
 
