@@ -1,6 +1,5 @@
 // Adds what staff type to the log, as a new row.
 import unicode
-import ./clients
 import ./feedback
 import ./filing
 import ./log { Log }
@@ -31,12 +30,7 @@ pub fn add(firm: Rules, text: Str, typed: Row) -> Outcome {
   refusals.check_new_fact(client, firm, account, fact)
 
   // A waiver can't give its account a use for another paper.
-  if fact is not :waiver(_) {
-    unassigned = all.filter(
-      one => clients.parse_id(one.row.client) == client.id and log.is_unassigned(one.row)
-    )
-    filing.check_earlier_papers(client, firm, account, unassigned)
-  }
+  if fact is not :waiver(_) { filing.check_earlier_papers(client, firm, account) }
 
   Outcome { text: changed, message: logged + feedback.describe(client, firm, account, fact) }
 }

@@ -5,11 +5,10 @@ import ./advice
 import ./checklists { is_arrival_of }
 import ./clients { Client }
 import ./expectations
-import ./log
 import ./names { Name }
 import ./periods { Year, days_of }
 import ./refusals { refusal }
-import ./rows { Numbered }
+import ./rows
 import ./rules { Rules }
 
 pub fn account_for(client: Client, firm: Rules, arrival: Arrival) -> Name {
@@ -69,19 +68,26 @@ pub fn account_for(client: Client, firm: Rules, arrival: Arrival) -> Name {
   fail refusal("which account is this {kind.name} for? Add {options}")
 }
 
-// Asks the same question of papers that were logged before this account had a use for them.
-// `unassigned` has the client's rows for the papers that were logged with no account.
-pub fn check_earlier_papers(client: Client, firm: Rules, account: Account, unassigned: [Numbered]) {
-  doubts = unassigned
-    .map(one => (one.number, log.arrival_in(firm, one.row)))
-    .filter(
-      ((_, paper)) => paper.issuer.key != account.name.key and could_own(account, firm, paper)
-    )
+// Asks the same question of papers that went to their issuer's name before this account had a use
+// for them. It asks about the earliest, along with the others of that kind from that issuer.
+pub fn check_earlier_papers(client: Client, firm: Rules, account: Account) {
+  var queried = Map<Size, Arrival>()
+  for other in client.accounts {
+    if other.name.key == account.name.key { continue }
+    for paper in other.arrivals {
+      row = paper.unassigned_row else continue
+      if could_own(account, firm, paper) { queried[row] = paper }
+    }
+  }
 
-  (_, first) = doubts.first() else return
-  numbers = doubts
-    .filter(((_, paper)) => paper.kind == first.kind and paper.issuer.key == first.issuer.key)
-    .map(((number, _)) => number)
+  first = queried[queried.keys().min() else return]
+  numbers = queried.filter_map(
+    (row, paper) => if paper.kind == first.kind and paper.issuer.key == first.issuer.key {
+      row
+    } else {
+      none
+    }
+  )
 
   place = rows.describe(numbers)
   operands = numbers.map(number => "{number}").join(" ")
