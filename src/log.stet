@@ -95,7 +95,8 @@ pub fn entry_of(row: Row) -> Entry? { Entry.from_name(row.entry.lower_ascii()) }
 // Whether the row is a paper that nobody has named an account for, and that isn't undone.
 pub fn is_unassigned(row: Row) -> Bool { entry_of(row) == Entry.arrival and row.account.is_empty() }
 
-// Returns the account that the row is under, even if its other cells are bad.
+// Returns the account that the row is under, even if its other cells are bad. A paper with no
+// account is under its issuer's name.
 pub fn account_of(row: Row) -> Name? {
   if (try entry_of(row)) is :client | :departure { return none }
   Name.of(if is_unassigned(row) { row.issuer } else { row.account })
@@ -153,21 +154,18 @@ fn Log.add_departure(edit self, row: Row) {
 pub fn fact_in(firm: Rules, one: Numbered) -> (Name, Fact)? {
   Numbered { number, row, .. } = one
 
-  // An arrival with no account belongs to one that's named after its issuer.
-  if is_unassigned(row) {
-    arrival = Arrival { ..arrival_in(firm, row), unassigned_row: number }
-    return (copy arrival.issuer, :arrival(arrival))
-  }
-
   fact: Fact = match try entry_of(row) {
     :client | :departure => return none
-    :arrival => :arrival(arrival_in(firm, row))
+    :arrival => :arrival(Arrival {
+      ..arrival_in(firm, row),
+      unassigned_row: if is_unassigned(row) { number } else { none },
+    })
     :event => :event(event_in(firm, row, number))
     :waiver => :waiver(waiver_in(firm, row))
     :switch => :switch(switch_in(firm, row, number))
   }
 
-  (name_in("account", row.account), fact)
+  (account_of(row) else fail not_a_name("account"), fact)
 }
 
 // Whether the log has this row's fact under the client's account whose name has this key.
@@ -276,8 +274,10 @@ fn day_in(typed: Str) -> Day {
   periods.parse_day(typed) else fail refusal("\"{typed}\" isn't a date such as 2026-03-15")
 }
 
-pub fn name_in(column: Str, typed: Str) -> Name {
-  Name.of(typed) else fail refusal("the {column} is blank, or has a control character")
+pub fn name_in(column: Str, typed: Str) -> Name { Name.of(typed) else fail not_a_name(column) }
+
+fn not_a_name(column: Str) -> Refusal {
+  refusal("the {column} is blank, or has a control character")
 }
 
 fn not_a_period(typed: Str) -> Refusal {

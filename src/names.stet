@@ -5,8 +5,12 @@ pub type Name { pub readonly text: Text, pub readonly key: Text }
 
 // Returns none if the name is blank, or isn't one line of printable text.
 pub fn Name.of(typed: Str) -> Name? {
-  text =
-    typed.chars.map(c => if c.is_space() { " " } else { "{c}" }).join("").words().list().join(" ")
+  var spaced = ""
+  for c in typed.chars {
+    spaced.push_char(if c.is_space() { ' ' } else { c })
+  }
+
+  text = spaced.words().list().join(" ")
   if text.is_empty() or text.chars.any(c => c.is_unsafe_to_print()) { return none }
   Name { text, key: unicode.name_key(text) }
 }
