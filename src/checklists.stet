@@ -2,7 +2,6 @@
 import ./accounts { Account, Arrival, Switch, Waiver }
 import ./days { Span, covers }
 import ./expectations { Expected, counts_for }
-import ./periods { Year, days_of, year_of }
 import ./rules { Implication }
 
 // A day-for-day paper that isn't complete has `gaps`, and any other is `missing`. Both hold the
@@ -121,73 +120,6 @@ fn status_of(account: Account, paper: Expected, year: Span) -> Status {
   } else {
     :missing(left)
   }
-}
-
-pub spec fn needs_a_day_of(paper: Expected, period: Span) -> Bool {
-  any day: Int { covers(paper.needed, day) and period.has(day) }
-}
-
-// Whether `period` has a day that's needed of `paper`, if that kind is counted by the day.
-pub fn has_needed_day(period: Span, paper: Expected) -> Bool {
-  claim result == (paper.kind.cadence is not :day_for_day or needs_a_day_of(paper, period))
-
-  paper.kind.cadence is not :day_for_day or days.overlap(paper.needed, period)
-}
-
-// Whether a paper or a waiver for `period` goes with this year's `paper`. For a statement any day
-// of the year will do, so see `has_needed_day` too.
-pub fn is_good_for(period: Span, paper: Expected, year: Span) -> Bool {
-  claim result
-    == if paper.kind.cadence is :day_for_day {
-      any day in year.first..=year.last { period.has(day) }
-    } else {
-      counts_for(period, year) or every day: Int {
-        if covers(paper.needed, day) { period.has(day) }
-      }
-    }
-
-  if paper.kind.cadence is :day_for_day {
-    return period.first <= year.last and period.last >= year.first
-  }
-
-  counts_for(period, year) or days.are_within(paper.needed, period)
-}
-
-// Whether `period` is good for some paper that the account expects, in any year, and that
-// `matches`.
-pub fn is_wanted(
-  account: Account,
-  implications: [Implication],
-  period: Span,
-  matches: pure fn(Expected) -> Bool,
-) -> Bool {
-  claim result == any year: Year {
-    is_wanted_in(account, implications, period, days_of(year), matches)
-  }
-
-  for year in year_of(period.first)..=year_of(period.last) {
-    if is_wanted_in(account, implications, period, days_of(year), matches) { return true }
-  }
-
-  false
-}
-
-fn is_wanted_in(
-  account: Account,
-  implications: [Implication],
-  period: Span,
-  year: Span,
-  matches: pure fn(Expected) -> Bool,
-) -> Bool {
-  claim result == any paper in expectations.expected(account, implications, year) {
-    matches(paper) and is_good_for(period, paper, year)
-  }
-
-  claim if result { period.first <= year.last and period.last >= year.first }
-
-  papers = expectations.expected(account, implications, year)
-  prove every paper in papers { covers(paper.needed, paper.needed[0].first) }
-  papers.any(paper => matches(paper) and is_good_for(period, paper, year))
 }
 
 pub fn items_of(account: Account, implications: [Implication], year: Span) -> List<Item> {

@@ -8,6 +8,7 @@ import ./expectations
 import ./names { Name }
 import ./periods { Year, days_of }
 import ./refusals { refusal }
+import ./relevance { expects }
 import ./rows
 import ./rules { Rules }
 
@@ -16,7 +17,7 @@ pub fn account_for(client: Client, firm: Rules, arrival: Arrival) -> Name {
   claim if succeeds {
     every account in client.accounts {
       if account.name.key != result.key {
-        not is_usual(account, arrival) and not expects(account, firm, arrival)
+        not is_usual(account, arrival) and not expects(account, firm, arrival, :enough_to_ask)
       }
     }
   }
@@ -24,7 +25,9 @@ pub fn account_for(client: Client, firm: Rules, arrival: Arrival) -> Name {
   // It goes to the issuer's namesake, or else to an account that has had it before and needs it.
   claim if succeeds {
     result == arrival.issuer or any account in client.accounts {
-      account.name == result and is_usual(account, arrival) and needs(account, firm, arrival)
+      account.name == result
+        and is_usual(account, arrival)
+        and expects(account, firm, arrival, :enough_to_pick)
     }
   }
 
@@ -33,34 +36,32 @@ pub fn account_for(client: Client, firm: Rules, arrival: Arrival) -> Name {
     result == arrival.issuer or any account in client.accounts {
       account.name == result and any year: Year {
         any paper in expectations.expected(account, firm.implications, days_of(year)) {
-          is_arrival_of(arrival, paper) and checklists.needs_a_day_of(paper, arrival.period)
+          is_arrival_of(arrival, paper) and relevance.needs_a_day_of(paper, arrival.period)
         }
       }
     }
   }
 
-  // Staff are only asked if there's a doubt: an account under another name has had the paper or
+  // Staff are only asked for a reason: an account under another name has had the paper or
   // expects it, and that account hasn't had it, doesn't need it or isn't the only candidate.
   claim if fails {
     any account in client.accounts {
       account.name.key != arrival.issuer.key
-        and if is_usual(account, arrival) and needs(account, firm, arrival) {
+        and if is_usual(account, arrival) and expects(account, firm, arrival, :enough_to_pick) {
           any other in client.accounts {
             other.name.key != account.name.key
-              and (is_usual(other, arrival) or expects(other, firm, arrival))
+              and (is_usual(other, arrival) or expects(other, firm, arrival, :enough_to_ask))
           }
         } else {
-          is_usual(account, arrival) or expects(account, firm, arrival)
+          is_usual(account, arrival) or expects(account, firm, arrival, :enough_to_ask)
         }
     }
   }
 
   Arrival { kind, issuer, .. } = arrival
-  candidates = client.accounts.filter(account => could_own(account, firm, arrival))
+  candidates = client.accounts.filter(account => must_ask_about(account, firm, arrival))
   if candidates.all(account => account.name.key == issuer.key) { return issuer }
-  if candidates is [only] and is_usual(only, arrival) and needs(only, firm, arrival) {
-    return only.name
-  }
+  if candidates is [only] and can_pick(only, firm, arrival) { return only.name }
 
   var choices = candidates.map(account => account.name)
   if not choices.any(name => name.key == issuer.key) { choices.push(issuer) }
@@ -76,7 +77,7 @@ pub fn check_earlier_papers(client: Client, firm: Rules, account: Account) {
     if other.name.key == account.name.key { continue }
     for paper in other.arrivals {
       row = paper.unassigned_row else continue
-      if could_own(account, firm, paper) { queried[row] = paper }
+      if must_ask_about(account, firm, paper) { queried[row] = paper }
     }
   }
 
@@ -101,8 +102,14 @@ pub fn check_earlier_papers(client: Client, firm: Rules, account: Account) {
   )
 }
 
-fn could_own(account: Account, firm: Rules, arrival: Arrival) -> Bool {
-  is_usual(account, arrival) or expects(account, firm, arrival)
+// Whether the paper may belong to the account, which is then never passed over without a question.
+fn must_ask_about(account: Account, firm: Rules, arrival: Arrival) -> Bool {
+  is_usual(account, arrival) or expects(account, firm, arrival, :enough_to_ask)
+}
+
+// Whether the paper can go to the account with no question, if no other account may own it.
+fn can_pick(account: Account, firm: Rules, arrival: Arrival) -> Bool {
+  is_usual(account, arrival) and expects(account, firm, arrival, :enough_to_pick)
 }
 
 // Whether the account has had this kind of paper from this issuer, or a switch says that it has.
@@ -119,38 +126,4 @@ fn is_usual(account: Account, arrival: Arrival) -> Bool {
   Arrival { kind, issuer, .. } = arrival
   account.arrivals.any(one => one.kind == kind and one.issuer.key == issuer.key)
     or account.switches.any(one => one.names(kind, issuer))
-}
-
-// Whether the paper matches one on the account's checklist, in any year that it's good for.
-fn expects(account: Account, firm: Rules, arrival: Arrival) -> Bool {
-  claim result == any year: Year {
-    any paper in expectations.expected(account, firm.implications, days_of(year)) {
-      is_arrival_of(arrival, paper) and checklists.is_good_for(arrival.period, paper, days_of(year))
-    }
-  }
-
-  checklists.is_wanted(
-    account,
-    firm.implications,
-    arrival.period,
-    paper => is_arrival_of(arrival, paper),
-  )
-}
-
-// Whether the account expects the paper and, if it's a statement, one of its days from that issuer.
-fn needs(account: Account, firm: Rules, arrival: Arrival) -> Bool {
-  claim result == any year: Year {
-    any paper in expectations.expected(account, firm.implications, days_of(year)) {
-      is_arrival_of(arrival, paper)
-        and checklists.is_good_for(arrival.period, paper, days_of(year))
-        and checklists.has_needed_day(arrival.period, paper)
-    }
-  }
-
-  checklists.is_wanted(
-    account,
-    firm.implications,
-    arrival.period,
-    paper => is_arrival_of(arrival, paper) and checklists.has_needed_day(arrival.period, paper),
-  )
 }

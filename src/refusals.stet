@@ -2,12 +2,11 @@
 // own cells make no sense is refused in the module log.
 import time { Date }
 import ./accounts { Account, Event, Fact, Switch, Waiver }
-import ./checklists
 import ./clashes
 import ./clients { Client }
-import ./expectations
 import ./names { Name }
-import ./periods { Year, year_of }
+import ./periods { year_of }
+import ./relevance
 import ./rules { Effect, Rules }
 
 // Why a command changed nothing, in words for the person who ran it.
@@ -69,30 +68,9 @@ fn known_issuers(account: Account, switch: Switch) -> Map<Text, Name> {
 }
 
 fn check_waiver(client: Client, firm: Rules, account: Account, waiver: Waiver) {
-  if waives_anything(waiver, account, firm) { return }
+  if relevance.waives_anything(account, firm, waiver) { return }
   year = year_of(waiver.period.first)
   fail refusal("no such paper is expected then. See `papers checklist {client.id} {year}`")
-}
-
-fn waives_anything(waiver: Waiver, account: Account, firm: Rules) -> Bool {
-  claim result == any year: Year {
-    any paper in expectations.expected(account, firm.implications, periods.days_of(year)) {
-      checklists.is_waiver_of(waiver, paper)
-        and if waiver.kind.cadence is :day_for_day {
-          checklists.needs_a_day_of(paper, waiver.period)
-        } else {
-          checklists.is_good_for(waiver.period, paper, periods.days_of(year))
-        }
-    }
-  }
-
-  checklists.is_wanted(
-    account,
-    firm.implications,
-    waiver.period,
-    paper => checklists.is_waiver_of(waiver, paper)
-      and checklists.has_needed_day(waiver.period, paper),
-  )
 }
 
 // Refuses to join two accounts if a row of one would clash with a row of the other. Neither could

@@ -1,7 +1,7 @@
 // What staff read: one client's checklist, and where every file stands.
 import time { Date }
 import unicode
-import ./accounts { Account, Arrival }
+import ./accounts { Account }
 import ./checklists { Item, Standing }
 import ./clients { Client, Id }
 import ./days { Span }
@@ -9,6 +9,7 @@ import ./doubts
 import ./expectations
 import ./log { Log }
 import ./periods { Year }
+import ./relevance { Extra }
 import ./reviews
 import ./rows { Numbered }
 import ./rules { Rules }
@@ -45,7 +46,8 @@ fn checklist_table(take lines: List<List<Text>>) -> Text {
 fn account_lines(account: Account, firm: Rules, year: Year) -> List<List<Text>> {
   span = periods.days_of(year)
   items = checklists.items_of(account, firm.implications, span)
-  items.map(item => item_line(account, item, span)) + extra_lines(account, items, span)
+  items.map(item => item_line(account, item, span))
+    + relevance.extras(account, items, span).map(extra => extra_line(account, extra))
 }
 
 fn item_line(account: Account, item: Item, year: Span) -> List<Text> {
@@ -80,37 +82,13 @@ fn waiver_reasons(account: Account, item: Item, year: Span) -> Text {
   reasons.join("; ")
 }
 
-// Nothing is expected of a closed account, or of an issuer that a switch has left with no days. But
-// whoever prepares the return should know what came.
-fn extra_lines(account: Account, items: [Item], year: Span) -> List<List<Text>> {
-  is_closed_all_year = account.unclosed_days(year).is_empty()
-  var lines = List<List<Text>>()
-  for arrival in account.arrivals {
-    if not is_for(arrival, year) { continue }
-    is_closed = is_closed_all_year or is_for_closed_days(arrival, account)
-    if not is_closed and not is_switched_out(arrival, items) { continue }
-    note = if is_closed { "the account is closed" } else { "the issuer was switched" }
-    lines.push(["extra", account.name.text, arrival.kind.name, arrival.issuer.text, note])
+fn extra_line(account: Account, extra: Extra) -> List<Text> {
+  note = match extra.cause {
+    :account_closed => "the account is closed"
+    :issuer_switched => "the issuer was switched"
   }
 
-  lines
-}
-
-// Whether this is a statement, and the account is closed on all of its days.
-fn is_for_closed_days(arrival: Arrival, account: Account) -> Bool {
-  arrival.kind.cadence is :day_for_day and account.unclosed_days(arrival.period).is_empty()
-}
-
-// Whether this kind of paper is expected, but only from other issuers.
-fn is_switched_out(arrival: Arrival, items: [Item]) -> Bool {
-  items.any(item => item.paper.kind == arrival.kind)
-    and not items.any(item => checklists.is_arrival_of(arrival, item.paper))
-}
-
-// A last statement that only runs on into the year doesn't count.
-fn is_for(arrival: Arrival, year: Span) -> Bool {
-  if arrival.kind.cadence is :day_for_day { return year.has(arrival.period.first) }
-  expectations.counts_for(arrival.period, year)
+  ["extra", account.name.text, extra.kind.name, extra.issuer.text, note]
 }
 
 table heading(standing: Standing) -> Str {
