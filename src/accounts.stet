@@ -1,7 +1,6 @@
 // An account is whatever a set of papers is about, such as a job, a bank account or a rental.
 import ./days { Day, Span, covers }
 import ./names { Name }
-import ./periods { Year, year_of }
 import ./rules { EventType, Kind }
 
 pub data Arrival {
@@ -9,13 +8,6 @@ pub data Arrival {
   issuer: Name,
   period: Span,
   unassigned_row: Size? = none,  // Its row in the log, if that names no account.
-}
-
-// The year in which this paper ends, after the one in which it starts if it counts for that too.
-pub fn Arrival.end_years(self) -> List<Year> {
-  first = year_of(@period.first)
-  last = year_of(@period.last)
-  if @kind.cadence is :day_for_day and first != last { [first, last] } else { [last] }
 }
 
 pub data Event { what: EventType, day: Day, row: Size }

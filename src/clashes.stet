@@ -97,8 +97,8 @@ pub fn first_between(moved: Account, target: Account) -> (Event, Event)? {
   none
 }
 
-// Returns the first of an account's switches whose day is open `before` a change and closed
-// `after`.
+// Returns the first of an account's switches whose day is unclosed `before` a change and
+// closed `after`.
 pub fn first_closed_switch(before: Account, after: Account) -> Switch? {
   claim if result is some(switch) {
     before.switches.has(switch)

@@ -1,4 +1,12 @@
 // Runs of days, and the gaps that they leave.
+//
+// The code has four words for an account's days, and they all differ:
+// - A day is *unclosed* if no closing is in force, even if it's before the first opening.
+// - It's *open* if it's unclosed, and isn't before `Account.opening_day`.
+// - It's *required* for a kind of paper that's expected if it's open. An unclosed day before the
+//   opening is too, if that kind was due from something that's dated before the opening.
+// - It's *needed* for one line of a checklist if it's required, and no switch takes it from that
+//   line's issuer. Without switches, the needed days are the required ones.
 import time
 
 pub type Day = time.DayNumber

@@ -1,4 +1,5 @@
-// Which papers an account calls for in a year.
+// Which papers an account calls for in a year. The top of days.stet says how unclosed, open,
+// required and needed days differ.
 import ./accounts { Account, Arrival, Event, Switch }
 import ./days { Day, Span, covers }
 import ./names { Name }
@@ -10,7 +11,7 @@ import ./switches { bears_on, calls_on, is_taken }
 pub type Reason = supplied | event(Event) | switch(Day) | implied_by(Kind)
 
 // If there's no issuer, none is known yet, and a paper from any will do. Otherwise `needed` is that
-// issuer's share of the days.
+// issuer's share of the required days.
 pub data Expected { kind: Kind, issuer: Name?, reason: Reason, needed: List<Span> }
 
 // Whether one paper for `period` is the one for `year`. A fiscal year counts where it ends.
@@ -296,8 +297,9 @@ pub fn expected(account: Account, implications: [Implication], year: Span) -> Li
   unclosed = account.unclosed_days(year)
   opening = account.opening_day()
 
-  // Days before the opening aren't needed, except for kinds that the log shows were due before it.
-  // Otherwise an opening under a name that's already in use would hide the older account's gaps.
+  // Days before the opening aren't required, except for kinds that the log shows were due before
+  // it. Otherwise an opening under a name that's already in use would hide the older account's
+  // gaps.
   older = if opening is some(day) {
     kinds_due(logged_before(account, day), implications, year)
   } else {
@@ -341,18 +343,19 @@ pub fn expected(account: Account, implications: [Implication], year: Span) -> Li
       }
     }
 
-    needed = if opening is some(day) and not older.has(kind) {
+    required = if opening is some(day) and not older.has(kind) {
       days.starting(unclosed, day)
     } else {
       copy unclosed
     }
 
     prove every day: Int {
-      covers(needed, day) == is_required(kind, day, unclosed, opening, older)
+      covers(required, day) == is_required(kind, day, unclosed, opening, older)
     }
 
-    if needed.is_empty() { continue }
-    papers = for_each_issuer(account, Expected { kind, issuer: none, reason, needed }, year)
+    if required.is_empty() { continue }
+    papers =
+      for_each_issuer(account, Expected { kind, issuer: none, reason, needed: required }, year)
     spec before = found
     found.append(papers)
 

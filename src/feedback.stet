@@ -45,6 +45,11 @@ fn years_to_show(fact: Fact) -> List<Year> {
     :event(event) => [year_of(event.day)]
     :switch(switch) => [year_of(switch.day)]
     :waiver(waiver) => [year_of(waiver.period.first)]
-    :arrival(arrival) => arrival.end_years()
+    // A paper counts for the year in which it ends, and a statement for the one it starts in too.
+    :arrival(paper) => {
+      first = year_of(paper.period.first)
+      last = year_of(paper.period.last)
+      if paper.kind.cadence is :day_for_day and first != last { [first, last] } else { [last] }
+    }
   }
 }

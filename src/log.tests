@@ -59,7 +59,7 @@ test "a row that makes no sense is refused, and never skipped" {
   expect is_refused("lee,departure,,,,26,", "\"26\" isn't a year")
 }
 
-test "so is a switch that makes no sense" {
+test "a switch that makes no sense is refused" {
   expect is_refused("lee,switch,1099-S,Home,Oak,2026-05-10,Ash", "1099-S comes only once")
   expect is_refused(
     "lee,switch,1098,Home,Oak,2026-05-10,OAK",

@@ -75,8 +75,9 @@ fn run(place: Path, command: Command) -> Text {
     })
     :event(client, what, account, period) =>
       add(place, Row { client, entry: "event", what, account, period })
-    :switch(client, what, account, note, issuer, period) =>
-      add(place, Row { client, entry: "switch", what, account, issuer, period, note })
+    // The log has one column for an issuer, so the old one goes in the note.
+    :switch(client, what, account, from, to, period) =>
+      add(place, Row { client, entry: "switch", what, account, issuer: to, period, note: from })
     :waive(client, what, account, period, options) => add(place, Row {
       client,
       entry: "waiver",

@@ -167,7 +167,7 @@ fn is_due(steps: [Step], paper: Paper, year: Int) -> Bool {
   }))
 }
 
-fn needed_days(steps: [Step], paper: Paper, year: Int) -> List<Date> {
+fn required_days(steps: [Step], paper: Paper, year: Int) -> List<Date> {
   var openings = List<Date>(), closings = List<Date>()
   for step in steps {
     if step is :event(:start, when) { openings.push(when.date()) }
@@ -212,7 +212,7 @@ fn checklist(steps: [Step], year: Int) -> List<Wanted> {
   var found = List<Wanted>()
   for paper in Paper.all {
     if not is_due(steps, paper, year) { continue }
-    required = needed_days(steps, paper, year)
+    required = required_days(steps, paper, year)
     if required.is_empty() { continue }
 
     var issuers = List<Issuer?>()
@@ -286,7 +286,7 @@ fn extra_papers(steps: [Step], year: Int) -> List<Text> {
       continue
     }
 
-    required = needed_days(steps, paper, year)
+    required = required_days(steps, paper, year)
     if is_closed
         or (paper is :rent and is_closed_on(steps, period.first().through(period.last()))) {
       found.push("{paper.name} {issuer.name} closed")
@@ -351,7 +351,7 @@ pub fn Books.heeds(self, place: Place, change: Change, when: When) -> Bool {
       next = Date.from_day_number(day.day_number() + 1)
       checklist(steps, next.year).any(wanted => wanted.paper is :rent and wanted.needed.has(next))
     }
-    :stop => needed_days(steps, :rent, day.year).has(day)
+    :stop => required_days(steps, :rent, day.year).has(day)
     :sell =>
       checklist(steps, day.year).any(wanted => wanted.paper is :deed and wanted.needed.has(day))
     :hire => checklist(steps, day.year).any(wanted => wanted.paper is :wage)
