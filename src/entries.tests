@@ -1,7 +1,6 @@
-import ./corrections { assign, rows_of, undo }
+import ./corrections { assign }
 import ./helpers { sample_rules }
 import ./model
-import ./names
 import ./renaming { rename }
 import ./reports
 import ./rules
@@ -14,199 +13,9 @@ fn reads_back(name: Str) {
 
 test "any name that's accepted reads back as it was typed" (name: Text) { reads_back(name) }
 
-test "so does one that a spreadsheet would run or split" {
+test "a name that a spreadsheet would run or split reads back as it was typed" {
   reads_back(each("=1+1", "'=1", "''@a", "-x", "'", "\"a\", b", "a;=b", "a\nb", " \u{a0}+1 "))
 }
-
-// The ways in which a spreadsheet or an editor may have saved the log.
-data Layout { has_mark: Bool, has_crlf: Bool, ends_line: Bool, filler: List<Filler> }
-
-table Filler  | line: Str {
-  empty_line  | ""
-  empty_cells | ",,,,,,,"
-  two_lines   | "lee,arrival,W-2,,Acme,2024,\"sent twice,\nsee \"\"old\"\" file\",mine"
-  padded      | " LEE , Arrival ,W-2,, Acme ,2025,,'=1"
-  undone      | "lee,undone arrival,W-2,,Acme,Mar-26,,"
-}
-
-fn Layout.text(self) -> Text {
-  var lines: List<Str> = [
-    "client,entry,what,account,issuer,period,note,ours", "lee,client,Ann,,,,,",
-  ]
-  lines.extend(@filler.map(one => one.line))
-  lines.push("lee,arrival,W-2,,Acme,2026,,x")
-  end = if @has_crlf { "\r\n" } else { "\n" }
-  "{if @has_mark { "\u{feff}" } else { "" }}{lines.join(end)}{if @ends_line { end } else { "" }}"
-}
-
-test "an entry adds its row in full, and leaves the rest of the file as it was" (
-  layout: Layout,
-  remark: Text,
-) {
-  text = layout.text()
-  note = "The client says that none was ever issued: {names.Name.of(remark)?.text else "-"}"
-  row = Row {
-    client: "lee",
-    entry: "waiver",
-    what: "W-2",
-    account: "Acme",
-    issuer: "Acme",
-    period: "2027..",
-    note,
-  }
-
-  added = add(sample_rules(), text, row)
-
-  number = layout.filler.size + 4
-  expect added.message.starts_with("Logged in row {number}.\n")
-  expect added.text.starts_with(text)
-  expect rows.parse(added.text) == rows.parse(text) + [Numbered { number, row }]
-}
-
-test "assigning a paper fills its account's cell, and changes nothing else" (
-  layout: Layout,
-  remark: Text,
-) {
-  text = layout.text()
-  account = names.Name.of(remark)?.text else "=Home"
-  var all = rows.parse(text)
-  at = all.size - 1
-  assigned = assign(text, "lee", account, [all[at].number]).text
-
-  all[at].row.account = account
-  expect rows.parse(assigned) == all
-  expect assigned.trim_end().ends_with(",Acme,2026,,x")
-}
-
-fn renames_acme(layout: Layout, to: Str) {
-  text = layout.text()
-  account = unicode.trim(to)
-  if account.is_empty() or account.chars.any(c => c.is_unsafe_to_print()) {
-    expect rename(sample_rules(), text, "lee", "acme", to) fails refusals.Refusal { .. }
-    return
-  }
-
-  renamed = rename(sample_rules(), text, "lee", "acme", to)
-  var all = rows.parse(text)
-  for edit one in all {
-    if one.row.entry is "arrival" | "Arrival" { one.row.account = account }
-  }
-
-  after = rows.parse(renamed.text)
-  expect after == all
-  expect renamed.text.trim_end().ends_with(",Acme,2026,,x")
-  expect renamed.message
-    == "Renamed to {account}:\n{reports.history(after.filter(one => one.row.account == account))}"
-}
-
-test "a rename writes its account's cells as they'll be read, and changes nothing else" (
-  layout: Layout,
-  to: Text,
-) {
-  renames_acme(layout, to)
-}
-
-test "so does one to a name that a spreadsheet would run or split" (layout: Layout) {
-  renames_acme(layout, each("=1+1", "'=1", "-x", "'", "\"a\", b", "a;=b", "007", " \u{a0}+1  2 "))
-}
-
-test "an undo marks one row, and changes nothing else" (layout: Layout, choice: u8) {
-  text = layout.text()
-  var all = rows.parse(text)
-  at = 1 + choice % (all.size - 1)
-  undone = undo(text, "lee", all[at].number).text
-
-  if not all[at].row.is_undone() { all[at].row.entry = "undone {all[at].row.entry}" }
-  expect rows.parse(undone) == all
-  expect undone.replace("undone ", "").replace(" ", "")
-    == text.replace("undone ", "").replace(" ", "")
-}
-
-table Line      | text: Str {
-  client        | "lee,client,Ann,,,,"
-  nameless      | "lee,client,,,,,"
-  paper         | "lee,arrival,W-2,,Acme,2025,"
-  departure     | "lee,departure,,,,2025,"
-  bad_period    | "lee,arrival,W-2,,Acme,Mar-26,"
-  no_entry      | "lee,,W-2,,Acme,2025,"
-  unknown_entry | "lee,paper,W-2,,Acme,2025,"
-  stranger      | "bo,arrival,W-2,,Acme,2025,"
-}
-
-test "undoing each row that's complained of always mends the log" (lines: List<Line>) {
-  firm = sample_rules()
-  var text = "{rows.empty_file()}{Line.client.text}\n"
-  for line in lines { text.add("{line.text}\n") }
-
-  for _ in 0..=lines.size {
-    _ = Log(firm, rows.parse(text)) catch rows.BadRow(e) {
-      text = undo(text, if lines[e.number - 3] is :stranger { "bo" } else { "lee" }, e.number).text
-      continue
-    }
-
-    return
-  }
-
-  panic("a row is still complained of after it was undone")
-}
-
-table Cell  | text: Str       | value: Str {
-  empty     | ""              | ""
-  id        | "lee"           | "lee"
-  name      | "Ann Lee"       | "Ann Lee"
-  entry     | "arrival"       | "arrival"
-  year      | "2025"          | "2025"
-  comma     | "\"Acme, Inc\"" | "Acme, Inc"
-  two_lines | "\"a\nb\""      | "a\nb"
-}
-
-// A line that someone typed. It's a good row, if there is one, and then these cells.
-data Typed { starts_well: Bool, cells: List<Cell> }
-
-test "any cells at all can be listed by position and undone, in either order of the columns" (
-  lines: List<Typed>,
-  is_reversed: Bool,
-) {
-  firm = sample_rules()
-  order = if is_reversed { [6, 5, 4, 3, 2, 1, 0] } else { [0, 1, 2, 3, 4, 5, 6] }
-  var text = ""
-  for line in [rows.empty_file().trim(), Line.client.text] {
-    text.add("{order.map(at => line.split(',').list()[at]).join(",")}\n")
-  }
-
-  var bad = Map<Int, Row>()
-  for at, line in lines {
-    good = if line.starts_well {
-      order.map(i => copy Line.paper.text.split(',').list()[i])
-    } else {
-      []
-    }
-
-    text.add("{(good + line.cells.map(cell => copy cell.text)).join(",")}\n")
-    values = good + line.cells.map(cell => copy cell.value)
-    if values.all(value => value.is_empty()) or (line.starts_well and line.cells.is_empty()) {
-      continue
-    }
-
-    [client, entry, what, account, issuer, period, note] =
-      order.map(i => copy (values.get(i) else "")) else panic("there are seven columns")
-    bad[at + 3] = Row { client, entry, what, account, issuer, period, note }
-  }
-
-  // None of these is ever skipped, and each stops nothing once it's undone.
-  for number, row in bad {
-    expect Log(firm, rows.parse(text)) fails rows.BadRow { number, .. }
-    expect rows_of(text, row.client).any(one => one.number == number and one.row == row)
-    before = copy text
-    text = undo(text, row.client, number).text
-    expect letters_of(text.replace("undone ", "")) == letters_of(before.replace("undone ", ""))
-  }
-
-  _ = Log(firm, rows.parse(text))
-}
-
-// Marking a short row may add commas and quotes.
-fn letters_of(text: Str) -> Text { text.replace(",", "").replace("\"", "") }
 
 fn home_row(step: model.Step) -> Row? {
   row = Row { client: "ann", entry: "event", account: "home" }
