@@ -1,5 +1,7 @@
+import ./drafts { Draft, Style, line_of, row_for }
 import ./helpers { sample_rules }
 import ./log { Log }
+import ./model
 import ./rows { Row }
 
 table Line      | text: Str {
@@ -87,3 +89,56 @@ test "any cells at all can be listed by position and undone, in either order of 
 
 // Marking a short row may add commas and quotes.
 fn letters_of(text: Str) -> Text { text.replace(",", "").replace("\"", "") }
+
+// A row of Ann's, in an account that's named after an issuer. A paper with no account is under its
+// own issuer's name, and any other row with none is under "home".
+data Filed {
+  step: model.Step,
+  account: model.Issuer?,
+  spelling: model.Spelling,
+  is_undone: Bool,
+  is_picked: Bool,
+}
+
+fn Filed.is_blank(self) -> Bool { @account is none and @step is :arrival(_, _, _) }
+
+fn Filed.place(self) -> Text {
+  if @account is some(named) { return named.name }
+  if @step is :arrival(_, issuer, _) { issuer.name } else { "home" }
+}
+
+fn Filed.line(self) -> Text {
+  row = Row { ..row_for(:ann_home, @step), account: if @is_blank() { "" } else { @place() } }
+  line_of(row, Style { spelling: @spelling, is_undone: @is_undone })
+}
+
+test "assign never parts papers from an event, a waiver or a switch without listing what's left" (
+  filed: List<Filed>,
+  to: model.Issuer,
+) {
+  var text = Draft {}.text
+  var moved = Map<Int, Filed>(), staying = Map<Int, Filed>()
+  for at, one in filed {
+    text.add(one.line())
+    if one.is_undone { continue }
+    if one.is_picked and one.is_blank() { moved[at + 3] = one } else { staying[at + 3] = one }
+  }
+
+  assigned = assign(text, "ann", to.name, moved.keys().reversed())
+  all = rows.parse(assigned.text)
+  var expected = "Assigned to {to.name}:\n", seen = Set.of([copy to.name])
+  expected.add(reports.history(all.filter(one => moved.has(one.number))))
+  for _, paper in moved {
+    if seen.has(paper.place()) { continue }
+    seen.add(paper.place())
+    left = staying.keys().filter(number => staying[number].place() == paper.place())
+    if left.all(number => staying[number].step is :arrival(_, _, _)) { continue }
+
+    from = copy paper.spelling.write(paper.place()).trim()
+    expected.add("Still under {from}:\n{reports.history(all.filter(one => left.has(one.number)))}")
+    expected.add("If all of these belong to {to.name} too, ")
+    expected.add("run `papers rename ann \"{from}\" \"{to.name}\"`.\n")
+  }
+
+  expect assigned.message == expected
+}

@@ -265,20 +265,27 @@ fn checklist(steps: [Step], year: Int) -> List<Wanted> {
   found
 }
 
-// Whether the account is closed on each of these days.
-fn is_closed_on(steps: [Step], days: [Date]) -> Bool {
+// `logged` has an account's steps by row, here and below.
+fn events_of(logged: Map<Int, Step>) -> Map<Int, (Change, When)> {
   var events = Map<Int, (Change, When)>()
-  for at, step in steps {
-    if step is :event(change, when) { events[at] = (change, when) }
+  for row, step in logged {
+    if step is :event(change, when) { events[row] = (change, when) }
   }
 
+  events
+}
+
+// Whether the account is closed on each of these days.
+fn is_closed_on(logged: Map<Int, Step>, days: [Date]) -> Bool {
+  events = events_of(logged)
   days.all(day => not closings_in_force(events, day).is_empty())
 }
 
 // Returns the kind and the issuer of each of the year's papers that's extra, and the reason.
-fn extra_papers(steps: [Step], year: Int) -> List<Text> {
+fn extra_papers(logged: Map<Int, Step>, year: Int) -> List<Text> {
+  steps = logged.values()
   wanted = checklist(steps, year)
-  is_closed = is_closed_on(steps, dates_of(year))
+  is_closed = is_closed_on(logged, dates_of(year))
   var found = List<Text>()
   for step in steps {
     :arrival(paper, issuer, period) = step else continue
@@ -288,7 +295,7 @@ fn extra_papers(steps: [Step], year: Int) -> List<Text> {
 
     required = required_days(steps, paper, year)
     if is_closed
-        or (paper is :rent and is_closed_on(steps, period.first().through(period.last()))) {
+        or (paper is :rent and is_closed_on(logged, period.first().through(period.last()))) {
       found.push("{paper.name} {issuer.name} closed")
     } else if not required.is_empty()
         and share_of(steps, paper, issuer, required).is_empty()
@@ -328,14 +335,27 @@ fn Wanted.is_helped_by(self, step: Step, year: Int) -> Bool {
 
 // All that's logged, and hasn't been undone.
 pub data Books {
-  steps: List<(Place, Step)> = [],
-  unassigned: Map<Int, (Place, Step)> = Map(),  // The steps that name no account, by row.
+  steps: Map<Int, (Place, Step)> = Map(),  // By row.
+  unassigned: List<Int> = [],              // The rows of the papers that name no account.
   last_years: Map<Who, Int> = Map(),
 }
 
-fn Books.steps_of(self, place: Place) -> List<Step> {
-  @steps.filter(one => one.0 == place).map(one => one.1)
+pub fn Books.add(edit self, row: Int, place: Place, step: Step, is_unassigned: Bool = false) {
+  @steps[row] = (place, step)
+  if is_unassigned { @unassigned.push(row) }
 }
+
+// Returns the account's steps, by row.
+pub fn Books.rows_of(self, place: Place) -> Map<Int, Step> {
+  var logged = Map<Int, Step>()
+  for row, (home, step) in @steps {
+    if home == place { logged[row] = step }
+  }
+
+  logged
+}
+
+fn Books.steps_of(self, place: Place) -> List<Step> { @rows_of(place).values() }
 
 pub fn Books.expects_nothing_after(self, place: Place, year: Int) -> Bool {
   every later in year + 1..=2026 { checklist(@steps_of(place), later).is_empty() }
@@ -362,7 +382,8 @@ fn Books.rows_in_doubt(self, who: Who, year: Int, except: Place? = none) -> List
   var found = List<Int>()
   for place in Place.all.filter(one => one.who == who and one != except) {
     for wanted in checklist(@steps_of(place), year) {
-      for row, (namesake, step) in @unassigned {
+      for row in @unassigned {
+        (namesake, step) = @steps[row]
         if namesake.who == who and namesake != place and wanted.is_helped_by(step, year) {
           _ = found.push_unique(row)
         }
@@ -379,7 +400,7 @@ pub fn Books.doubts_moved(self, from: Place, to: Place) -> List<Int> {
   last_year = @last_years.get(from.who) else 2026
   var found = Set<Int>()
   for year in 2023..=last_year { found.extend(@rows_in_doubt(from.who, year, except: to)) }
-  found.keys().filter(row => @unassigned[row].0 == from).sorted()
+  found.keys().filter(row => @steps[row].0 == from).sorted()
 }
 
 // What the program wrote about one client, and the list of all the files.
@@ -402,7 +423,7 @@ pub fn Books.expect_agreement(self, who: Who, year: Int, output: Output) {
       lines.push("{word} {place.account} {wanted.paper.name} {wanted.issuer?.name else "(any)"}")
     }
 
-    extras.append(extra_papers(@steps_of(place), year).map(line => "extra {place.account} {line}"))
+    extras.append(extra_papers(@rows_of(place), year).map(line => "extra {place.account} {line}"))
   }
 
   owed = lines.count(line => line.starts_with("missing")).with_noun("item", "items")
@@ -508,9 +529,21 @@ fn Books.expects(self, place: Place, paper: Paper, issuer: Issuer, period: Perio
 }
 
 // Whether this step is a paper that may well belong to `place`.
-pub fn Books.could_own(self, place: Place, step: Step) -> Bool {
+fn Books.could_own(self, place: Place, step: Step) -> Bool {
   :arrival(paper, issuer, period) = step else return false
   @has_had(place, paper, issuer) or @expects(place, paper, issuer, period)
+}
+
+// Returns the rows of the papers with no account that staff are asked about, when they log this
+// step in `place`.
+pub fn Books.rows_queried(self, place: Place, step: Step) -> List<Int> {
+  if step is :waiver(_, _, _) { return [] }
+  var after = copy self
+  after.add(Int.max_value(), place, step)
+  @unassigned.filter(row => {
+    (namesake, paper) = @steps[row]
+    namesake != place and namesake.who == place.who and after.could_own(place, paper)
+  })
 }
 
 // Returns the account for a paper that's received without one, or none if staff have to be asked.
@@ -578,7 +611,7 @@ fn clashes(events: Map<Int, (Change, When)>) -> List<(Int, Int)> {
 }
 
 // Returns the lowest row in any clash that adding `event` to these would make.
-pub fn new_clash(events: Map<Int, (Change, When)>, event: (Change, When)) -> Int? {
+fn new_clash(events: Map<Int, (Change, When)>, event: (Change, When)) -> Int? {
   var after = copy events
   after[Int.max_value()] = event
   before = clashes(events)
@@ -587,9 +620,8 @@ pub fn new_clash(events: Map<Int, (Change, When)>, event: (Change, When)) -> Int
 
 // Returns the rows of each two of an account's events or switches that clash, with the lower first.
 fn clashing_rows(logged: Map<Int, Step>) -> List<(Int, Int)> {
-  var events = Map<Int, (Change, When)>(), found = List<(Int, Int)>()
+  var found = List<(Int, Int)>()
   for row, step in logged {
-    if step is :event(change, when) { events[row] = (change, when) }
     :switch(one) = step else continue
     all = switches_of(logged.values(), one.paper)
     for other_row, other_step in logged {
@@ -609,7 +641,7 @@ fn clashing_rows(logged: Map<Int, Step>) -> List<(Int, Int)> {
     }
   }
 
-  found + clashes(events)
+  found + clashes(events_of(logged))
 }
 
 // Whether the steps of two accounts would have a clash as one account that neither has by itself.
@@ -622,9 +654,8 @@ pub fn join_makes_clash(a: Map<Int, Step>, b: Map<Int, Step>) -> Bool {
 
 // Returns the rows of an account's switches that are dated on a day when it's closed.
 pub fn closed_switches(logged: Map<Int, Step>) -> List<Int> {
-  steps = logged.values()
   logged.keys()
-    .filter(row => logged[row] is :switch(one) and is_closed_on(steps, [one.when.date()]))
+    .filter(row => logged[row] is :switch(one) and is_closed_on(logged, [one.when.date()]))
 }
 
 // Returns part of the message for putting `added` in the account that has `logged`, if that would
@@ -638,13 +669,7 @@ pub fn why_switch_is_lost(logged: Map<Int, Step>, added: Map<Int, Step>) -> Text
   "closed on {switch.when.text}, the day of the switch in row {row},"
 }
 
-// The same, for one new event.
-pub fn why_event_loses_switch(logged: Map<Int, Step>, change: Change, when: When) -> Text? {
-  why_switch_is_lost(logged, Map.of_pairs([(Int.max_value(), Step.event(change, when))]))
-}
-
-// Returns part of the message for a switch that's bad even if it's added by hand. `logged` has the
-// account's earlier steps, by row.
+// Returns part of the message for a switch that's bad even if it's added by hand.
 pub fn why_bad(logged: Map<Int, Step>, switch: Switch) -> Text? {
   if switch.paper is :deed { return "comes only once" }
   if switch.from == switch.to { return "are both" }
@@ -659,22 +684,34 @@ pub fn why_bad(logged: Map<Int, Step>, switch: Switch) -> Text? {
   none
 }
 
-// The same, for a switch that the command refuses.
-pub fn why_refused(logged: Map<Int, Step>, switch: Switch) -> Text? {
+// Returns part of the message that this step has to be refused with, if it's an event or a switch
+// that doesn't fit its account.
+pub fn why_refused(logged: Map<Int, Step>, step: Step) -> Text? {
+  match step {
+    :event(change, when) => if new_clash(events_of(logged), (change, when)) is some(row) {
+      "that clashes with row {row},"
+    } else {
+      why_switch_is_lost(logged, Map.of_pairs([(Int.max_value(), copy step)]))
+    }
+    :switch(switch) => why_switch_is_refused(logged, switch)
+    :arrival(_, _, _) | :waiver(_, _, _) => none
+  }
+}
+
+fn why_switch_is_refused(logged: Map<Int, Step>, switch: Switch) -> Text? {
   if why_bad(logged, switch) is some(reason) { return reason }
   if logged.is_empty() { return "has no account" }
 
-  var events = Map<Int, (Change, When)>(), named = Set<Issuer>()
-  for row, step in logged {
+  var named = Set<Issuer>()
+  for _, step in logged {
     match step {
-      :event(change, when) => events[row] = (change, when)
       :arrival(paper, issuer, _) if paper == switch.paper => named.add(issuer)
       :switch(other) if other.paper == switch.paper => named.extend([other.from, other.to])
       else => {}
     }
   }
 
-  if not closings_in_force(events, switch.when.date()).is_empty() { return "is closed on" }
+  if is_closed_on(logged, [switch.when.date()]) { return "is closed on" }
   if named.any(issuer => issuer != switch.to) and not named.has(switch.from) {
     return "Its issuers are"
   }

@@ -1,93 +1,38 @@
 // Compares each client's request, checklist and standing with the model's, for logs that are
 // written by hand.
-import ./model { Books, Output, Paper, Period, Place, Spelling, Step, TestYear, Who, firm }
+import ./drafts { Draft, Style, firm, line_of, row_for }
+import ./model { Output, Paper, Period, Place, Step, TestYear, Who }
 import ./reports
-import ./rows
-import ./rules
+import ./rows { Row }
 
-// How a row is written. An arrival's account may be left blank if it's named after the issuer.
-data Style { spelling: Spelling = :lower, omits_account: Bool = false, is_undone: Bool = false }
+// These logs add their clients last, since rows can be in any order.
+fn without_clients() -> Draft { Draft { text: rows.empty_file() } }
 
-fn is_blank(place: Place, step: Step, style: Style) -> Bool {
-  style.omits_account and step is :arrival(_, issuer, _) and place.account == issuer.name
+fn load(text: Str) -> Log {
+  Log(firm, rows.parse("{text}ann,client,ANN,,,,\nbo,client,BO,,,,\n"))
 }
-
-fn row_for(place: Place, step: Step, style: Style) -> Text {
-  cells: List<Text> = match step {
-    :arrival(paper, issuer, period) => [
-      "arrival",
-      paper.name,
-      if is_blank(place, step, style) { "" } else { place.account },
-      issuer.name,
-      period.cell(),
-      "",
-    ]
-    :event(change, when) => ["event", change.name, place.account, "", when.text, ""]
-    :waiver(paper, issuer, term) => [
-      "waiver",
-      paper.name,
-      place.account,
-      issuer?.name else "",
-      term.cell(),
-      "ok",
-    ]
-    :switch(one) => [
-      "switch",
-      one.paper.name,
-      place.account,
-      one.to.name,
-      one.when.text,
-      one.from.name,
-    ]
-  }
-
-  line_of(place.who, cells, style)
-}
-
-fn line_of(who: Who, take cells: List<Text>, style: Style) -> Text {
-  if style.is_undone { cells[0] = "undone {cells[0]}" }
-  cells.insert(0, who.name)
-  "{cells.map(cell => style.spelling.write(cell)).join(",")}\n"
-}
-
-fn load(lines: Str) -> Log {
-  Log(
-    rules.parse(firm),
-    rows.parse("{rows.empty_file()}{lines}ann,client,ANN,,,,\nbo,client,BO,,,,\n"),
-  )
-}
-
-// A log that's being written by hand, and what it says.
-type Draft { lines: Text = "", books: Books = Books {}, logged: Map<Place, Map<Int, Step>> = Map() }
 
 // A switch that the model calls a bad row has to stop the log from loading, and is left out.
-fn Draft.add(edit self, place: Place, step: Step, style: Style = Style {}) {
-  line = row_for(place, step, style)
-  number = @lines.count("\n") + 2
-  edit logged = @logged.get_or_insert(place, Map())
+fn write_unless_bad(edit draft: Draft, place: Place, step: Step, style: Style = Style {}) {
   if not style.is_undone
       and step is :switch(switch)
-      and model.why_bad(logged, switch) is some(reason) {
-    _ = load(@lines + line) catch rows.BadRow(e) {
-      expect e.number == number and e.message.contains(reason)
+      and model.why_bad(draft.books.rows_of(place), switch) is some(reason) {
+    _ = load(draft.text + line_of(row_for(place, step), style)) catch rows.BadRow(e) {
+      expect e.number == draft.next_row() and e.message.contains(reason)
       return
     }
 
     panic("a bad switch was read")
   }
 
-  @lines.add(line)
-  if style.is_undone { return }
-  logged[number] = step
-  @books.steps.push((place, step))
-  if is_blank(place, step, style) { @books.unassigned[number] = (place, step) }
+  draft.write(place, step, style)
 }
 
-fn Draft.expect_agreement(self, year: Year) {
-  book = load(@lines)
+fn expect_agreement(draft: Draft, year: Year) {
+  book = load(draft.text)
   written = letters(book, year)
   for who in Who.all {
-    @books.expect_agreement(who, year, Output {
+    draft.books.expect_agreement(who, year, Output {
       letter: written.get(who.name),
       checklist: reports.checklist(book.client(who.name), book.rules, year),
       status: reports.status(book, year),
@@ -96,9 +41,9 @@ fn Draft.expect_agreement(self, year: Year) {
 }
 
 fn plain_log_agrees(steps: [(Place, Step)], year: Year) {
-  var draft = Draft {}
-  for (place, step) in steps { draft.add(place, step) }
-  draft.expect_agreement(year)
+  var draft = without_clients()
+  for (place, step) in steps { write_unless_bad(edit draft, place, step) }
+  expect_agreement(draft, year)
 }
 
 test "one account's request matches the model" (steps: List<Step>, year: TestYear) {
@@ -106,7 +51,7 @@ test "one account's request matches the model" (steps: List<Step>, year: TestYea
   plain_log_agrees(steps.map(step => (Place.ann_home, step)), year)
 }
 
-test "so does one whose rows are all about one paper, so that its switches meet" (
+test "a request matches the model when all rows are about one paper, so that its switches meet" (
   steps: List<Step>,
   is_yearly: Bool,
 ) {
@@ -120,18 +65,21 @@ test "clients and accounts don't affect each other" (history: List<(Place, Step)
   plain_log_agrees(history, year)
 }
 
-test "nor do spellings, blank accounts, undone rows or another client's leaving" (
+test "a request matches the model with other spellings, blank accounts, undone rows and a departure" (
   history: List<(Place, Step, Style)>,
   departure: (Who, TestYear, Style),
   year: TestYear,
 ) {
   set_time_limit(120s)
   (who, last_year, style) = departure
-  var draft = Draft { lines: line_of(who, ["departure", "", "", "", "{last_year}", ""], style) }
+  var draft = without_clients()
+  draft.text.add(
+    line_of(Row { client: who.name, entry: "departure", period: "{last_year}" }, style)
+  )
   if not style.is_undone { draft.books.last_years[who] = last_year }
 
-  for (place, step, how) in history { draft.add(place, step, how) }
-  draft.expect_agreement(year)
+  for (place, step, how) in history { write_unless_bad(edit draft, place, step, how) }
+  expect_agreement(draft, year)
 }
 
 test "a letter is held exactly when a paper with no account would answer some of it" (
@@ -140,15 +88,15 @@ test "a letter is held exactly when a paper with no account would answer some of
   year: TestYear,
 ) {
   set_time_limit(120s)
-  var draft = Draft {}
+  var draft = without_clients()
   for (paper, period) in unassigned {
-    draft.add(:ann_ash, :arrival(paper, :ash, period), Style { omits_account: true })
+    draft.write(:ann_ash, :arrival(paper, :ash, period), Style { omits_account: true })
   }
 
   // Bo lacks the same papers, but Ann's can't be his.
   for place in [Place.ann_home, Place.bo_home] {
-    for step in steps { draft.add(place, step) }
+    for step in steps { write_unless_bad(edit draft, place, step) }
   }
 
-  draft.expect_agreement(year)
+  expect_agreement(draft, year)
 }

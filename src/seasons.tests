@@ -1,7 +1,7 @@
 // Plays a generated season through the real commands, and checks each answer against the model.
 import server/scenarios { read_file, run_command, write_file }
 import ./commands { papers, refusal }
-import ./model { Books, Change, Output, Paper, Period, Place, Spelling, Step, TestYear, When, Who }
+import ./model { Books, Output, Paper, Period, Place, Spelling, Step, TestYear, Who }
 
 // What staff do in a generated season. `receive` is Ann's paper from Ash, with no account named,
 // and `add_by_hand` writes the same straight into log.csv.
@@ -44,10 +44,7 @@ fn Season.books(self) -> Books {
   for at, row in @rows {
     if row.is_undone { continue }
     match row.entered {
-      :step(place, step) => {
-        books.steps.push((place, step))
-        if row.is_unassigned { books.unassigned[first_row + at] = (place, step) }
-      }
+      :step(place, step) => books.add(first_row + at, place, step, row.is_unassigned)
       :departure(who, year) => books.last_years[who] = year
     }
   }
@@ -55,64 +52,8 @@ fn Season.books(self) -> Books {
   books
 }
 
-// Returns the numbers of the unassigned papers that this entry's account could own, once it's in.
-fn Season.in_doubt(self, entered: Entered) -> List<Int> {
-  :step(place, step) = entered else return []
-  if step is :waiver(_, _, _) { return [] }
-  var books = @books(), found = List<Int>()
-  books.steps.push((place, step))
-  for at, row in @rows {
-    if row.is_unassigned
-        and not row.is_undone
-        and row.entered is :step(home, paper)
-        and home != place
-        and home.who == place.who
-        and books.could_own(place, paper) {
-      found.push(first_row + at)
-    }
-  }
-
-  found
-}
-
-// Returns the lowest row that this entry would clash with.
-fn Season.new_clash(self, entered: Entered) -> Int? {
-  :step(place, :event(change, when)) = entered else return none
-  var events = Map<Int, (Change, When)>()
-  for at, row in @rows {
-    if not row.is_undone and row.entered is :step(home, :event(what, day)) and home == place {
-      events[first_row + at] = (what, day)
-    }
-  }
-
-  model.new_clash(events, (change, when))
-}
-
-// Returns the account's steps that aren't undone, by row.
-fn Season.steps_of(self, place: Place) -> Map<Int, Step> {
-  var logged = Map<Int, Step>()
-  for at, row in @rows {
-    if not row.is_undone and row.entered is :step(home, step) and home == place {
-      logged[first_row + at] = step
-    }
-  }
-
-  logged
-}
-
-// Returns part of the message that this entry has to be refused with, if it's a switch or would
-// leave one on a closed day.
-fn Season.why_refused(self, entered: Entered) -> Text? {
-  match entered {
-    :step(place, :switch(switch)) => model.why_refused(@steps_of(place), switch)
-    :step(place, :event(change, when)) =>
-      model.why_event_loses_switch(@steps_of(place), change, when)
-    else => none
-  }
-}
-
 // Runs a command that has to be accepted unless the model refuses it, once staff have said whose
-// the papers in doubt are. Then runs it again, which has to change nothing.
+// the earlier papers are. Then runs it again, which has to change nothing.
 fn Season.enter(edit self, arguments: Str, row: Row) {
   before = read_file("log.csv") else panic("there's a log")
   result = run_command(arguments)
@@ -126,25 +67,22 @@ fn Season.enter(edit self, arguments: Str, row: Row) {
     return
   }
 
-  if @new_clash(row.entered) is some(other) {
-    expect (result.exit_code, message, after) == (1, "", before)
-    expect result.stderr.contains("clashes with row {other},")
-    return
-  }
+  if row.entered is :step(place, step) {
+    books = @books()
+    if model.why_refused(books.rows_of(place), step) is some(reason) {
+      expect (result.exit_code, message, after) == (1, "", before)
+      expect result.stderr.contains(reason)
+      return
+    }
 
-  if @why_refused(row.entered) is some(reason) {
-    expect (result.exit_code, message, after) == (1, "", before)
-    expect result.stderr.contains(reason)
-    return
-  }
-
-  doubts = @in_doubt(row.entered)
-  if not doubts.is_empty() {
-    expect (result.exit_code, message, after) == (1, "", before)
-    expect result.stderr.lower_ascii().contains("or `papers assign ann \"ash\" {doubts[0]}")
-    _ = papers("assign ann ash {doubts.map(number => "{number}").join(" ")}")
-    for number in doubts { @rows[number - first_row].is_unassigned = false }
-    return @enter(arguments, row)
+    queried = books.rows_queried(place, step)
+    if not queried.is_empty() {
+      expect (result.exit_code, message, after) == (1, "", before)
+      expect result.stderr.lower_ascii().contains("or `papers assign ann \"ash\" {queried[0]}")
+      _ = papers("assign ann ash {queried.map(number => "{number}").join(" ")}")
+      for number in queried { @rows[number - first_row].is_unassigned = false }
+      return @enter(arguments, row)
+    }
   }
 
   expect (result.exit_code, result.stderr) == (0, "")
@@ -264,23 +202,24 @@ fn Season.undo(edit self, who: Who, at: Int) {
 
 fn Season.rename(edit self, from: Place, to: Place, spelling: Spelling) {
   arguments = "rename {from.who.name} {from.account} {quoted(to.account, spelling)}"
-  moved = @steps_of(from)
+  books = @books()
+  moved = books.rows_of(from)
   if moved.is_empty() {
     expect refusal(arguments) == "{from.who.name} has no account \"{from.account}\""
     return
   }
 
-  if from != to and model.join_makes_clash(moved, @steps_of(to)) {
+  if from != to and model.join_makes_clash(moved, books.rows_of(to)) {
     expect refusal(arguments).contains("that clashes with row")
     return
   }
 
-  if model.why_switch_is_lost(@steps_of(to), moved) is some(reason) {
+  if model.why_switch_is_lost(books.rows_of(to), moved) is some(reason) {
     expect refusal(arguments).contains(reason)
     return
   }
 
-  doubts = @books().doubts_moved(from, to)
+  doubts = books.doubts_moved(from, to)
   if not doubts.is_empty() {
     expect refusal(arguments).contains(" {doubts.map(row => "{row}").join(", ")}. First name each")
     return
