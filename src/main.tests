@@ -200,40 +200,3 @@ test "advice keeps a name that starts with a dash from being read as an option" 
     expect refusal("receive al W-2 ADP 2025").ends_with(`Add --account="-Old-" or --account "ADP"`)
   })
 }
-
-// These follow README.md's advice.
-
-test "a refinancing goes as README.md shows" with scenarios {
-  with_log(:sample, "", () => {
-    _ = papers("receive al 1098 Wells 2025 --account Home")
-    _ = papers("event al refinanced Home 2026-05-10")
-    expect papers("switch al 1098 Home Wells Rocket 2026-05-10") == """
-      Logged in row 5.
-      For 2026:
-        STATUS   ACCOUNT  PAPER                ISSUER  NOTE
-        MISSING  Home     1098                 Wells   supplied in an earlier year
-        MISSING  Home     1098                 Rocket  switch on 2026-05-10
-        MISSING  Home     refinance-statement  (any)   refinanced on 2026-05-10
-        MISSING  Home     property-tax         (any)   implied by 1098
-
-      """
-
-    expect papers("receive al 1098 Rocket 2026").contains("received  Home     1098")
-    expect not papers("checklist al 2027").contains("Wells")
-  })
-}
-
-test "a slip is mended as README.md shows" with scenarios {
-  with_log(:sample, "", () => {
-    _ = papers("receive al 1098 Wells 2025 --account '12 Elm St'")
-    _ = papers("receive al 1098 Wells 2026 --account '12 Elm Street'")
-    expect papers("rename al '12 Elm Street' '12 Elm St'") == """
-      Renamed to 12 Elm St:
-        ROW  ENTRY    WHAT  ACCOUNT    ISSUER  PERIOD  NOTE
-        4    arrival  1098  12 Elm St  Wells   2026
-
-      """
-
-    expect papers("checklist al 2026").contains("received  12 Elm St  1098")
-  })
-}

@@ -16,3 +16,14 @@ test "a client who has left is asked for their last year, and no later one" with
     expect papers("requests 2027").starts_with("Wrote 1 request ")
   })
 }
+
+test "a client who comes back gets no letter until their departure is undone" with scenarios {
+  with_log(:sample, "al,departure,,,,2023,\n", () => {
+    expect papers("add-client al 'Al Ames'") == "That's already logged, in row 2.\n"
+    _ = papers("event al new-job Globex 2026-02-01")
+    expect papers("requests 2026").starts_with("Wrote 0 requests ")
+
+    _ = papers("undo al 3")
+    expect papers("requests 2026").starts_with("Wrote 1 request ")
+  })
+}

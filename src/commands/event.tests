@@ -35,6 +35,21 @@ test "an entry for a year after the client left shows nothing as owed" with scen
   })
 }
 
+test "a sale closes a new home too, unless that has its own account" with scenarios {
+  (account, is_expected) = each(("Home", false), ("Flat", true))
+  with_log(:sample, "al,arrival,1098,Home,Wells,2025,\n", () => {
+    _ = papers("event al bought-home {account} 2026-04-15")
+    _ = papers("event al sold-home Home 2026-05-01")
+    expect papers("checklist al 2027").contains("property-tax") == is_expected
+  })
+}
+
+test "two refinancings in a year call for one closing statement" with scenarios {
+  with_log(:sample, "al,event,refinanced,Home,,2026-02-01,\n", () => {
+    expect papers("event al refinanced Home 2026-10-01").count("refinance-statement") == 1
+  })
+}
+
 // Clashes
 
 test "a second closing is refused until the reopening is logged" with scenarios {

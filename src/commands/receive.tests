@@ -58,6 +58,15 @@ test "a statement from after a closing is extra, even in the closing's year" wit
   })
 }
 
+test "a 1099-S settles the year that it's logged for, so its January date won't do" with scenarios {
+  (period, status) =
+    each(("2027-01-31", "MISSING  Home     1099-S"), ("2026", "received  Home     1099-S"))
+  with_log(:sample, "al,event,sold-home,Home,,2026-12-15,\n", () => {
+    _ = papers("receive al 1099-S 'Title Co' {period} -a Home")
+    expect papers("checklist al 2026").contains(status)
+  })
+}
+
 // Choosing the account
 
 test "a paper goes to the account that its issuer sent it for before" with scenarios {

@@ -1,6 +1,6 @@
 // Tests of `papers rename`.
 import server/scenarios { check_all_or_nothing, check_concurrent, read_file }
-import ../commands { papers, refusal }
+import ../commands { last_year, papers, refusal }
 import ../main { with_log }
 
 const misspelled = """
@@ -37,6 +37,21 @@ test "a misspelled account is joined to the one that was meant" with scenarios {
     expect papers("history bo").contains("12 Elm Street")
     expect papers("status 2026")
       == "Ready to start (1):\n  al  Al Ames\nWaiting (1):\n  bo  Bo Bell  1 item\n"
+  })
+}
+
+test "a paper under a misspelled account counts once that's renamed" with scenarios {
+  with_log(:sample, "", () => {
+    _ = papers("receive al 1098 Wells 2025 --account '12 Elm St'")
+    _ = papers("receive al 1098 Wells 2026 --account '12 Elm Street'")
+    expect papers("rename al '12 Elm Street' '12 Elm St'") == """
+      Renamed to 12 Elm St:
+        ROW  ENTRY    WHAT  ACCOUNT    ISSUER  PERIOD  NOTE
+        4    arrival  1098  12 Elm St  Wells   2026
+
+      """
+
+    expect papers("checklist al 2026").contains("received  12 Elm St  1098")
   })
 }
 
@@ -142,6 +157,27 @@ test "two accounts under one name are parted by renaming it, and logging the sma
     _ = papers("undo al 5")
     _ = papers("event al closed-account Chase 2025-06-30")
     expect papers("checklist al 2026").contains("MISSING  Home     1098")
+  })
+}
+
+test "a rename doesn't mend a misspelled issuer, but logging the paper again does" with scenarios {
+  with_log(:sample, "{last_year}al,arrival,W-2,,Acmee,2026,\n", () => {
+    _ = papers("rename al Acmee Acme")
+    expect papers("status 2026").starts_with("No file is ready")
+
+    _ = papers("undo al 4")
+    _ = papers("receive al W-2 Acme 2026")
+    expect papers("status 2026").starts_with("Ready to start")
+  })
+}
+
+test "a closing under a misspelled account closes nothing until it's renamed" with scenarios {
+  with_log(:sample, "al,arrival,bank-statement,,Chase,2025,\n", () => {
+    _ = papers("event al closed-account 'Chase Bank' 2026-03-31")
+    expect papers("checklist al 2027").contains("MISSING  Chase")
+
+    _ = papers("rename al 'Chase Bank' Chase")
+    expect papers("checklist al 2027") == "Al Ames (al), 2027: nothing is expected\n"
   })
 }
 

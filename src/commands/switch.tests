@@ -39,6 +39,27 @@ test "after a refinancing, a file waits for the new lender's paper" with scenari
   })
 }
 
+test "a refinancing calls for both lenders' papers in its year, and then only the new one's"
+    with scenarios {
+  with_log(:sample, "", () => {
+    _ = papers("receive al 1098 Wells 2025 --account Home")
+    _ = papers("event al refinanced Home 2026-05-10")
+    expect papers("switch al 1098 Home Wells Rocket 2026-05-10") == """
+      Logged in row 5.
+      For 2026:
+        STATUS   ACCOUNT  PAPER                ISSUER  NOTE
+        MISSING  Home     1098                 Wells   supplied in an earlier year
+        MISSING  Home     1098                 Rocket  switch on 2026-05-10
+        MISSING  Home     refinance-statement  (any)   refinanced on 2026-05-10
+        MISSING  Home     property-tax         (any)   implied by 1098
+
+      """
+
+    expect papers("receive al 1098 Rocket 2026").contains("received  Home     1098")
+    expect not papers("checklist al 2027").contains("Wells")
+  })
+}
+
 test "a switch is repeated, listed and undone like any row" with scenarios {
   with_log(:plain, mortgage, () => {
     before = papers("checklist al 2027")

@@ -84,3 +84,18 @@ test "when an issuer changes with no switch, both are expected until they're wai
     expect papers("status {each(2026, 2027)}").starts_with("Ready to start")
   })
 }
+
+test "a waiver with no end or no issuer also covers what's logged later" with scenarios {
+  (waiver, year, status) = each(
+    ("2026.. -i Wells", 2027, "waived   Home     1098          Wells"),
+    ("2026 -i Wells", 2027, "MISSING  Home     1098          Wells"),
+    ("2026", 2026, "waived   Home     1098          Rocket"),
+    ("2026 -i Wells", 2026, "MISSING  Home     1098          Rocket"),
+  )
+
+  with_log(:plain, "al,arrival,1098,Home,Wells,2025,\n", () => {
+    _ = papers("waive al 1098 Home {waiver} -r none")
+    _ = papers("switch al 1098 Home Wells Rocket {year}-05-10")
+    expect papers("checklist al {year}").contains(status)
+  })
+}
