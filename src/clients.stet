@@ -1,3 +1,4 @@
+// A client, their accounts, and their checklist for a year.
 import ./accounts { Account, Arrival, Fact }
 import ./checklists { Item }
 import ./days { Span }
