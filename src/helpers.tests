@@ -1,5 +1,5 @@
 // Builds accounts for tests, from the words that staff would type.
-import ./accounts { Account, Arrival, Event, Switch, Waiver }
+import ./accounts { Arrival, Event, Switch, Waiver }
 import ./days { Span }
 import ./names { Name }
 import ./periods

@@ -1,5 +1,5 @@
 // Turns the log's rows into clients and their accounts, and refuses any row that makes no sense.
-import ./accounts { Account, Arrival, Event, Fact, Switch, Waiver }
+import ./accounts { Arrival, Event, Fact, Switch, Waiver }
 import ./clients { Client }
 import ./days { Day }
 import ./names { Name }

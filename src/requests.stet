@@ -1,6 +1,6 @@
 // The letters that ask clients for what's missing.
 import ./checklists { Item }
-import ./clients { Client, Id }
+import ./clients { Id }
 import ./days { Span }
 import ./doubts
 import ./expectations
